@@ -1,0 +1,34 @@
+// The tables. Every statement in the program is checked against them.
+import server/db
+import server/idempotency_sql
+
+pub type Migrations {}
+
+// At startup the server runs any of these that it hasn't run before. To change a table, add a step
+// at the end, and never edit one that has run.
+pub Migrations is db.Schema {
+  steps = [
+    // Another app has another id, so neither starts on the other's database.
+    db.app_id("8df766394129308c"),
+    idempotency_sql.create_table,
+    db.step(
+      "create_account",
+      """
+        create table account (
+          id bigserial primary key,
+          name text not null,
+          role text not null,
+          token_hash bytea unique);
+        insert into account (name, role) values ('admin', 'staff')
+        """,
+    ),
+    db.step(
+      "create_species",
+      """
+        create table species (
+          name text primary key,
+          bark_mm integer not null check (bark_mm between 0 and 200))
+        """,
+    ),
+  ]
+}
