@@ -7,18 +7,26 @@ import sql { Row }
 import server/auth
 import server/http { MaybeStaff, SignedIn, Staff }
 import server/tables
+import server/verbs
 
 // ## Callers
-// A handler's first parameter is a SignedIn, a Staff or a MaybeStaff. For another check, such as a
-// third role or a customer's own key, give a type a line for `verbs.Caller`
-// (`stet doc ROUTES.own`).
-
-// In order of rank, since the library knows a role by its number.
-pub type Role = member | staff
+// In order of rank, since the library knows a role by its number. Sellers are outsiders. From buyer
+// up they're the mill's staff, and each may do all that the one before may.
+pub type Role = seller | buyer | sales | admin
 pub Role is Json
 pub Role is Row
 
-// The first migration adds this account, which is staff.
+pub check Admin { staff: Staff<Text> }
+
+pub Admin is verbs.Caller<Text> {
+  checks = ["admin"]
+  role = Int(Role.admin)
+  fn admit(take by: Staff<Text>, _given: (), edit _tx: verbs.NoDatabase) -> Admin {
+    Admin { staff: by }
+  }
+}
+
+// The first migration adds this account.
 const admin_id: Str = "1"
 
 data TokenOwner is Row { id: Int, role: Role }
@@ -30,7 +38,7 @@ pub fn sign_in(request: http.SignInRequest, admin_token: keys.Key) -> auth.SignI
   }
 
   if proof is not none {
-    return auth.by_proof_lookup(proof, _ => :found(copy admin_id, Int(Role.staff)))
+    return auth.by_proof_lookup(proof, _ => :found(copy admin_id, Int(Role.admin)))
   }
 
   auth.by_hash(request.bearer(), hash => {
@@ -49,13 +57,13 @@ Accounts is tables.OfMember {
   member_column = "id"
 }
 
-pub fn accounts_for_staff(staff: Staff<Text>) -> sql.Writable<Accounts, sql.Everyone> {
-  Accounts.whole().for_staff(staff)
+pub fn accounts(admin: Admin) -> sql.Writable<Accounts, sql.Everyone> {
+  Accounts.whole().for_staff(admin.staff)
 }
 
 pub type SpeciesTable {}
 SpeciesTable is tables.Shared { name = "species" }
 
-pub fn species_to_edit(_: Staff<Text>) -> sql.Writable<SpeciesTable, sql.Everyone> {
-  SpeciesTable.rows()
-}
+pub fn species() -> sql.Rows<SpeciesTable> { SpeciesTable.rows().read_only() }
+
+pub fn species_to_edit(_: Admin) -> sql.Writable<SpeciesTable, sql.Everyone> { SpeciesTable.rows() }

@@ -1,18 +1,29 @@
 // The species that the mill saws, and how thick each one's bark is.
 import json { Json }
-import server/db { Tx }
-import server/http { Staff }
+import sql { Row }
+import server/db { Page, Tx }
+import server/http { SignedIn }
+import server/owned
 import server/verbs { Verbs }
-import ./access
+import ./access { Admin }
 import ./timber { Bark, Species }
 
-pub fn add_routes(edit router: http.Router<Text>) { router.change("PUT /species/:name", set_bark) }
+pub fn add_routes(edit router: http.Router<Text>) {
+  router.read("GET /species", list_species)
+  router.change("PUT /species/:name", set_bark)
+}
+
+data Listed is Json, Row { name: Species, bark_mm: Bark }
+
+fn list_species(_: SignedIn<Text>, paging: owned.Wanted<100>) -> Page<Listed> {
+  db.page<Listed>(access.species(), "name", paging.page())
+}
 
 data NewBark is Json { bark_mm: Bark }
 
-fn set_bark(staff: Staff<Text>, edit tx: Tx, name: Species, new: NewBark) {
+fn set_bark(admin: Admin, edit tx: Tx, name: Species, new: NewBark) {
   tx.execute("""
-    insert into {access.species_to_edit(staff)} (name, bark_mm) values ({name}, {new.bark_mm})
+    insert into {access.species_to_edit(admin)} (name, bark_mm) values ({name}, {new.bark_mm})
     on conflict (name) do update set bark_mm = excluded.bark_mm
     """)
 }
