@@ -1,6 +1,7 @@
 // Who is calling, and which rows they may reach. A statement takes each table from one of these
 // functions, and the library adds the owner's condition, so a handler can't forget it.
 
+import error
 import json { Json }
 import keys
 import sql { Row }
@@ -15,6 +16,17 @@ import server/verbs
 pub type Role = seller | buyer | sales | admin
 pub Role is Json
 pub Role is Row
+
+// Staff outrank a seller, but don't offer lots.
+pub check Seller { pub caller: SignedIn<Text> }
+
+pub Seller is verbs.Caller<Text> {
+  checks = ["seller"]
+  fn admit(take by: SignedIn<Text>, _given: (), edit _tx: verbs.NoDatabase) -> Seller {
+    if by.role != Int(Role.seller) { fail error.forbidden("only a seller may do that") }
+    Seller { caller: by }
+  }
+}
 
 pub check Admin { staff: Staff<Text> }
 
@@ -67,3 +79,45 @@ SpeciesTable is tables.Shared { name = "species" }
 pub fn species() -> sql.Rows<SpeciesTable> { SpeciesTable.rows().read_only() }
 
 pub fn species_to_edit(_: Admin) -> sql.Writable<SpeciesTable, sql.Everyone> { SpeciesTable.rows() }
+
+pub type Lots {}
+
+Lots is tables.OfMember {
+  name = "lot"
+  member_column = "seller_id"
+}
+
+pub type Logs {}
+
+Logs is tables.OfParent {
+  Parent = Lots
+  name = "log"
+  parent_column = "lot_id"
+}
+
+pub fn own_lots(caller: SignedIn<Text>) -> sql.Writable<Lots> { Lots.writable(caller.owner()) }
+
+pub fn own_logs(caller: SignedIn<Text>) -> sql.Writable<Logs, sql.Children> {
+  Logs.under(Lots.as_parents(caller.owner())).writable()
+}
+
+pub fn all_lots(staff: Staff<Text>) -> sql.Writable<Lots, sql.Everyone> {
+  Lots.whole().for_staff(staff)
+}
+
+pub fn all_logs(staff: Staff<Text>) -> sql.Rows<Logs> {
+  Logs.whole(Lots.whole()).for_staff(staff).read_only()
+}
+
+// Staff see everyone's lots, and a seller only their own.
+pub fn visible_lots(user: MaybeStaff<Text>) -> sql.Rows<Lots> {
+  if user.staff is some(staff) {
+    all_lots(staff).read_only()
+  } else {
+    own_lots(user.caller).read_only()
+  }
+}
+
+pub fn visible_logs(user: MaybeStaff<Text>) -> sql.Rows<Logs> {
+  if user.staff is some(staff) { all_logs(staff) } else { own_logs(user.caller).read_only() }
+}

@@ -1,5 +1,6 @@
 // The tables. Every statement in the program is checked against them.
 import server/db
+import server/db_rules
 import server/idempotency_sql
 
 pub type Migrations {}
@@ -29,6 +30,32 @@ pub Migrations is db.Schema {
           name text primary key,
           bark_mm integer not null check (bark_mm between 0 and 200))
         """,
+    ),
+    db.step(
+      "create_lot",
+      """
+        create table lot (
+          id bigserial primary key,
+          seller_id bigint not null references account,
+          name text not null,
+          price numeric(12, 2) not null check (price > 0));
+        create index lot_by_seller on lot (seller_id, id);
+        create table log (
+          lot_id bigint not null references lot on delete cascade,
+          number integer not null,
+          species text not null references species,
+          grade text not null,
+          length_mm integer not null,
+          large_end_mm integer not null,
+          small_end_mm integer not null check (small_end_mm <= large_end_mm),
+          primary key (lot_id, number))
+        """,
+    ),
+    db_rules.always(
+      "lot_quota",
+      "account",
+      "(select count(*) from lot where seller_id = account.id) <= 50",
+      message: "A seller may offer at most 50 lots at once.",
     ),
   ]
 }

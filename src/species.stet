@@ -1,4 +1,5 @@
 // The species that the mill saws, and how thick each one's bark is.
+import error
 import json { Json }
 import sql { Row }
 import server/db { Page, Tx }
@@ -26,4 +27,14 @@ fn set_bark(admin: Admin, edit tx: Tx, name: Species, new: NewBark) {
     insert into {access.species_to_edit(admin)} (name, bark_mm) values ({name}, {new.bark_mm})
     on conflict (name) do update set bark_mm = excluded.bark_mm
     """)
+}
+
+// A misspelled species would match nothing, and nobody would notice, so it's refused.
+pub fn check_known(edit tx: Tx, names: [Species]) {
+  known = tx.all<Species>("select name from {access.species()} where name = any({names})")
+  error.check(
+    Set.of(known).has_all(Set.of(names)),
+    "a species isn't one of those in /species",
+    code: "unknown_species",
+  )
 }
