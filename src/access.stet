@@ -28,6 +28,14 @@ pub Seller is verbs.Caller<Text> {
   }
 }
 
+pub check Sales {}
+
+pub Sales is verbs.Caller<Text> {
+  checks = ["sales"]
+  role = Int(Role.sales)
+  fn admit(take _by: Staff<Text>, _given: (), edit _tx: verbs.NoDatabase) -> Sales { Sales {} }
+}
+
 pub check Admin { staff: Staff<Text> }
 
 pub Admin is verbs.Caller<Text> {
@@ -121,3 +129,17 @@ pub fn visible_lots(user: MaybeStaff<Text>) -> sql.Rows<Lots> {
 pub fn visible_logs(user: MaybeStaff<Text>) -> sql.Rows<Logs> {
   if user.staff is some(staff) { all_logs(staff) } else { own_logs(user.caller).read_only() }
 }
+
+pub type Orders {}
+Orders is tables.Shared { name = "customer_order" }
+
+pub fn orders(_: Staff<Text>) -> sql.Rows<Orders> { Orders.rows().read_only() }
+
+pub fn orders_to_edit(_: Sales) -> sql.Writable<Orders, sql.Everyone> { Orders.rows() }
+
+pub type OrderLines {}
+OrderLines is tables.Shared { name = "order_line" }
+
+pub fn order_lines(_: Staff<Text>) -> sql.Rows<OrderLines> { OrderLines.rows().read_only() }
+
+pub fn order_lines_to_edit(_: Sales) -> sql.Writable<OrderLines, sql.Everyone> { OrderLines.rows() }

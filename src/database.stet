@@ -57,5 +57,25 @@ pub Migrations is db.Schema {
       "(select count(*) from lot where seller_id = account.id) <= 50",
       message: "A seller may offer at most 50 lots at once.",
     ),
+    db.step(
+      "create_order",
+      """
+        create table customer_order (
+          id bigserial primary key,
+          customer text not null,
+          status text not null default 'open' check (status in ('open', 'closed')));
+        create index order_by_status on customer_order (status, id);
+        create table order_line (
+          order_id bigint not null references customer_order,
+          number integer not null,
+          species text not null references species,
+          grade text not null,
+          width_mm integer not null,
+          height_mm integer not null,
+          length_mm integer not null,
+          quantity integer not null check (quantity > 0),
+          primary key (order_id, number))
+        """,
+    ),
   ]
 }

@@ -12,12 +12,14 @@ import ./access { Role }
 import ./accounts
 import ./database
 import ./lots
+import ./orders
 import ./species
 
 fn add_routes(edit router: http.Router<Text>) {
   accounts.add_routes(edit router)
   species.add_routes(edit router)
   lots.add_routes(edit router)
+  orders.add_routes(edit router)
   router.health("/healthz", () => true)
 }
 
