@@ -143,3 +143,10 @@ OrderLines is tables.Shared { name = "order_line" }
 pub fn order_lines(_: Staff<Text>) -> sql.Rows<OrderLines> { OrderLines.rows().read_only() }
 
 pub fn order_lines_to_edit(_: Sales) -> sql.Writable<OrderLines, sql.Everyone> { OrderLines.rows() }
+
+pub type Stock {}
+Stock is tables.Shared { name = "stock" }
+
+pub fn stock(_: Staff<Text>) -> sql.Rows<Stock> { Stock.rows().read_only() }
+
+pub fn stock_to_edit(_: Sales) -> sql.Writable<Stock, sql.Everyone> { Stock.rows() }

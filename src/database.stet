@@ -77,5 +77,18 @@ pub Migrations is db.Schema {
           primary key (order_id, number))
         """,
     ),
+    db.step(
+      "create_stock",
+      """
+        create table stock (
+          species text not null references species,
+          grade text not null,
+          width_mm integer not null,
+          height_mm integer not null check (width_mm <= height_mm),
+          length_mm integer not null,
+          quantity integer not null check (quantity > 0),
+          primary key (species, width_mm, height_mm, length_mm, grade))
+        """,
+    ),
   ]
 }

@@ -14,12 +14,14 @@ import ./database
 import ./lots
 import ./orders
 import ./species
+import ./stock
 
 fn add_routes(edit router: http.Router<Text>) {
   accounts.add_routes(edit router)
   species.add_routes(edit router)
   lots.add_routes(edit router)
   orders.add_routes(edit router)
+  stock.add_routes(edit router)
   router.health("/healthz", () => true)
 }
 

@@ -239,6 +239,44 @@ test "a buyer reads orders, but doesn't change them" {
   })
 }
 
+// ## Stock
+
+fn set_stock(line: Str) { expect admin().put("/stock", line).status() == 204 }
+
+test "a count replaces the last one for that beam, either way up, and zero removes it" {
+  with_mill(() => {
+    sales = add_account("sal", :sales)
+    for line in [
+      line_json(5, 100, 200),
+      line_json(3, 200, 100),
+      line_json(7, 100, 200, grade: "A"),
+    ] {
+      expect sales.put("/stock", line).status() == 204
+    }
+
+    first = sales.get("/stock?limit=1")
+    expect first.json_at("items") == "[{line_json(7, 100, 200, grade: "A")}]"
+    expect sales.get("/stock?after={first.text_at("next")}").json_at("items")
+      == "[{line_json(3, 100, 200)}]"
+
+    set_stock(line_json(0, 100, 200))
+    expect sales.get("/stock").int_at("items.size") == 1
+    expect sales.put("/stock", line_json(-1)).status() == 400
+    expect sales.put("/stock", line_json(1, wood: "teak")).status() == 400
+    expect add_account("bea", :buyer).put("/stock", line_json(1)).status() == 403
+  })
+}
+
+test "counts that race leave one of them, and not their sum" {
+  with_mill(() => {
+    statuses = tasks.map_index(3, i => admin().put("/stock", line_json(10 + i)).status())
+    expect statuses == [204, 204, 204]
+
+    stock = admin().get("/stock")
+    expect stock.int_at("items.size") == 1 and 10 <= stock.int_at("items.0.quantity") <= 12
+  })
+}
+
 // ## Access
 
 fn set_up_seller(name: Str) -> Customer {
@@ -246,10 +284,11 @@ fn set_up_seller(name: Str) -> Customer {
   for _ in 0..2 { _ = offer(seller, "900", [log_json()], name) }
   _ = seller.get("/lots?after={seller.get("/lots?limit=1").text_at("next")}")
   _ = add_order([line_json(5)])
+  set_stock(line_json(2))
   Customer {
     people: [seller],
     staff: [admin()],
-    staff_only: ["/accounts/*", "PUT /species/:name", "/orders/*"],
+    staff_only: ["/accounts/*", "PUT /species/:name", "/orders/*", "/stock"],
   }
 }
 

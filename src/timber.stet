@@ -46,6 +46,11 @@ pub data Beam { species: Species, grade: Grade, width_mm: Side, height_mm: Side,
 pub Beam is Json
 pub Beam is Row
 
+// A beam of 200 by 100 is one of 100 by 200 on its side, so beams are compared standing up.
+pub fn Beam.upright(self) -> Beam {
+  Beam { ..self, width_mm: min(@width_mm, @height_mm), height_mm: max(@width_mm, @height_mm) }
+}
+
 pub fn Beam.diagonal_squared(self) -> Int { @width_mm * @width_mm + @height_mm * @height_mm }
 
 // In cubic millimeters.
