@@ -10,6 +10,7 @@ import server/db { Db, Tx }
 import server/http
 import ./access { Role }
 import ./accounts
+import ./buying
 import ./database
 import ./lots
 import ./orders
@@ -22,6 +23,7 @@ fn add_routes(edit router: http.Router<Text>) {
   lots.add_routes(edit router)
   orders.add_routes(edit router)
   stock.add_routes(edit router)
+  buying.add_routes(edit router)
   router.health("/healthz", () => true)
 }
 

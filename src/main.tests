@@ -277,6 +277,21 @@ test "counts that race leave one of them, and not their sum" {
   })
 }
 
+// ## Buying
+
+test "shortages follow the open orders and the stock" {
+  with_mill(() => {
+    buyer = add_account("bea", :buyer)
+    first = add_order([line_json(5), line_json(2, 100)])
+    _ = add_order([line_json(4, 200, 150)])
+    set_stock(line_json(3, grade: "A"))
+    expect buyer.get("/shortages").json_at("items") == "[{line_json(2, 100)},{line_json(6)}]"
+
+    expect admin().post("/orders/{first}/close", "").status() == 204
+    expect buyer.get("/shortages").json_at("items") == "[{line_json(1)}]"
+  })
+}
+
 // ## Access
 
 fn set_up_seller(name: Str) -> Customer {
@@ -288,7 +303,7 @@ fn set_up_seller(name: Str) -> Customer {
   Customer {
     people: [seller],
     staff: [admin()],
-    staff_only: ["/accounts/*", "PUT /species/:name", "/orders/*", "/stock"],
+    staff_only: ["/accounts/*", "PUT /species/:name", "/orders/*", "/stock", "/shortages"],
   }
 }
 

@@ -48,6 +48,9 @@ pub Beam is Row
 
 // A beam of 200 by 100 is one of 100 by 200 on its side, so beams are compared standing up.
 pub fn Beam.upright(self) -> Beam {
+  claim result.width_mm <= result.height_mm
+  claim result == self or result == Beam { ..self, width_mm: @height_mm, height_mm: @width_mm }
+
   Beam { ..self, width_mm: min(@width_mm, @height_mm), height_mm: max(@width_mm, @height_mm) }
 }
 

@@ -1,0 +1,116 @@
+// What the yard lacks: the beams on order, less those that its stock covers.
+import json { Json }
+import sql { Row }
+import ./timber { Beam, Grade }
+
+pub data Batch { beam: Beam, quantity: Size }
+pub Batch is Json
+pub Batch is Row
+
+// How many of this beam the batches have, either way up.
+pub spec fn count(batches: [Batch], beam: Beam) -> Int {
+  batches.sum(batch => if batch.beam.upright() == beam.upright() { batch.quantity } else { 0 })
+}
+
+// The same, for beams of this one's species and size whose grade is among the best `grades`.
+spec fn count_best(batches: [Batch], beam: Beam, grades: Int) -> Int {
+  (if grades >= 1 { count(batches, Beam { ..beam, grade: :a }) } else { 0 })
+    + (if grades >= 2 { count(batches, Beam { ..beam, grade: :b }) } else { 0 })
+    + (if grades >= 3 { count(batches, Beam { ..beam, grade: :c }) } else { 0 })
+    + (if grades >= 4 { count(batches, Beam { ..beam, grade: :d }) } else { 0 })
+}
+
+// Orders for the best few grades can only be filled from stock of those grades. So however the
+// stock is shared out, at least this many of the orders for the best `grades` go unfilled.
+spec fn least_unfilled(ordered: [Batch], stock: [Batch], beam: Beam, grades: Int) -> Int {
+  a = count_best(ordered, beam, min(grades, 1)) - count_best(stock, beam, min(grades, 1))
+  b = count_best(ordered, beam, min(grades, 2)) - count_best(stock, beam, min(grades, 2))
+  c = count_best(ordered, beam, min(grades, 3)) - count_best(stock, beam, min(grades, 3))
+  d = count_best(ordered, beam, grades) - count_best(stock, beam, grades)
+  max(0, max(max(a, b), max(c, d)))
+}
+
+// What the beam's own grade adds to that.
+pub spec fn lacking(ordered: [Batch], stock: [Batch], beam: Beam) -> Int {
+  least_unfilled(ordered, stock, beam, Int(beam.grade) + 1)
+    - least_unfilled(ordered, stock, beam, Int(beam.grade))
+}
+
+// Returns one batch for each beam that's lacking, upright, in order of species and size.
+pub fn shortages(ordered: [Batch], stock: [Batch]) -> List<Batch> {
+  claim every beam: Beam { count(result, beam) == lacking(ordered, stock, beam) }
+
+  (wanted, held) = (totals(ordered), totals(stock))
+  var short = List<Batch>()
+  for beam, _ in wanted {
+    invariant every other: Beam {
+      count(short, other)
+        == if _rest.has(other.upright()) { 0 } else { lacking(ordered, stock, other) }
+    }
+
+    quantity = unfilled(wanted, held, beam)
+    prove quantity == lacking(ordered, stock, beam)
+    if quantity > 0 { short.push(Batch { beam, quantity }) }
+  }
+
+  short.sort_by(
+    batch => (
+      batch.beam.species[..],
+      batch.beam.width_mm,
+      batch.beam.height_mm,
+      batch.beam.length_mm,
+      Int(batch.beam.grade),
+    )
+  )
+  short
+}
+
+type Totals = Map<Beam, Size>
+
+fn totals(batches: [Batch]) -> Totals {
+  claim every beam: Beam { (result.get(beam.upright()) else 0) == count(batches, beam) }
+  claim every beam, _ in result { beam == beam.upright() }
+
+  var sums = Totals()
+  for batch in batches {
+    sums.get_or_insert(batch.beam.upright(), 0) += batch.quantity
+  }
+
+  sums
+}
+
+// Stock goes to the orders for its own grade first, and what's left over goes to the next one down.
+fn unfilled(wanted: Totals, held: Totals, beam: Beam) -> Size {
+  a = surplus(wanted, held, Beam { ..beam, grade: :a })
+  b = surplus(wanted, held, Beam { ..beam, grade: :b }) + max(a, 0)
+  c = surplus(wanted, held, Beam { ..beam, grade: :c }) + max(b, 0)
+  d = surplus(wanted, held, Beam { ..beam, grade: :d }) + max(c, 0)
+  max(0, -[a, b, c, d][Int(beam.grade)])
+}
+
+fn surplus(wanted: Totals, held: Totals, beam: Beam) -> Int {
+  (held.get(beam) else 0) - (wanted.get(beam) else 0)
+}
+
+// The buyer is never sent for a beam that nobody ordered, or that's already in the yard.
+pub proof fn stock_is_not_bought_again(ordered: [Batch], stock: [Batch], beam: Beam) {
+  spec grades = Int(beam.grade) + 1
+  claim 0 <= lacking(ordered, stock, beam) <= max(0, count(ordered, beam) - count(stock, beam))
+  claim if count_best(stock, beam, grades) >= count_best(ordered, beam, grades) {
+    lacking(ordered, stock, beam) == 0
+  }
+}
+
+// No beam in stock is promised twice, or to an order for a better grade: the stock and the
+// shortages together are enough for the orders, at every level of grade.
+pub proof fn no_order_is_left_short(
+  ordered: [Batch],
+  stock: [Batch],
+  short: [Batch],
+  beam: Beam,
+  grades: Int,
+) {
+  require every other: Beam { count(short, other) == lacking(ordered, stock, other) }
+  claim count_best(stock, beam, grades) + count_best(short, beam, grades)
+    >= count_best(ordered, beam, grades)
+}
