@@ -39,6 +39,7 @@ pub spec fn lacking(ordered: [Batch], stock: [Batch], beam: Beam) -> Int {
 // Returns one batch for each beam that's lacking, upright, in order of species and size.
 pub fn shortages(ordered: [Batch], stock: [Batch]) -> List<Batch> {
   claim every beam: Beam { count(result, beam) == lacking(ordered, stock, beam) }
+  claim every batch in result { 0 < batch.quantity == lacking(ordered, stock, batch.beam) }
 
   (wanted, held) = (totals(ordered), totals(stock))
   var short = List<Batch>()

@@ -1,0 +1,80 @@
+// How a whole lot would be sawn to supply what the yard lacks.
+import ./demand { Batch }
+import ./layout { Allowance, Cut }
+import ./search
+import ./timber { Sawlog }
+
+pub data Plan {
+  cuts: List<List<Cut>>,  // for each log
+  supplied: List<Size>,   // for each need
+  volume: Size,           // in cubic millimeters
+}
+
+// Each log in turn gives the most that it can of what's still needed. That can always be sawn, but
+// another way of sharing the needs among the logs might cover more.
+pub fn for_lot(logs: [Sawlog], needs: [Batch], allowance: Allowance) -> Plan {
+  claim result.cuts.size == logs.size and result.supplied.size == needs.size
+  claim every i, log in logs { layout.can_be_sawn(result.cuts[i], log, needs, allowance) }
+  claim every need, count in result.supplied { count == cuts_for(result.cuts, need) }
+  claim every need, count in result.supplied { count <= needs[need].quantity }
+  claim result.volume == volume_of(result.supplied, needs)
+
+  order = search.thickest_first(needs)
+  var cuts = List.filled(logs.size, List<Cut>()), left = needs.map(need => need.quantity)
+  for i in poorest_first(logs) {
+    chosen = search.choose(logs[i], needs, order, left, allowance)
+    cuts[i] = layout.lay_out(chosen, logs[i], needs, allowance)
+    for need in chosen { left[need] -= 1 }
+  }
+
+  supplied = tally(cuts, needs)
+  Plan { cuts, supplied, volume: total_volume(supplied, needs) }
+}
+
+// Poor logs go first, to take the beams that any log could give, and leave the good logs free for
+// those that only they can. The key is the whole log, so a seller's order of listing has no effect.
+fn poorest_first(logs: [Sawlog]) -> List<Size> {
+  var order = List.filled_by(logs.size, i => Size(i))
+  order.sort_by(
+    i => (-Int(logs[i].grade), logs[i].small_end_mm, logs[i].length_mm, logs[i].large_end_mm)
+  )
+  order
+}
+
+pub spec fn cuts_for(cuts: [List<Cut>], need: Int) -> Int {
+  cuts.sum(of_log => of_log.count(cut => cut.need == need))
+}
+
+// Counts the cuts afresh, so that what a lot is credited with doesn't rest on the search.
+fn tally(cuts: [List<Cut>], needs: [Batch]) -> List<Size> {
+  claim result.size == needs.size
+  claim every need, count in result {
+    count == cuts_for(cuts, need) and count <= needs[need].quantity
+  }
+
+  var supplied = List.filled(needs.size, Size(0))
+  for of_log in cuts {
+    for cut in of_log {
+      if supplied[cut.need] == needs[cut.need].quantity {
+        panic("more beams were chosen than are needed")
+      }
+
+      supplied[cut.need] += 1
+    }
+  }
+
+  supplied
+}
+
+pub spec fn volume_of(counts: [Size], needs: [Batch]) -> Int {
+  range_list(0, min(counts.size, needs.size)).sum(need => counts[need] * needs[need].beam.volume())
+}
+
+fn total_volume(counts: [Size], needs: [Batch]) -> Size {
+  require counts.size == needs.size
+  claim result == volume_of(counts, needs)
+
+  var volume: Size = 0
+  for need, count in counts { volume += count * needs[need].beam.volume() }
+  volume
+}
