@@ -54,7 +54,9 @@ fn offer_lot(seller: Seller, edit tx: Tx, new: NewLot) -> Created<Added> {
   Created(added)
 }
 
-data Lot is Json, Row { id: Int, seller_id: Int, name: Text, price: Price }
+pub data Lot { id: Int, seller_id: Int, name: Text, price: Price }
+pub Lot is Json
+pub Lot is Row
 
 fn list_lots(user: MaybeStaff<Text>, paging: owned.Wanted<100>) -> Page<Lot> {
   db.page<Lot>(access.visible_lots(user), "id", paging.page())

@@ -37,6 +37,7 @@ fn main() {
     fail config.invalid("ADMIN_TOKEN", "it's under 16 bytes, so it could be guessed")
   }
 
+  saw = buying.Saw { allowance_mm: settings.int("CUT_ALLOWANCE_MM", 0, 1_000) else 10 }
   http_config = http.Config { max_body: 262_144, staff_role: Int(Role.buyer) }
 
   // Check the settings first, since a migration can't be undone.
@@ -50,7 +51,7 @@ fn main() {
   // Up to four cores serve requests. They share what's created above, and the database's
   // connections. Each has its own copy of anything that's created inside this call.
   cores.each(config.core_count(port), _ => {
-    with Db = opened {
+    with Db = opened, settings.Given = settings.give(saw) {
       http.serve(
         host,
         port,

@@ -22,12 +22,23 @@ pub fn oak_beam(width_mm: Side, height_mm: Side, length_mm: Length, grade: Grade
 // Generated sizes seldom come near each other, so these draw logs and beams that often just fit.
 pub fn any_log(edit rng: random.Rng) -> Sawlog {
   small_end_mm = 120 + rng.below(200)
-  oak_log(2_000 + rng.below(5_000), small_end_mm + rng.below(150), small_end_mm, rng.below(20), Grade.all[rng.below(3)])
+  oak_log(
+    2_000 + rng.below(5_000),
+    small_end_mm + rng.below(150),
+    small_end_mm,
+    rng.below(20),
+    Grade.all[rng.below(3)],
+  )
 }
 
 pub fn any_needs(edit rng: random.Rng, count: Size) -> List<Batch> {
   List.filled_by(count, _ => Batch {
-    beam: oak_beam(50 + rng.below(170), 50 + rng.below(170), 900 + rng.below(2_500), Grade.all[rng.below(4)]),
+    beam: oak_beam(
+      50 + rng.below(170),
+      50 + rng.below(170),
+      900 + rng.below(2_500),
+      Grade.all[rng.below(4)],
+    ),
     quantity: 1 + rng.below(3),
   })
 }
