@@ -2,14 +2,16 @@
 import error
 import json { Json }
 import settings { Given }
+import tasks
 import server/db { Tx }
 import server/http { Staff }
 import server/verbs { Verbs }
 import ./access
 import ./demand { Batch }
 import ./layout { Allowance }
-import ./lots { Lot }
+import ./lots { Lot, Money }
 import ./plan
+import ./ranking { Rated }
 import ./timber { Beam, Sawlog }
 
 pub data Saw { allowance_mm: Allowance }
@@ -20,6 +22,7 @@ pub fn add_routes(edit router: http.Router<Text>) {
   router.query("GET /shortages", list_shortages)
   router.with(http.Options { slow: :finish }, group => {
     group.read("GET /lots/:id/plan", show_plan)
+    group.read("GET /ranking", show_ranking)
   })
 }
 
@@ -102,4 +105,41 @@ fn view_plan(lot: Lot, logs: [Sawlog], needs: [Batch], allowance: Allowance) -> 
     supplies,
     logs: views,
   }
+}
+
+data Place { rank: Size, lot: Lot, covered_m3: CubicMeters, price_per_m3: Money? }
+Place is Json { writes_null = true }
+
+data Ranking is Json { items: List<Place> }
+
+// Each lot is planned as if it were the only one to be bought.
+fn show_ranking(staff: Staff<Text>, request: http.Request) -> Ranking {
+  (offers, needs) = db.snapshot(tx => (read_offers(staff, edit tx), read_shortages(staff, edit tx)))
+  allowance = Given<Saw>.get().allowance_mm
+  rated = tasks.map(offers, max_tasks: 4, offer => Rated {
+    lot: offer.lot,
+    volume: request.compute(() => plan.for_lot(offer.logs, needs, allowance).volume),
+  })
+
+  ranked = ranking.rank(rated)
+  Ranking {
+    items: List.filled_by(ranked.size, i => Place {
+      rank: i + 1,
+      lot: ranked[i].lot,
+      covered_m3: CubicMeters.units(ranked[i].volume),
+      price_per_m3: ranked[i].price_per_m3(),
+    }),
+  }
+}
+
+data Offer { lot: Lot, logs: List<Sawlog> }
+
+// The oldest comes first, and so wins a tie.
+fn read_offers(staff: Staff<Text>, edit tx: Tx) -> List<Offer> {
+  var offers = List<Offer>()
+  for lot in tx.all<Lot>("select * from {access.all_lots(staff)} order by id") {
+    offers.push(Offer { lot, logs: read_logs(staff, edit tx, lot.id) })
+  }
+
+  offers
 }

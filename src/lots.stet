@@ -20,7 +20,7 @@ pub fn add_routes(edit router: http.Router<Text>) {
   router.change("DELETE /lots/:id", withdraw_lot)
 }
 
-type Money = Decimal(2)
+pub type Money = Decimal(2)
 
 // For a whole lot, in the mill's currency.
 pub type Price = Money where 0 < it <= 1_000_000_000

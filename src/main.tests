@@ -331,6 +331,61 @@ test "a plan follows the species' bark and the mill's allowance" {
   })
 }
 
+fn ranked_names(client: TestClient) -> List<Text> {
+  ranking = client.get("/ranking")
+  List.filled_by(ranking.int_at("items.size"), i => ranking.text_at("items.{i}.lot.name"))
+}
+
+test "the ranking follows prices, stock and orders" {
+  with_mill(() => {
+    (ann, buyer) = (add_account("ann", :seller), add_account("bea", :buyer))
+    expect ranked_names(buyer).is_empty()
+
+    _ = offer(ann, "1", [log_json(grade: "D")], "poor")
+    thin = offer(ann, "50", [log_json(4_000, 200, 180)], "thin").int_at("id")
+    _ = offer(ann, "100", [log_json(), log_json()], "thick")
+    order = add_order([line_json(2), line_json(1, 100, 100)])
+    expect ranked_names(buyer) == ["thick", "thin", "poor"]
+
+    ranking = buyer.get("/ranking")
+    expect ranking.int_at("items.0.rank") == 1
+    expect ranking.json_at("items.0.covered_m3") == "0.180000000"
+    expect ranking.json_at("items.0.price_per_m3") == "555.56"
+    expect ranking.json_at("items.2.price_per_m3") == "null"
+
+    // With the thick beams in stock, both lots cover just the thin one.
+    set_stock(line_json(2))
+    expect ranked_names(buyer) == ["thin", "thick", "poor"]
+    expect buyer.get("/ranking").json_at("items.1.covered_m3") == "0.030000000"
+
+    expect ann.put("/lots/{thin}/price", `{"price":100.01}`).status() == 204
+    expect ranked_names(buyer) == ["thick", "thin", "poor"]
+
+    expect admin().post("/orders/{order}/close", "").status() == 204
+    expect ranked_names(buyer) == ["poor", "thin", "thick"]
+    expect ann.get("/ranking").status() == 403
+  })
+}
+
+test "a ranking sees an amended order whole, and a withdrawn lot whole or not at all" {
+  set_time_limit(120s)
+  with_mill(() => {
+    ann = add_account("ann", :seller)
+    lot = offer(ann, "100", [log_json(), log_json()]).int_at("id")
+    order = add_order([line_json(1)])
+    replies = simulate(only: [], () => tasks.map_index(3, i => match i {
+      0 => admin().get("/ranking")
+      1 => admin().put("/orders/{order}", order_json([line_json(1), line_json(1)]))
+      else => ann.delete("/lots/{lot}")
+    }))
+
+    expect replies[1].status() == 204 and replies[2].status() == 204
+    for i in 0..replies[0].int_at("items.size") {
+      expect replies[0].json_at("items.{i}.covered_m3") is "0.090000000" | "0.180000000"
+    }
+  })
+}
+
 // ## Access
 
 fn set_up_seller(name: Str) -> Customer {
@@ -344,6 +399,7 @@ fn set_up_seller(name: Str) -> Customer {
     staff: [admin()],
     staff_only: [
       "/accounts/*", "PUT /species/:name", "/orders/*", "/stock", "/shortages", "/lots/:id/plan",
+      "/ranking",
     ],
   }
 }
