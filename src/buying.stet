@@ -17,10 +17,10 @@ import ./timber { Beam, Sawlog }
 pub data Saw { allowance_mm: Allowance }
 
 // Planning can take a while. So a route reads what it needs in one snapshot, gives its connection
-// back, and then computes without holding up other requests.
+// back, and then computes without holding up other requests. Only staff can call these.
 pub fn add_routes(edit router: http.Router<Text>) {
-  router.query("GET /shortages", list_shortages)
-  router.with(http.Options { slow: :finish }, group => {
+  router.with(http.Options { cpu: 60s, time_limit: 120s }, group => {
+    group.query("GET /shortages", list_shortages)
     group.read("GET /lots/:id/plan", show_plan)
     group.read("GET /ranking", show_ranking)
   })

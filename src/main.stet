@@ -38,7 +38,9 @@ fn main() {
   }
 
   saw = buying.Saw { allowance_mm: settings.int("CUT_ALLOWANCE_MM", 0, 1_000) else 10 }
-  http_config = http.Config { max_body: 262_144, staff_role: Int(Role.buyer) }
+
+  // The largest body is a lot of 500 logs, whose species' names may be written in escapes.
+  http_config = http.Config { max_body: 524_288, staff_role: Int(Role.buyer) }
 
   // Check the settings first, since a migration can't be undone.
   http_config.validate(host)

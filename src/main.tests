@@ -5,6 +5,7 @@ import tasks
 import tasks
 import server/access_test { Customer }
 import server/db { Schema }
+import server/request_search
 import server/scenarios {
   Reply, TestClient, anonymous, as_user, becomes_true, day, kill, start, wait,
 }
@@ -408,4 +409,9 @@ fn set_up_seller(name: Str) -> Customer {
 test "each route keeps sellers apart" {
   set_time_limit(5m)
   access_test.run(with_mill, set_up_seller, [:shared("GET /species")])
+}
+
+test "no sequence of requests gets a 500" (seed: request_search.Seed) {
+  set_time_limit(5m)
+  request_search.run(with_mill, seed, set_up_seller)
 }
