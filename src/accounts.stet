@@ -2,13 +2,15 @@
 import json { Json }
 import sql { Row }
 import server/auth
-import server/db { Tx }
+import server/db { Page, Tx }
 import server/http { Created, Staff }
+import server/owned
 import server/row
 import server/verbs { Verbs }
 import ./access { Admin, Role }
 
 pub fn add_routes(edit router: http.Router<Text>) {
+  router.read("GET /accounts", list_accounts)
   router.change("POST /accounts", add_account)
 
   // A token is never stored, so a retry can't be sent the same one. It gets a new one.
@@ -17,12 +19,19 @@ pub fn add_routes(edit router: http.Router<Text>) {
 
 type Name = Text where 1 <= it.char_count() <= 100
 
+data Account is Json, Row { id: Int, name: Text, role: Role }
+
+// This is how a buyer learns who a lot's seller is.
+fn list_accounts(staff: Staff<Text>, paging: owned.Wanted<100>) -> Page<Account> {
+  db.page<Account>(access.accounts(staff), "id", paging.page())
+}
+
 data NewAccount is Json { name: Name, role: Role }
 data Added is Json, Row { id: Int }
 
 fn add_account(admin: Admin, edit tx: Tx, new: NewAccount) -> Created<Added> {
   Created(row.required(tx.execute_one<Added>("""
-    insert into {access.accounts(admin)} (name, role) values ({new.name}, {new.role})
+    insert into {access.accounts_to_edit(admin)} (name, role) values ({new.name}, {new.role})
     returning *
     """)))
 }
@@ -30,6 +39,8 @@ fn add_account(admin: Admin, edit tx: Tx, new: NewAccount) -> Created<Added> {
 // The account's last token stops working. `must_change` fails with 404 if no row matches.
 fn replace_token(admin: Admin, edit tx: Tx, id: Int) -> http.Response {
   token = auth.new_token()
-  tx.must_change("update {access.accounts(admin)} set token_hash = {token.hash} where id = {id}")
+  tx.must_change(
+    "update {access.accounts_to_edit(admin)} set token_hash = {token.hash} where id = {id}"
+  )
   http.json_with_token(201, "token", token)
 }

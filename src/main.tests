@@ -55,6 +55,14 @@ test "only an admin hands out tokens, and a new token ends the last one" {
   })
 }
 
+test "staff can look up who a seller is, and other sellers can't" {
+  with_server(() => {
+    (ann, buyer) = (add_account("ann", :seller), add_account("bea", :buyer))
+    expect buyer.get("/accounts").json_at("items.1") == `{"id":2,"name":"ann","role":"seller"}`
+    expect ann.get("/accounts").status() == 403
+  })
+}
+
 test "an admin sets the bark of a species, and may correct it" {
   with_server(() => {
     expect admin().put("/species/oak", `{"bark_mm":15}`).status() == 204
