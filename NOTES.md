@@ -16,3 +16,17 @@ SPEC.md is a brief, so these were decided here. Each is the owner's to change.
 5. A lot gets no credit for more beams than the yard lacks.
 6. A lot never ranks below one that covers less demand for its price.
 7. A seller never sees or changes another seller's lots, and never sees the mill's orders, stock or ranking.
+
+## Other rules
+- A log narrows evenly from end to end. One whose small end is wider than its large end is refused.
+- Every beam takes one cutting allowance, on the side toward the large end, so a log that's exactly a beam's length doesn't give it.
+- A beam's width and height can be swapped. Stock, shortages and plans show the smaller as the width.
+- Spare stock of a better grade goes to the best grade that's still short.
+- Each lot is ranked as if it were the only one bought. Of equally good buys the older comes first, and lots that cover nothing come last.
+- The order in which a seller lists their logs doesn't change what the lot supplies.
+- Closing an order doesn't change the stock, and nor does removing a lot. The sales office sets the new count.
+- A closed order can't be changed or reopened. A lot's logs can't be changed, so its seller withdraws it and offers another.
+- A species has to be in `/species`, spelled just as it is there.
+- Lengths are 300 to 30,000 mm, diameters 1 to 5,000, a beam's sides 1 to 2,000, bark 0 to 200 and the allowance 0 to 1,000. A price is 0.01 to 1,000,000,000, in one currency.
+- A seller has at most 50 lots, of 1 to 500 logs each. An order has 1 to 200 lines. A line or a count has at most 1,000,000 beams.
+- A species' name has 1 to 60 characters, and any other name 1 to 100.
