@@ -376,6 +376,49 @@ test "the ranking follows prices, stock and orders" {
   })
 }
 
+// Offers North's two logs for 100, and South's short one for 60. Both logs could give the short
+// beam that's on order, but only the long log can give the long one. Returns North's id.
+fn offer_north_and_south(is_long_first: Bool = true) -> Int {
+  ann = add_account("ann", :seller)
+  (long, short) = (log_json(5_100, 320, 310), log_json(3_100, 330, 320))
+  _ = add_order([line_json(1, 200, 200, 3_000), line_json(1, 150, 150, 5_000)])
+  north = offer(ann, "100", if is_long_first { [long, short] } else { [short, long] }, "North")
+  _ = offer(ann, "60", [short], "South")
+  north.int_at("id")
+}
+
+test "a lot that fills the order ranks above one that fills half, however its logs are listed" {
+  with_mill(() => {
+    is_long_first = each(true, false)
+    north = offer_north_and_south(is_long_first)
+    ranking = admin().get("/ranking")
+    expect ranked_names(admin()) == ["North", "South"]
+    expect ranking.json_at("items.0.covered_m3") == "0.232500000"
+    expect ranking.json_at("items.0.price_per_m3") == "430.11"
+    expect ranking.json_at("items.1.covered_m3") == "0.120000000"
+    expect ranking.json_at("items.1.price_per_m3") == "500.00"
+
+    plan = admin().get("/lots/{north}/plan")
+    expect plan.json_at("covered_m3") == "0.232500000"
+    for i, end_mm in if is_long_first { [5_010, 3_010] } else { [3_010, 5_010] } {
+      expect plan.int_at("logs.{i}.cuts.size") == 1
+      expect plan.int_at("logs.{i}.cuts.0.start_mm") == 10
+      expect plan.int_at("logs.{i}.cuts.0.end_mm") == end_mm
+    }
+  })
+}
+
+test "with the short beam in stock, only the lot with the long log covers anything" {
+  with_mill(() => {
+    _ = offer_north_and_south()
+    set_stock(line_json(1, 200, 200, 3_000))
+    ranking = admin().get("/ranking")
+    expect ranked_names(admin()) == ["North", "South"]
+    expect ranking.json_at("items.0.covered_m3") == "0.112500000"
+    expect ranking.json_at("items.1.covered_m3") == "0.000000000"
+  })
+}
+
 test "a ranking sees an amended order whole, and a withdrawn lot whole or not at all" {
   set_time_limit(120s)
   with_mill(() => {

@@ -30,6 +30,37 @@ test "a thick log is kept for the beam that only it can give" {
   expect for_lot([oak_log(3_100, 300, 300), oak_log(3_100, 220, 220)], needs, 10).supplied == [1, 1]
 }
 
+test "a long log is kept for the long beam, even if it's of the poorer grade" {
+  needs = [
+    Batch { beam: oak_beam(200, 200, 3_000, :c), quantity: 1 },
+    Batch { beam: oak_beam(150, 150, 5_000, :c), quantity: 1 },
+  ]
+  logs = [oak_log(5_100, 320, 310, 10, :c), oak_log(3_100, 330, 320, 10, :a)]
+  expect for_lot(logs, needs, 10).volume == 232_500_000
+}
+
+test "three logs give three beams, though two of them could each give a larger one" {
+  needs = [
+    Batch { beam: oak_beam(200, 200, 3_000), quantity: 1 },
+    Batch { beam: oak_beam(200, 200, 5_000), quantity: 1 },
+    Batch { beam: oak_beam(150, 150, 6_000), quantity: 1 },
+  ]
+  logs = [oak_log(6_100, 310, 310, 10), oak_log(5_100, 320, 320, 10), oak_log(3_100, 330, 330, 10)]
+  plan = for_lot(logs, needs, 10)
+  expect plan.supplied == [1, 1, 1] and plan.volume == 455_000_000
+}
+
+test "in a full lot too, the long logs are kept for the long beams" {
+  needs = [
+    Batch { beam: oak_beam(200, 200, 3_000), quantity: 250 },
+    Batch { beam: oak_beam(150, 150, 5_000), quantity: 250 },
+  ]
+  logs =
+    List.filled(250, oak_log(5_100, 320, 310, 10)) + List.filled(250, oak_log(3_100, 330, 320, 10))
+  plan = for_lot(logs, needs, 10)
+  expect plan.supplied == [250, 250] and plan.volume == 58_125_000_000
+}
+
 test "no log has room left for a beam that's still needed, and the order of listing doesn't matter" (
   seed: u64,
 ) {
