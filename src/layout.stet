@@ -20,6 +20,17 @@ pub spec fn can_be_sawn(cuts: [Cut], log: Sawlog, needs: [Batch], allowance: Int
   }
 }
 
+// The same, but with any amount of waste between the beams, as a sawyer might leave.
+pub spec fn fits_somehow(cuts: [Cut], log: Sawlog, needs: [Batch], allowance: Int) -> Bool {
+  every i, cut in cuts {
+    cut.need < needs.size
+      and log.suits(needs[cut.need].beam)
+      and cut.start_mm >= allowance + (if i == 0 { 0 } else { cuts[i - 1].end_mm })
+      and cut.end_mm - cut.start_mm == needs[cut.need].beam.length_mm
+      and timber.is_inside(log, needs[cut.need].beam, cut.end_mm)
+  }
+}
+
 // Lays the chosen needs end to end, from the large end. Whoever chose them has to see that they
 // fit.
 pub fn lay_out(chosen: [Size], log: Sawlog, needs: [Batch], allowance: Allowance) -> List<Cut> {

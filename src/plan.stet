@@ -18,6 +18,11 @@ pub fn for_lot(logs: [Sawlog], needs: [Batch], allowance: Allowance) -> Plan {
   claim every need, count in result.supplied { count == cuts_for(result.cuts, need) }
   claim every need, count in result.supplied { count <= needs[need].quantity }
   claim result.volume == volume_of(result.supplied, needs)
+  claim if lacking_of_species(logs, needs) <= 12 {
+    every rival: List<List<Cut>> {
+      if is_way_to_saw(rival, logs, needs, allowance) { volume_cut(rival, needs) <= result.volume }
+    }
+  }
 
   order = search.thickest_first(needs)
   var cuts = List.filled(logs.size, List<Cut>()), left = needs.map(need => need.quantity)
@@ -29,6 +34,25 @@ pub fn for_lot(logs: [Sawlog], needs: [Batch], allowance: Allowance) -> Plan {
 
   supplied = tally(cuts, needs)
   Plan { cuts, supplied, volume: total_volume(supplied, needs) }
+}
+
+spec fn lacking_of_species(logs: [Sawlog], needs: [Batch]) -> Int {
+  needs.sum(need => if logs.any(log => log.species == need.beam.species) {
+    need.quantity
+  } else {
+    0
+  })
+}
+
+// Any way to get beams that the yard lacks out of these logs.
+spec fn is_way_to_saw(cuts: [List<Cut>], logs: [Sawlog], needs: [Batch], allowance: Int) -> Bool {
+  cuts.size == logs.size
+    and (every i, log in logs { layout.fits_somehow(cuts[i], log, needs, allowance) })
+    and (every need, batch in needs { cuts_for(cuts, need) <= batch.quantity })
+}
+
+spec fn volume_cut(cuts: [List<Cut>], needs: [Batch]) -> Int {
+  range_list(0, needs.size).sum(need => cuts_for(cuts, need) * needs[need].beam.volume())
 }
 
 // Poor logs go first, to take the beams that any log could give, and leave the good logs free for

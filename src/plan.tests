@@ -1,6 +1,6 @@
 import random
 import ./samples { oak_beam, oak_log }
-import ./timber { Beam }
+import ./timber { Beam, Grade }
 
 test "a lot is credited with what's needed, however much more it could give" {
   needs = [Batch { beam: oak_beam(100, 100, 2_000), quantity: 3 }]
@@ -59,6 +59,117 @@ test "in a full lot too, the long logs are kept for the long beams" {
     List.filled(250, oak_log(5_100, 320, 310, 10)) + List.filled(250, oak_log(3_100, 330, 320, 10))
   plan = for_lot(logs, needs, 10)
   expect plan.supplied == [250, 250] and plan.volume == 58_125_000_000
+}
+
+// The model tries every sequence of beams in every log, with the geometry done in floats.
+fn most_volume(logs: [Sawlog], needs: [Batch], allowance: Int) -> Int {
+  var outcomes = Set.of([needs.map(need => Int(need.quantity))])
+  for log in logs {
+    var next = Set<List<Int>>()
+    for left in outcomes {
+      try_every_sequence(log, needs, allowance, 0, left, edit next)
+    }
+
+    outcomes = next
+  }
+
+  var most = 0
+  for left in outcomes {
+    var volume = 0
+    for i, need in needs {
+      volume += (need.quantity - left[i]) * need.beam.width_mm * need.beam.height_mm
+        * need.beam.length_mm
+    }
+
+    most = max(most, volume)
+  }
+
+  most
+}
+
+// Adds to `outcomes` what could be left to supply after the rest of this log is sawn.
+fn try_every_sequence(
+  log: Sawlog,
+  needs: [Batch],
+  allowance: Int,
+  from_mm: Int,
+  left: [Int],
+  edit outcomes: Set<List<Int>>,
+) {
+  outcomes.add(copy left)
+  for i, need in needs {
+    beam = need.beam
+    to_mm = from_mm + allowance + beam.length_mm
+    if left[i] == 0 or to_mm > log.length_mm { continue }
+    if beam.species != log.species or Int(beam.grade) < Int(log.grade) { continue }
+
+    taper = F64((log.large_end_mm - log.small_end_mm) * to_mm) / F64(log.length_mm)
+    diagonal = F64(beam.width_mm * beam.width_mm + beam.height_mm * beam.height_mm).sqrt()
+    if diagonal > F64(log.large_end_mm - 2 * log.bark_mm) - taper { continue }
+
+    var fewer = copy left
+    fewer[i] -= 1
+    try_every_sequence(log, needs, allowance, to_mm, fewer, edit outcomes)
+  }
+}
+
+// Up to 6 logs, and 12 lacking beams of their species.
+fn small_lot(edit rng: random.Rng) -> (List<Sawlog>, List<Batch>) {
+  var logs = List.filled_by(1 + rng.below(6), _ => samples.any_log(edit rng))
+  var needs = samples.any_needs(edit rng, 4 + rng.below(9))
+  for edit need in needs { need.quantity = 1 }
+  for _ in needs.size..12 { needs[rng.below(needs.size)].quantity += 1 }
+
+  // The lot may have a second species, and the yard lacks plenty of one that it doesn't have.
+  if rng.chance(0.3) {
+    logs[0].species = "ash"
+    needs[0].beam.species = "ash"
+  }
+
+  needs.insert(2, Batch { beam: Beam { ..needs[1].beam, species: "fir" }, quantity: 50 })
+  (logs, needs)
+}
+
+test "no way of sawing a small lot covers more than its plan, however its logs are listed" (
+  seed: u64,
+) {
+  set_time_limit(120s)
+  var rng = random.new(seed)
+  for _ in 0..10 {
+    (logs, needs) = small_lot(edit rng)
+    allowance = rng.below(30)
+    plan = for_lot(logs, needs, allowance)
+    expect plan.volume == most_volume(logs, needs, allowance)
+    expect for_lot(rng.sample(logs, logs.size), needs, allowance).supplied == plan.supplied
+  }
+}
+
+// Each log is made to give one or two beams with little to spare, and just those are ordered.
+fn lot_that_fills_its_order(edit rng: random.Rng, size: Size) -> (List<Sawlog>, List<Batch>) {
+  var needs = samples.any_needs(edit rng, 10), logs = List<Sawlog>()
+  for edit need in needs { need.quantity = 0 }
+  for _ in 0..size {
+    var length_mm = rng.below(200), diameter = 0, grade = Grade.d
+    for _ in 0..=rng.below(2) {
+      edit need = needs[rng.below(needs.size)]
+      need.quantity += 1
+      length_mm += 10 + need.beam.length_mm
+      diameter = max(diameter, need.beam.diagonal_squared().isqrt() + 1)
+      if need.beam.grade.meets(grade) { grade = need.beam.grade }
+    }
+
+    logs.push(oak_log(length_mm, diameter + rng.below(20), diameter, grade: grade))
+  }
+
+  (logs, needs)
+}
+
+test "a larger lot that could fill the order is credited with at least 99% of it" (seed: u64) {
+  set_time_limit(120s)
+  var rng = random.new(seed)
+  (logs, needs) = lot_that_fills_its_order(edit rng, 13 + rng.below(20))
+  ordered = needs.sum(need => need.quantity * need.beam.volume())
+  expect for_lot(logs, needs, 10).volume * 100 >= ordered * 99
 }
 
 test "no log has room left for a beam that's still needed, and the order of listing doesn't matter" (
