@@ -1,6 +1,6 @@
 // Where beams lie along one log. Nothing becomes a cut without passing through here.
 import ./demand { Batch }
-import ./timber { Sawlog }
+import ./timber { Beam, Sawlog }
 
 // The length that's lost to each cross-cut and its trimming.
 pub type Allowance = Int where 0 <= it <= 1_000
@@ -29,6 +29,11 @@ pub spec fn fits_somehow(cuts: [Cut], log: Sawlog, needs: [Batch], allowance: In
       and cut.end_mm - cut.start_mm == needs[cut.need].beam.length_mm
       and timber.is_inside(log, needs[cut.need].beam, cut.end_mm)
   }
+}
+
+// Whether the log could give this beam, if it gave no other.
+pub fn could_give(log: Sawlog, beam: Beam, allowance: Allowance) -> Bool {
+  log.holds(beam, allowance + beam.length_mm) and log.suits(beam)
 }
 
 // Lays the chosen needs end to end, from the large end. Whoever chose them has to see that they

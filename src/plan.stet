@@ -1,5 +1,6 @@
 // How a whole lot would be sawn to supply what the yard lacks.
 import ./demand { Batch }
+import ./exact
 import ./layout { Allowance, Cut }
 import ./search
 import ./timber { Sawlog }
@@ -10,8 +11,7 @@ pub data Plan {
   volume: Size,           // in cubic millimeters
 }
 
-// Each log in turn gives the most that it can of what's still needed. That can always be sawn, but
-// another way of sharing the needs among the logs might cover more.
+// Where the yard lacks only a few beams that the lot could give, the plan is the best there is.
 pub fn for_lot(logs: [Sawlog], needs: [Batch], allowance: Allowance) -> Plan {
   claim result.cuts.size == logs.size and result.supplied.size == needs.size
   claim every i, log in logs { layout.can_be_sawn(result.cuts[i], log, needs, allowance) }
@@ -24,14 +24,8 @@ pub fn for_lot(logs: [Sawlog], needs: [Batch], allowance: Allowance) -> Plan {
     }
   }
 
-  order = search.thickest_first(needs)
-  var cuts = List.filled(logs.size, List<Cut>()), left = needs.map(need => need.quantity)
-  for i in poorest_first(logs) {
-    chosen = search.choose(logs[i], needs, order, left, allowance)
-    cuts[i] = layout.lay_out(chosen, logs[i], needs, allowance)
-    for need in chosen { left[need] -= 1 }
-  }
-
+  chosen = exact.share(logs, needs, allowance) else log_by_log(logs, needs, allowance)
+  cuts = List.filled_by(logs.size, i => layout.lay_out(chosen[i], logs[i], needs, allowance))
   supplied = tally(cuts, needs)
   Plan { cuts, supplied, volume: total_volume(supplied, needs) }
 }
@@ -53,6 +47,18 @@ spec fn is_way_to_saw(cuts: [List<Cut>], logs: [Sawlog], needs: [Batch], allowan
 
 spec fn volume_cut(cuts: [List<Cut>], needs: [Batch]) -> Int {
   range_list(0, needs.size).sum(need => cuts_for(cuts, need) * needs[need].beam.volume())
+}
+
+// Each log in turn gives the most that it can of what's still needed.
+fn log_by_log(logs: [Sawlog], needs: [Batch], allowance: Allowance) -> List<List<Size>> {
+  order = search.thickest_first(needs)
+  var chosen = List.filled(logs.size, List<Size>()), left = needs.map(need => need.quantity)
+  for i in poorest_first(logs) {
+    chosen[i] = search.choose(logs[i], needs, order, left, allowance)
+    for need in chosen[i] { left[need] -= 1 }
+  }
+
+  chosen
 }
 
 // Poor logs go first, to take the beams that any log could give, and leave the good logs free for

@@ -30,7 +30,7 @@ pub fn choose(
   var search = Search {}
   for need in order {
     beam = needs[need].beam
-    if not (log.holds(beam, allowance + beam.length_mm) and log.suits(beam)) { continue }
+    if not layout.could_give(log, beam, allowance) { continue }
 
     for _ in 0..left[need] {
       if not search.offer(log, need, beam, allowance) { break }
