@@ -1,8 +1,9 @@
-// Chooses the beams that get the most volume out of one log.
+// Chooses the beams that get the most out of one log. A beam is worth its volume, unless the caller
+// says otherwise.
 //
 // Thick beams have to lie nearer the large end, so any set of beams that fits at all fits in order
 // of their diagonals. That makes this a knapsack. It offers the beams in that order to a list of
-// partly sawn logs, and forgets any of those that uses more length than another for no more volume.
+// partly sawn logs, and forgets any of those that uses more length than another for no more worth.
 import ./demand { Batch }
 import ./layout { Allowance }
 import ./timber { Beam, Sawlog }
@@ -33,62 +34,133 @@ pub fn choose(
     if not layout.could_give(log, beam, allowance) { continue }
 
     for _ in 0..left[need] {
-      if not search.offer(log, need, beam, allowance) { break }
-      while search.partials.size > limit { search.coarsen() }
+      if not search.offer(log, need, beam, F64(beam.volume()), allowance, limit) { break }
     }
   }
 
   search.best()
 }
 
+// A lot's logs are each searched many times over by worth, so that search keeps fewer partials.
+const most_partials_by_worth = 64
+
+// The same, where `worth(need, n)` is what one more beam adds when the log has `n` of that need
+// already. It mustn't rise with `n`. The log has to suit each need in `order`.
+pub fn Search.choose_by_worth(
+  edit self,
+  log: Sawlog,
+  needs: [Batch],
+  order: [Size],
+  allowance: Allowance,
+  worth: fn(Size, Size) -> F64,
+) -> List<Size> {
+  @restart()
+  @effort += 1 + 2 * order.size
+
+  // The most that a millimeter of log can earn, from each need on.
+  @rates.grow_to(order.size, 0.0)
+  var rate = 0.0
+  for at, need in reverse order {
+    rate = max(rate, worth(need, 0) / F64(allowance + needs[need].beam.length_mm))
+    @rates[at] = rate
+  }
+
+  for at, need in order {
+    var count = 0, more = worth(need, 0)
+    if more > 0.0 { @drop_hopeless(log, @rates[at]) }
+    while more > 0.0
+        and @offer(log, need, needs[need].beam, more, allowance, most_partials_by_worth) {
+      count += 1
+      more = worth(need, count)
+    }
+  }
+
+  @best()
+}
+
 // A partly sawn log. `step` is its last beam. While `is_new`, it has one more beam after that.
-type Partial { used_mm: Size, volume: Int, step: Size?, is_new: Bool = false }
+type Partial { used_mm: Size, worth: F64, step: Size?, is_new: Bool = false }
+
+const unsawn = Partial { used_mm: 0, worth: 0.0, step: none }
 
 type Step { need: Size, previous: Size? }
 
-// Along `partials`, both the length used and the volume rise. There's at most one in each band of
+// Along `partials`, both the length used and the worth rise. There's at most one in each band of
 // lengths, and a band is `1 << band_bits` millimeters.
-type Search {
-  partials: List<Partial> = [Partial { used_mm: 0, volume: 0, step: none }],
+pub type Search {
+  partials: List<Partial> = [unsawn],
   steps: List<Step> = [],
   band_bits: Size = 0,
+
+  // These two are only kept to save allocating them again.
+  merged: List<Partial> = [],
+  rates: List<F64> = [],
+
+  // Counts the work of all its searches, since a clock would give another plan each time.
+  pub readonly effort: Size = 0,
+}
+
+pub fn Search.new() -> Search { Search {} }
+
+fn Search.restart(edit self) {
+  @partials.clear()
+  @partials.push(unsawn)
+  @steps.clear()
+  @band_bits = 0
+}
+
+// Forgets the partials that couldn't catch up with the best, even by earning `rate` to the log's
+// end.
+fn Search.drop_hopeless(edit self, log: Sawlog, rate: F64) {
+  best = @partials[@partials.size - 1].worth
+  @partials.retain(partial => partial.worth + rate * F64(log.length_mm - partial.used_mm) >= best)
 }
 
 // Tries one more of this beam on the end of each partial. Returns whether that was any use.
-fn Search.offer(edit self, log: Sawlog, need: Size, beam: Beam, allowance: Allowance) -> Bool {
-  var merged = List<Partial>(), next = 0
-  merged.reserve(2 * @partials.size)
+fn Search.offer(
+  edit self,
+  log: Sawlog,
+  need: Size,
+  beam: Beam,
+  worth: F64,
+  allowance: Allowance,
+  limit: Size,
+) -> Bool {
+  @effort += @partials.size
+  @merged.clear()
+  var next = 0
   for partial in @partials {
     used_mm = partial.used_mm + allowance + beam.length_mm
     if not log.holds(beam, used_mm) { break }
 
     while next < @partials.size and @partials[next].used_mm <= used_mm {
-      keep_if_better(edit merged, @partials[next], @band_bits)
+      keep_if_better(edit @merged, @partials[next], @band_bits)
       next += 1
     }
 
-    longer = Partial { ..partial, used_mm, volume: partial.volume + beam.volume(), is_new: true }
-    keep_if_better(edit merged, longer, @band_bits)
+    longer = Partial { ..partial, used_mm, worth: partial.worth + worth, is_new: true }
+    keep_if_better(edit @merged, longer, @band_bits)
   }
 
-  for partial in @partials[next..] { keep_if_better(edit merged, partial, @band_bits) }
+  for partial in @partials[next..] { keep_if_better(edit @merged, partial, @band_bits) }
 
   steps_before = @steps.size
-  for edit partial in merged {
+  for edit partial in @merged {
     if not partial.is_new { continue }
     @steps.push(Step { need, previous: partial.step })
     partial.step = @steps.size - 1
     partial.is_new = false
   }
 
-  @partials = merged
+  swap(edit @partials, edit @merged)
+  while @partials.size > limit { @coarsen() }
   @steps.size > steps_before
 }
 
 // `partial` uses at least as much length as any in the list.
 fn keep_if_better(edit partials: List<Partial>, partial: Partial, band_bits: Size) {
   if partials.last() is some(last) {
-    if partial.volume <= last.volume { return }
+    if partial.worth <= last.worth { return }
     if (partial.used_mm >> band_bits) == (last.used_mm >> band_bits) { _ = partials.pop() }
   }
 

@@ -74,6 +74,35 @@ test "the choice is as good as trying every sequence of beams" (seed: u64) {
   }
 }
 
+test "a search by worth gives up a larger beam for those that are worth more" {
+  needs = [
+    Batch { beam: oak_beam(200, 200, 3_000), quantity: 1 },
+    Batch { beam: oak_beam(100, 100, 1_000), quantity: 9 },
+  ]
+  worths = [[5.0, 0.0, 0.0, 0.0], [3.0, 2.0, 1.0, 0.0]]
+  var search = Search()
+  (short, long) = (oak_log(3_030, 300, 300), oak_log(4_040, 300, 300))
+  expect search.choose_by_worth(short, needs, [0, 1], 10, (need, n) => worths[need][n]) == [1, 1, 1]
+  expect search.choose_by_worth(long, needs, [0, 1], 10, (need, n) => worths[need][n]) == [0, 1]
+}
+
+test "a search by worth is as good as trying every sequence, if beams are worth their volume" (
+  seed: u64,
+) {
+  var rng = random.new(seed), search = Search()
+  for _ in 0..10 {
+    (log, allowance) = (samples.any_log(edit rng), rng.below(30))
+    var needs = samples.any_needs(edit rng, 4)
+    order = thickest_first(needs).filter(need => log.suits(needs[need].beam))
+    chosen = search.choose_by_worth(log, needs, order, allowance, (need, n) => {
+      if n < needs[need].quantity { F64(needs[need].beam.volume()) } else { 0.0 }
+    })
+
+    expect volume_of(chosen, needs) == most_volume(log, edit needs, allowance, 0)
+    expect layout.lay_out(chosen, log, needs, allowance).size == chosen.size
+  }
+}
+
 test "a search that has to coarsen still fits, and comes within 2% of the best" (seed: u64) {
   set_time_limit(120s)
   var rng = random.new(seed)
