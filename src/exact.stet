@@ -2,7 +2,8 @@
 //
 // It goes through the logs, and works out every set of the beams that those so far could give. For
 // each set it keeps only the way that uses least of the current log, since a log is never thinner
-// nearer its large end. So the time grows with the number of sets, and not with the ways to saw them.
+// nearer its large end. So the time grows with the number of sets, and not with the ways to saw
+// them.
 import ./demand { Batch }
 import ./layout { Allowance }
 import ./timber { Sawlog }

@@ -4,6 +4,7 @@ import ./exact
 import ./layout { Allowance, Cut }
 import ./search
 import ./timber { Sawlog }
+import ./tolls
 
 pub data Plan {
   cuts: List<List<Cut>>,  // for each log
@@ -12,6 +13,7 @@ pub data Plan {
 }
 
 // Where the yard lacks only a few beams that the lot could give, the plan is the best there is.
+// Otherwise it's the best that a bounded search finds.
 pub fn for_lot(logs: [Sawlog], needs: [Batch], allowance: Allowance) -> Plan {
   claim result.cuts.size == logs.size and result.supplied.size == needs.size
   claim every i, log in logs { layout.can_be_sawn(result.cuts[i], log, needs, allowance) }
@@ -24,7 +26,7 @@ pub fn for_lot(logs: [Sawlog], needs: [Batch], allowance: Allowance) -> Plan {
     }
   }
 
-  chosen = exact.share(logs, needs, allowance) else log_by_log(logs, needs, allowance)
+  chosen = exact.share(logs, needs, allowance) else share_roughly(logs, needs, allowance)
   cuts = List.filled_by(logs.size, i => layout.lay_out(chosen[i], logs[i], needs, allowance))
   supplied = tally(cuts, needs)
   Plan { cuts, supplied, volume: total_volume(supplied, needs) }
@@ -49,13 +51,25 @@ spec fn volume_cut(cuts: [List<Cut>], needs: [Batch]) -> Int {
   range_list(0, needs.size).sum(need => cuts_for(cuts, need) * needs[need].beam.volume())
 }
 
+// Starts from a plan that's made log by log, and so never covers less than that.
+fn share_roughly(logs: [Sawlog], needs: [Batch], allowance: Allowance) -> List<List<Size>> {
+  order = poorest_first(logs)
+  sorted = order.map(i => logs[i])
+  improved = tolls.improve(log_by_log(sorted, needs, allowance), sorted, needs, allowance)
+
+  var chosen = List.filled(logs.size, List<Size>())
+  for at, of_log in take improved { chosen[order[at]] = of_log }
+  chosen
+}
+
 // Each log in turn gives the most that it can of what's still needed.
 fn log_by_log(logs: [Sawlog], needs: [Batch], allowance: Allowance) -> List<List<Size>> {
   order = search.thickest_first(needs)
-  var chosen = List.filled(logs.size, List<Size>()), left = needs.map(need => need.quantity)
-  for i in poorest_first(logs) {
-    chosen[i] = search.choose(logs[i], needs, order, left, allowance)
-    for need in chosen[i] { left[need] -= 1 }
+  var chosen = List<List<Size>>(), left = needs.map(need => need.quantity)
+  for log in logs {
+    of_log = search.choose(log, needs, order, left, allowance)
+    for need in of_log { left[need] -= 1 }
+    chosen.push(of_log)
   }
 
   chosen
@@ -65,9 +79,18 @@ fn log_by_log(logs: [Sawlog], needs: [Batch], allowance: Allowance) -> List<List
 // those that only they can. The key is the whole log, so a seller's order of listing has no effect.
 fn poorest_first(logs: [Sawlog]) -> List<Size> {
   var order = List.filled_by(logs.size, i => Size(i))
-  order.sort_by(
-    i => (-Int(logs[i].grade), logs[i].small_end_mm, logs[i].length_mm, logs[i].large_end_mm)
-  )
+  order.sort_by(i => {
+    log = logs[i]
+    (
+      -Int(log.grade),
+      log.small_end_mm,
+      log.length_mm,
+      log.large_end_mm,
+      log.species[..],
+      log.bark_mm,
+    )
+  })
+
   order
 }
 

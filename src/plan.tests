@@ -13,6 +13,15 @@ test "a lot is credited with nothing if nothing is needed" {
   expect for_lot([oak_log(4_100, 300, 300)], [], 10).volume == 0
 }
 
+test "a need of no beams gets none, in a lot that has to share out many others" {
+  needs = [
+    Batch { beam: oak_beam(100, 100, 1_000), quantity: 0 },
+    Batch { beam: oak_beam(100, 100, 2_000), quantity: 1 },
+    Batch { beam: oak_beam(50, 50, 2_000), quantity: 20 },
+  ]
+  expect for_lot(List.filled(2, oak_log(4_100, 300, 300)), needs, 10).supplied == [0, 1, 3]
+}
+
 test "a good log is kept for the beam that only it can give" {
   needs = [
     Batch { beam: oak_beam(150, 150, 3_000, :c), quantity: 1 },
@@ -144,6 +153,20 @@ test "no way of sawing a small lot covers more than its plan, however its logs a
   }
 }
 
+test "of lots that are just past the limit, nearly all still get the most" {
+  set_time_limit(120s)
+  var rng = random.new(1), best_count = 0
+  for _ in 0..100 {
+    logs = List.filled_by(7, _ => samples.any_log(edit rng))
+    needs = samples.any_needs(edit rng, 5).map(need => Batch { ..need, quantity: 5 })
+    (volume, most) = (for_lot(logs, needs, 10).volume, most_volume(logs, needs, 10))
+    expect volume * 100 >= most * 99
+    best_count += Int(volume == most)
+  }
+
+  expect best_count >= 98
+}
+
 // Each log is made to give one or two beams with little to spare, and just those are ordered.
 fn lot_that_fills_its_order(edit rng: random.Rng, size: Size) -> (List<Sawlog>, List<Batch>) {
   var needs = samples.any_needs(edit rng, 10), logs = List<Sawlog>()
@@ -164,19 +187,93 @@ fn lot_that_fills_its_order(edit rng: random.Rng, size: Size) -> (List<Sawlog>, 
   (logs, needs)
 }
 
-test "a larger lot that could fill the order is credited with at least 99% of it" (seed: u64) {
+// The search isn't exact here. It fills about 99 of 100 such lots.
+test "larger lots that could fill their orders get 99.5% of them, and none gets under 97%" (
+  seed: u64,
+) {
+  set_time_limit(120s)
+  var rng = random.new(seed), percents = 0.0
+  for _ in 0..10 {
+    (logs, needs) = lot_that_fills_its_order(edit rng, 13 + rng.below(20))
+    ordered = needs.sum(need => need.quantity * need.beam.volume())
+    percent = 100.0 * F64(for_lot(logs, needs, 10).volume) / F64(ordered)
+    expect percent >= 97.0
+    percents += percent
+  }
+
+  expect percents / 10.0 >= 99.5
+}
+
+test "a log leaves a beam to one that can give a pair, though no need would have run out" {
+  needs = [
+    Batch { beam: oak_beam(150, 150, 2_000), quantity: 2 },
+    Batch { beam: oak_beam(140, 150, 2_090), quantity: 20 },
+    Batch { beam: oak_beam(150, 150, 3_500), quantity: 20 },
+  ]
+  logs = [oak_log(2_100, 300, 300), oak_log(4_020, 300, 300)]
+  expect for_lot(logs, needs, 10).supplied == [2, 1, 0]
+}
+
+// Each beam is longer than the last but smaller, and each log is just long enough for one more.
+fn supplied_by_chain(steps: Size, each_of: Size) -> List<Size> {
+  var logs = List<Sawlog>(), needs = List<Batch>()
+  for step in 0..steps {
+    (side, length_mm) = (300 - 10 * step, 3_000 + 100 * step)
+    needs.push(Batch { beam: oak_beam(side, side, length_mm), quantity: each_of })
+    logs.grow_by(each_of, oak_log(length_mm + 10, 500 - step, 500 - step))
+  }
+
+  for_lot(logs, needs, 10).supplied
+}
+
+test "each log is kept for the longest beam that it can give, all along a chain" {
+  (steps, each_of) = each((3, 100), (5, 7), (13, 1))
+  expect supplied_by_chain(steps, each_of) == List.filled(steps, each_of)
+}
+
+// Tolls spread along a chain a little in each round, so the rounds can end before they've settled.
+test "a long chain loses at most one beam in a hundred" {
+  expect supplied_by_chain(20, 5).sum() >= 99
+}
+
+// How every lot was once planned: the poorest log first, and each for the most that it can give.
+fn volume_log_by_log(logs: [Sawlog], needs: [Batch]) -> Int {
+  var left = needs.map(need => need.quantity), volume = 0
+  for log in logs.sorted_by(
+    log => (-Int(log.grade), log.small_end_mm, log.length_mm, log.large_end_mm)
+  ) {
+    for need in search.choose(log, needs, search.thickest_first(needs), left, 10) {
+      left[need] -= 1
+      volume += needs[need].beam.volume()
+    }
+  }
+
+  volume
+}
+
+test "a larger lot never gets less than log by log, and its order of listing doesn't matter" (
+  seed: u64,
+) {
   set_time_limit(120s)
   var rng = random.new(seed)
-  (logs, needs) = lot_that_fills_its_order(edit rng, 13 + rng.below(20))
-  ordered = needs.sum(need => need.quantity * need.beam.volume())
-  expect for_lot(logs, needs, 10).volume * 100 >= ordered * 99
+  var needs = samples.any_needs(edit rng, 20)
+  var logs = List.filled_by(1 + rng.below(12), _ => samples.any_log(edit rng))
+
+  // Some logs differ from another only in their species.
+  for edit need in needs[..5] { need.beam.species = "ash" }
+  logs += logs.first_items(3).map(log => Sawlog { ..log, species: "ash" })
+
+  plan = for_lot(logs, needs, 10)
+  expect plan.volume >= volume_log_by_log(logs, needs)
+  expect for_lot(logs, needs, 10) == plan
+  expect for_lot(rng.sample(logs, logs.size), needs, 10).supplied == plan.supplied
 }
 
 test "no log has room left for a beam that's still needed, and the order of listing doesn't matter" (
   seed: u64,
 ) {
   var rng = random.new(seed)
-  needs = samples.any_needs(edit rng, 6)
+  needs = samples.any_needs(edit rng, each(6, 15))
   var logs = List.filled_by(6, _ => samples.any_log(edit rng))
   plan = for_lot(logs, needs, 10)
   for i, log in logs {

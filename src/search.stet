@@ -45,37 +45,45 @@ pub fn choose(
 const most_partials_by_worth = 64
 
 // The same, where `worth(need, n)` is what one more beam adds when the log has `n` of that need
-// already. It mustn't rise with `n`. The log has to suit each need in `order`.
+// already. It mustn't rise with `n`, and the log has to suit each need in `order`. Returns none if
+// it finds nothing that's worth more than `to_beat`, which saves it much of the search.
 pub fn Search.choose_by_worth(
   edit self,
   log: Sawlog,
   needs: [Batch],
   order: [Size],
   allowance: Allowance,
+  to_beat: F64,
   worth: fn(Size, Size) -> F64,
-) -> List<Size> {
+  limit: Size = most_partials_by_worth,
+) -> List<Size>? {
   @restart()
   @effort += 1 + 2 * order.size
 
   // The most that a millimeter of log can earn, from each need on.
   @rates.grow_to(order.size, 0.0)
-  var rate = 0.0
+  var top_rate = 0.0
   for at, need in reverse order {
-    rate = max(rate, worth(need, 0) / F64(allowance + needs[need].beam.length_mm))
-    @rates[at] = rate
+    top_rate = max(top_rate, worth(need, 0) / F64(allowance + needs[need].beam.length_mm))
+    @rates[at] = top_rate
   }
 
   for at, need in order {
+    beam = needs[need].beam
     var count = 0, more = worth(need, 0)
-    if more > 0.0 { @drop_hopeless(log, @rates[at]) }
-    while more > 0.0
-        and @offer(log, need, needs[need].beam, more, allowance, most_partials_by_worth) {
+    rest_mm = log.length_mm - allowance - beam.length_mm
+    if more <= 0.0 or more + top_rate * F64(rest_mm) <= to_beat { continue }
+
+    @drop_hopeless(log, @rates[at], max(to_beat, @most_worth()))
+    if @partials.is_empty() { return none }
+
+    while more > 0.0 and @offer(log, need, beam, more, allowance, limit) {
       count += 1
       more = worth(need, count)
     }
   }
 
-  @best()
+  if @most_worth() > to_beat { @best() } else { none }
 }
 
 // A partly sawn log. `step` is its last beam. While `is_new`, it has one more beam after that.
@@ -109,11 +117,11 @@ fn Search.restart(edit self) {
   @band_bits = 0
 }
 
-// Forgets the partials that couldn't catch up with the best, even by earning `rate` to the log's
-// end.
-fn Search.drop_hopeless(edit self, log: Sawlog, rate: F64) {
-  best = @partials[@partials.size - 1].worth
-  @partials.retain(partial => partial.worth + rate * F64(log.length_mm - partial.used_mm) >= best)
+fn Search.most_worth(self) -> F64 { @partials[@partials.size - 1].worth }
+
+// Forgets the partials that couldn't reach `goal`, even by earning `rate` to the end of the log.
+fn Search.drop_hopeless(edit self, log: Sawlog, rate: F64, goal: F64) {
+  @partials.retain(partial => partial.worth + rate * F64(log.length_mm - partial.used_mm) >= goal)
 }
 
 // Tries one more of this beam on the end of each partial. Returns whether that was any use.

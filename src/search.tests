@@ -82,8 +82,9 @@ test "a search by worth gives up a larger beam for those that are worth more" {
   worths = [[5.0, 0.0, 0.0, 0.0], [3.0, 2.0, 1.0, 0.0]]
   var search = Search()
   (short, long) = (oak_log(3_030, 300, 300), oak_log(4_040, 300, 300))
-  expect search.choose_by_worth(short, needs, [0, 1], 10, (need, n) => worths[need][n]) == [1, 1, 1]
-  expect search.choose_by_worth(long, needs, [0, 1], 10, (need, n) => worths[need][n]) == [0, 1]
+  expect search.choose_by_worth(short, needs, [0, 1], 10, 5.0, (i, n) => worths[i][n]) == [1, 1, 1]
+  expect search.choose_by_worth(long, needs, [0, 1], 10, 5.0, (i, n) => worths[i][n]) == [0, 1]
+  expect search.choose_by_worth(long, needs, [0, 1], 10, 8.0, (i, n) => worths[i][n]) is none
 }
 
 test "a search by worth is as good as trying every sequence, if beams are worth their volume" (
@@ -94,11 +95,14 @@ test "a search by worth is as good as trying every sequence, if beams are worth 
     (log, allowance) = (samples.any_log(edit rng), rng.below(30))
     var needs = samples.any_needs(edit rng, 4)
     order = thickest_first(needs).filter(need => log.suits(needs[need].beam))
-    chosen = search.choose_by_worth(log, needs, order, allowance, (need, n) => {
+    most = most_volume(log, edit needs, allowance, 0)
+    to_beat = F64(most - 1 - rng.below(most + 1))
+    found = search.choose_by_worth(log, needs, order, allowance, to_beat, (need, n) => {
       if n < needs[need].quantity { F64(needs[need].beam.volume()) } else { 0.0 }
     })
 
-    expect volume_of(chosen, needs) == most_volume(log, edit needs, allowance, 0)
+    chosen = found else panic("the search missed a choice that beats {to_beat}")
+    expect volume_of(chosen, needs) == most
     expect layout.lay_out(chosen, log, needs, allowance).size == chosen.size
   }
 }
