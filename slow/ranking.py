@@ -1,0 +1,55 @@
+#!/usr/bin/env python3
+"""Times the ranking of lots whose logs compete for the beams on order. After `stet build`:
+
+    DATA=$(mktemp -d) kit/bin/with-database slow/ranking.py 2> /dev/null
+"""
+import os
+import sys
+from pathlib import Path
+
+top = Path(__file__).resolve().parent.parent
+sys.path.insert(0, str(top / "test"))
+from largest import BARK, add_seller, any_line, any_log, call, check_plan, key, offer, timed_get
+from largest import with_server
+
+os.environ.setdefault("PROGRAM", str(top / "tmp" / "main"))
+os.environ.setdefault("URL", f"http://127.0.0.1:{os.environ.get('PORT', 8080)}")
+
+
+def offer_all(lots):
+    seller = add_seller()
+    return [offer(seller, logs) for logs in lots]
+
+
+def time_ranking(log_count, lot_size, kinds, most_of_each):
+    print(f"{log_count} logs in lots of {lot_size}, against {kinds} kinds of beam")
+    lines = [any_line("oak") for _ in range(kinds)]
+    lines = [{**line, "quantity": 1 + line["quantity"] % most_of_each} for line in lines]
+    order = call("POST", "/orders", {"customer": "Barn Builders", "lines": lines})["id"]
+
+    lots = [[any_log("oak") for _ in range(lot_size)] for _ in range(log_count // lot_size)]
+    lots = [lot for at in range(0, len(lots), 50) for lot in offer_all(lots[at:at + 50])]
+
+    covered = {place["lot"]["id"]: place["covered_m3"] for place in timed_get("/ranking")["items"]}
+    lacking = {key(each["beam"]): each["quantity"] for each in call("GET", "/shortages")["items"]}
+    assert len(covered) == len(lots)
+    for lot_id, logs in [lot for lot in lots if covered[lot[0]] > 0][:20]:
+        plan = call("GET", f"/lots/{lot_id}/plan")
+        check_plan(plan, logs, lacking)
+        assert plan["covered_m3"] == covered[lot_id]
+
+    call("POST", f"/orders/{order}/close")
+    for lot_id, _ in lots:
+        call("DELETE", f"/lots/{lot_id}")
+
+
+def run():
+    call("PUT", "/species/oak", {"bark_mm": BARK})
+    time_ranking(25_000, 500, 200, 20)
+    time_ranking(25_000, 25, 200, 5)
+    time_ranking(25_000, 6, 200, 2)
+    time_ranking(25_000, 6, 12, 1)
+    time_ranking(500_000, 500, 200, 20)
+
+
+with_server(run)
