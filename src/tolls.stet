@@ -13,7 +13,7 @@ import ./timber { Sawlog }
 // These bound the time. A second run starts from the first one's best, if there's effort left for
 // it. They don't depend on the other lots, so a lot gets the same plan by itself as in the ranking.
 const most_rounds = 150
-const effort_per_log = 12_000
+const effort_per_log = 6_000
 
 // The rest were chosen by trial, and slow/nearness.stet measures how well they do. A need that has
 // run out starts with this share of its volume as its toll.
