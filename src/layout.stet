@@ -31,6 +31,26 @@ pub spec fn fits_somehow(cuts: [Cut], log: Sawlog, needs: [Batch], allowance: In
   }
 }
 
+pub spec fn cuts_for(cuts: [List<Cut>], need: Int) -> Int {
+  cuts.sum(of_log => of_log.count(cut => cut.need == need))
+}
+
+// Any way to get beams that the yard lacks out of these logs.
+pub spec fn is_way_to_saw(
+  cuts: [List<Cut>],
+  logs: [Sawlog],
+  needs: [Batch],
+  allowance: Int,
+) -> Bool {
+  cuts.size == logs.size
+    and (every i, log in logs { fits_somehow(cuts[i], log, needs, allowance) })
+    and (every need, batch in needs { cuts_for(cuts, need) <= batch.quantity })
+}
+
+pub spec fn volume_cut(cuts: [List<Cut>], needs: [Batch]) -> Int {
+  range_list(0, needs.size).sum(need => cuts_for(cuts, need) * needs[need].beam.volume())
+}
+
 // Whether the log could give this beam, if it gave no other.
 pub fn could_give(log: Sawlog, beam: Beam, allowance: Allowance) -> Bool {
   log.holds(beam, allowance + beam.length_mm) and log.suits(beam)

@@ -1,7 +1,7 @@
 // How a whole lot would be sawn to supply what the yard lacks.
 import ./demand { Batch }
 import ./exact
-import ./layout { Allowance, Cut }
+import ./layout { Allowance, Cut, cuts_for, is_way_to_saw, volume_cut }
 import ./search
 import ./timber { Sawlog }
 import ./tolls
@@ -20,7 +20,7 @@ pub fn for_lot(logs: [Sawlog], needs: [Batch], allowance: Allowance) -> Plan {
   claim every need, count in result.supplied { count == cuts_for(result.cuts, need) }
   claim every need, count in result.supplied { count <= needs[need].quantity }
   claim result.volume == volume_of(result.supplied, needs)
-  claim if lacking_of_species(logs, needs) <= 12 {
+  claim if exact.lacking_of_species(logs, needs) <= 12 {
     every rival: List<List<Cut>> {
       if is_way_to_saw(rival, logs, needs, allowance) { volume_cut(rival, needs) <= result.volume }
     }
@@ -28,27 +28,10 @@ pub fn for_lot(logs: [Sawlog], needs: [Batch], allowance: Allowance) -> Plan {
 
   chosen = exact.share(logs, needs, allowance) else share_roughly(logs, needs, allowance)
   cuts = List.filled_by(logs.size, i => layout.lay_out(chosen[i], logs[i], needs, allowance))
+  proof exact.cuts_are_as_chosen(cuts, chosen, needs)
   supplied = tally(cuts, needs)
+  prove volume_of(supplied, needs) == volume_cut(cuts, needs)
   Plan { cuts, supplied, volume: total_volume(supplied, needs) }
-}
-
-spec fn lacking_of_species(logs: [Sawlog], needs: [Batch]) -> Int {
-  needs.sum(need => if logs.any(log => log.species == need.beam.species) {
-    need.quantity
-  } else {
-    0
-  })
-}
-
-// Any way to get beams that the yard lacks out of these logs.
-spec fn is_way_to_saw(cuts: [List<Cut>], logs: [Sawlog], needs: [Batch], allowance: Int) -> Bool {
-  cuts.size == logs.size
-    and (every i, log in logs { layout.fits_somehow(cuts[i], log, needs, allowance) })
-    and (every need, batch in needs { cuts_for(cuts, need) <= batch.quantity })
-}
-
-spec fn volume_cut(cuts: [List<Cut>], needs: [Batch]) -> Int {
-  range_list(0, needs.size).sum(need => cuts_for(cuts, need) * needs[need].beam.volume())
 }
 
 // Starts from a plan that's made log by log, and so never covers less than that.
@@ -92,10 +75,6 @@ fn poorest_first(logs: [Sawlog]) -> List<Size> {
   })
 
   order
-}
-
-pub spec fn cuts_for(cuts: [List<Cut>], need: Int) -> Int {
-  cuts.sum(of_log => of_log.count(cut => cut.need == need))
 }
 
 // Counts the cuts afresh, so that what a lot is credited with doesn't rest on the search.
