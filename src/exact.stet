@@ -32,44 +32,21 @@ pub fn share(logs: [Sawlog], needs: [Batch], allowance: Allowance) -> List<List<
   var ways = List.filled(1 << beams.size, Way { used_mm: unreached, log: 0, beam: 0 })
   ways[0].used_mm = 0
   for i, log in logs {
-    invariant can_be_read_back(ways, beams)
     invariant every rival: List<List<Cut>> {
       if is_way_to_saw(rival, logs, needs, allowance) {
         is_reached(ways, set_of(rival[..i], beams))
       }
     }
 
-    spec before = ways
     start_log(edit ways, beams)
     saw(edit ways, log, i, beams, needs, allowance)
-    prove every rival: List<List<Cut>> {
-      if is_way_to_saw(rival, logs, needs, allowance) {
-        is_reached(ways, set_of(rival[..i + 1], beams))
-      }
-    } by {
-      rival_has_room(rival, logs, beams, needs, allowance)
-      log_is_followed(ways, set_of(rival[..i], beams), rival[i], log, beams, needs, allowance)
-      prove rival[..i + 1][..i] == rival[..i]
-    }
+    proof rivals_are_followed(ways, i, logs, beams, needs, allowance)
   }
 
   largest = largest_set(ways, beams, needs)
-  chosen = read_back(largest, ways, beams, logs.size)
   proof volume_by_need(largest, beams, needs)
-  prove volume_chosen(chosen, needs) == volume_in(largest, beams, needs)
-  prove every rival: List<List<Cut>> {
-    if is_way_to_saw(rival, logs, needs, allowance) {
-      volume_cut(rival, needs) <= volume_chosen(chosen, needs)
-    }
-  } by {
-    rival_has_room(rival, logs, beams, needs, allowance)
-    set_has_the_cuts(rival, beams)
-    volume_by_need(set_of(rival, beams), beams, needs)
-    prove rival[..logs.size] == rival
-    prove volume_cut(rival, needs) == volume_in(set_of(rival, beams), beams, needs)
-  }
-
-  chosen
+  proof rivals_are_sets(logs, beams, needs, allowance)
+  read_back(largest, ways, beams, logs.size)
 }
 
 pub spec fn lacking_of_species(logs: [Sawlog], needs: [Batch]) -> Int {
@@ -89,16 +66,14 @@ pub spec fn volume_chosen(chosen: [List<Size>], needs: [Batch]) -> Int {
 }
 
 pub proof fn cuts_are_as_chosen(cuts: [List<Cut>], chosen: [List<Size>], needs: [Batch]) {
-  require cuts.size <= chosen.size
+  require cuts.size == chosen.size
   require every i, of_log in cuts {
     of_log.size == chosen[i].size and every at, cut in of_log { cut.need == chosen[i][at] }
   }
 
-  claim if cuts.size == chosen.size { volume_cut(cuts, needs) == volume_chosen(chosen, needs) }
+  claim volume_cut(cuts, needs) == volume_chosen(chosen, needs)
 
-  if cuts.size == chosen.size {
-    prove every need in 0..needs.size { cuts_for(cuts, need) == times_chosen(chosen, need) }
-  }
+  prove every need in 0..needs.size { cuts_for(cuts, need) == times_chosen(chosen, need) }
 }
 
 // Leaves out the beams that none of the logs could give.
@@ -131,11 +106,12 @@ type Way { used_mm: Size, log: Size, beam: Size }
 // This is longer than any log.
 const unreached = 30_001
 
+// Whatever the logs so far could give leaves all of the next one free.
 fn start_log(edit ways: List<Way>, beams: Beams) {
   proved require can_be_read_back(ways, beams)
   claim can_be_read_back(ways, beams)
   claim every set: Int {
-    if is_reached(old ways, set) { is_reached(ways, set) and ways[set].used_mm == 0 }
+    if is_reached(old ways, set) { is_reached_earlier(ways, set) }
   }
 
   for edit way in ways {
@@ -164,6 +140,8 @@ fn saw(
   for set in 0..ways.size {
     invariant can_be_read_back(ways, beams)
     invariant every each, way in ways { way.used_mm <= (old ways)[each].used_mm }
+
+    // Only larger sets change from here on, so what was tried stays tried.
     invariant every done in 0..set {
       every beam in 0..beams.size { was_tried(ways, done, beam, log, beams, needs, allowance) }
     }

@@ -30,7 +30,6 @@ pub fn for_lot(logs: [Sawlog], needs: [Batch], allowance: Allowance) -> Plan {
   cuts = List.filled_by(logs.size, i => layout.lay_out(chosen[i], logs[i], needs, allowance))
   proof exact.cuts_are_as_chosen(cuts, chosen, needs)
   supplied = tally(cuts, needs)
-  prove volume_of(supplied, needs) == volume_cut(cuts, needs)
   Plan { cuts, supplied, volume: total_volume(supplied, needs) }
 }
 

@@ -14,8 +14,7 @@ spec fn has_all_beams(beams: [Size], logs: [Sawlog], needs: [Batch], allowance: 
   }
 }
 
-// Sets
-
+// This and the next are `has` and `with_beam`, for any numbers at all.
 spec fn holds_beam(set: Int, beam: Int) -> Bool {
   opaque
   0 <= set < 4_096 and 0 <= beam < 12 and ((set >> beam) & 1) == 1
@@ -94,10 +93,13 @@ proof fn volume_by_need(set: Int, beams: [Size], needs: [Batch]) {
   }
 }
 
-// The table
-
 spec fn is_reached(ways: [Way], set: Int) -> Bool {
   0 <= set < ways.size and ways[set].used_mm < unreached
+}
+
+// The logs before the current one could give the set.
+spec fn is_reached_earlier(ways: [Way], set: Int) -> Bool {
+  is_reached(ways, set) and ways[set].used_mm == 0
 }
 
 // Each set that's reached names one of its beams, and the rest of it is reached too.
@@ -139,8 +141,6 @@ spec fn was_tried(
   }
 }
 
-// A rival
-
 // A single beam of this need, and if possible one that's not in the set.
 spec fn next_beam(set: Int, beams: [Size], need: Int) -> Int {
   claim if listed(beams, need) > 0 { 0 <= result < beams.size and beams[result] == need }
@@ -161,6 +161,7 @@ spec fn plus_cuts(set: Int, cuts: [Cut], beams: [Size]) -> Int {
   plus_beam(before, next_beam(before, beams, last.need))
 }
 
+// The single beams that a rival's cuts stand for.
 spec fn set_of(rival: [List<Cut>], beams: [Size]) -> Int {
   if rival.size == 0 { return 0 }
   plus_cuts(set_of(rival[..rival.size - 1], beams), rival[rival.size - 1], beams)
@@ -190,18 +191,10 @@ proof fn rival_has_room(
   } by {
     beam = needs[cut.need].beam
     timber.fits_all_along(logs[i], beam, cut.end_mm, allowance + beam.length_mm)
-    prove layout.could_give(logs[i], beam, allowance)
-    prove cuts.count(each => each.need == cut.need) > 0
-  }
-
-  prove every need: Int { cuts_for(rival, need) <= listed(beams, need) } by {
-    if rival.all(cuts => cuts.all(cut => cut.need != need)) {
-      prove every cuts in rival { cuts.count(cut => cut.need == need) == 0 }
-      prove cuts_for(rival, need) == 0
-    }
   }
 }
 
+// The table keeps up with a rival along one log, since a beam also fits nearer the large end.
 proof fn log_is_followed(
   ways: [Way],
   set: Int,
@@ -211,7 +204,7 @@ proof fn log_is_followed(
   needs: [Batch],
   allowance: Allowance,
 ) {
-  require is_reached(ways, set), ways[set].used_mm == 0
+  require is_reached_earlier(ways, set)
   require layout.fits_somehow(cuts, log, needs, allowance)
   require every cut in cuts { listed(beams, cut.need) > 0 }
   require every each in 0..ways.size {
@@ -227,7 +220,30 @@ proof fn log_is_followed(
     before = plus_cuts(set, rest, beams)
     beam = needs[last.need].beam
     timber.fits_all_along(log, beam, last.end_mm, ways[before].used_mm + allowance + beam.length_mm)
-    prove was_tried(ways, before, next_beam(before, beams, last.need), log, beams, needs, allowance)
+  }
+}
+
+proof fn rivals_are_followed(
+  ways: [Way],
+  i: Int,
+  logs: [Sawlog],
+  beams: [Size],
+  needs: [Batch],
+  allowance: Allowance,
+) {
+  require 0 <= i < logs.size, has_all_beams(beams, logs, needs, allowance)
+  require every set in 0..ways.size {
+    every beam in 0..beams.size { was_tried(ways, set, beam, logs[i], beams, needs, allowance) }
+  }
+
+  claim every rival: List<List<Cut>> {
+    if is_way_to_saw(rival, logs, needs, allowance)
+        and is_reached_earlier(ways, set_of(rival[..i], beams)) {
+      is_reached(ways, set_of(rival[..i + 1], beams))
+    }
+  } by {
+    rival_has_room(rival, logs, beams, needs, allowance)
+    log_is_followed(ways, set_of(rival[..i], beams), rival[i], logs[i], beams, needs, allowance)
   }
 }
 
@@ -247,7 +263,6 @@ proof fn cuts_are_added(set: Int, cuts: [Cut], beams: [Size]) {
     rest = cuts[..cuts.size - 1]
     cuts_are_added(set, rest, beams)
     before = plus_cuts(set, rest, beams)
-    prove taken(before, beams, last.need) < listed(beams, last.need)
     beam = next_beam(before, beams, last.need)
     adding_a_beam(before, beam, beams.size)
     dropping_a_beam(plus_beam(before, beam), beam, beams)
@@ -265,7 +280,25 @@ proof fn set_has_the_cuts(rival: [List<Cut>], beams: [Size]) {
     rest = rival[..rival.size - 1]
     set_has_the_cuts(rest, beams)
     cuts_are_added(set_of(rest, beams), rival[rival.size - 1], beams)
-  } else {
-    prove every beam in 0..12 { not holds_beam(0, beam) }
+  }
+}
+
+proof fn rivals_are_sets(logs: [Sawlog], beams: [Size], needs: [Batch], allowance: Allowance) {
+  require beams.size <= 12, has_all_beams(beams, logs, needs, allowance)
+  claim every rival: List<List<Cut>> {
+    if is_way_to_saw(rival, logs, needs, allowance) {
+      volume_cut(rival, needs) == volume_in(set_of(rival, beams), beams, needs)
+    }
+  } by {
+    rival_has_room(rival, logs, beams, needs, allowance)
+    set_has_the_cuts(rival, beams)
+    volume_by_need(set_of(rival, beams), beams, needs)
+
+    // The prover finds this by itself, but slowly.
+    sum_same(
+      range_list(0, needs.size),
+      need => cuts_for(rival, need) * needs[need].beam.volume(),
+      need => taken(set_of(rival, beams), beams, need) * needs[need].beam.volume(),
+    )
   }
 }
