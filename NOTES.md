@@ -1,12 +1,7 @@
 # Notes
 
 ## Open questions
-SPEC.md is a brief, so these were decided here. Each is the owner's to change.
-- **Can one section of a log give several beams side by side?** Taken as no. The spec fits one beam's diagonal to a section, so a thick log gets no credit for its side boards.
-- **Can a longer or thicker beam in stock fill an order?** Taken as no. Stock counts only at the ordered species and size, though it may be of a better grade.
-- **How is demand measured?** By the volume of the beams, since orders have no prices.
-- **Where does bark thickness come from?** The mill sets one for each species. Sellers measure over the bark.
-- **Which grades are there?** A (the best) to D, for logs and beams alike. A beam has the grade of its log.
+None.
 
 ## Rules that must always hold
 1. A planned beam is really in the log: its diagonal fits under the bark at the narrow end of its section.
@@ -16,13 +11,22 @@ SPEC.md is a brief, so these were decided here. Each is the owner's to change.
 5. A lot gets no credit for more beams than the yard lacks.
 6. A lot never ranks below one that covers less demand for its price.
 7. A seller never sees or changes another seller's lots, and never sees the mill's orders, stock or ranking.
+8. When a lot has at most 6 logs, and at most 12 lacking beams in all are of its species, no way of sawing it covers more unfilled demand than its plan does. For a lot of several species, that's 12 between them.
+9. No lot gets less than it would if its logs were sawn one at a time, poorest first, each for the most that it can give.
+10. A lot's volume in the ranking is the volume of its plan.
 
 ## Other rules
+- A section of a log gives one beam, so a thick log gets no credit for its side boards.
+- Stock counts only at the ordered species and size, though it may be of a better grade.
+- Demand is measured by the volume of the beams.
+- The mill sets one thickness of bark for each species. Sellers measure over the bark.
+- Grades are A (the best) to D, for logs and beams alike. A beam has the grade of its log.
 - A log narrows evenly from end to end. One whose small end is wider than its large end is refused.
 - Every beam takes one cutting allowance, on the side toward the large end, so a log that's exactly a beam's length doesn't give it.
 - A beam's width and height can be swapped. Stock, shortages and plans show the smaller as the width.
 - Spare stock of a better grade goes to the best grade that's still short.
 - Each lot is ranked as if it were the only one bought. Of equally good buys the older comes first, and lots that cover nothing come last.
+- Of plans that cover the same volume, any may be shown, but the same data always gives the same one.
 - The order in which a seller lists their logs doesn't change what the lot supplies.
 - Closing an order doesn't change the stock, and nor does removing a lot. The sales office sets the new count.
 - A closed order can't be changed or reopened. A lot's logs can't be changed, so its seller withdraws it and offers another.
