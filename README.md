@@ -50,12 +50,33 @@ An account's role is `seller`, or one of the staff's: `buyer`, `sales` and `admi
 
 The ranking and the shortages come whole. Other lists come 100 at a time, so pass a reply's `next` as `?after=`. A write that's repeated with the same `Idempotency-Key` header is done once, except that a token is always replaced. NOTES.md has the limits and the finer rules.
 
+## How near a plan comes to the most
+
+A lot is credited with the most volume that its logs can give between them if **at most 12 lacking beams in all are of its species**, however many logs it has. Beams that none of its logs could give don't count toward the 12.
+
+Past that limit, a bounded search starts by sawing the logs one at a time, poorest first, and keeps only what covers more. The plan can be sawn, but might be bettered. These random lots of mixed logs were measured against a ceiling that no plan can pass, so the true gap is no larger:
+
+| Lots | Logs in each | Kinds of beam on order | Short on average | At worst |
+|-|-|-|-|-|
+| 200 | 8 | 10 | 0.48% | 10.49% |
+| 80 | 25 | 10 | 0.21% | 2.10% |
+| 10 | 25 | 200 | 0.11% | 0.41% |
+| 20 | 100 | 20 | 0.10% | 0.94% |
+| 5 | 100 | 200 | 0.62% | 0.82% |
+| 3 | 500 | 200 | 0.10% | 0.11% |
+| 1 | 500 | 1,000 | 1.74% | 1.74% |
+
+The ceiling is loose for small lots. Compared with trying every way, at least 98 of 100 lots of 7 logs against 25 beams get the very most, and none is over 1% short. `slow/nearness.stet` makes the table.
+
+A ranking is worked out afresh for each request. On four cores and against 200 kinds of beam, 25,000 logs took about a second, and half a million took 15 to 20 seconds. It gets a 504 after two minutes. `slow/ranking.py` times it.
+
 ## How far to trust it
 
 **Proved,** for the calculations, whatever they're given:
 - The test of whether a beam fits at a point in a log is exact, with nothing rounded. A beam that fits at its narrow end fits along all of its length.
 - The shortages are exactly what must go unfilled however the stock is shared out, with the best grades served first. They include no beam that the stock covers, and no beam in stock is counted twice or for a better grade.
 - A plan's volume is that of the beams that it cuts.
+- When at most 12 lacking beams are of a lot's species, no way of sawing the lot gives a greater volume of them than its plan does.
 - Given each lot's volume, the ranking has every lot once, and none is below one that covers less for its price.
 
 **Checked on every call.** A search chooses the beams, and it's proved that no plan is returned unless these hold. If the search ever broke one, the request would get a 500.
@@ -65,9 +86,8 @@ The ranking and the shortages come whole. Other lists come 100 at a time, so pas
 
 **Only tested:**
 - That the search finds the most volume in one log, by comparing it with trying every sequence. With very many lengths on order it merges near ties, and then came within 2% in the tests.
+- That a lot past the limit gets at least what its logs would give one at a time, and how near it comes to the most.
+- That the same data gives the same plan, and that the order of a lot's logs doesn't change what it supplies.
+- That a lot's volume in the ranking is that of its plan.
 - That each lot is planned from its own logs and the current open orders, stock and bark, and that the replies show what was worked out.
 - Who may see and change what, the order of tied lots, and requests that race or are repeated.
-
-**Not promised:** the best way to share the orders among a lot's logs. They're planned one at a time, poorest first, so a lot's volume can be sawn but might be bettered.
-
-A ranking is worked out afresh for each request. On four cores, half a million logs against 200 kinds of beam took 4 seconds. It gets a 504 after two minutes.
