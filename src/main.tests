@@ -1,7 +1,7 @@
 // These tests run the real server beside an empty database, on a simulated network and clock.
 import json
 import keys { FakeKeys }
-import tasks
+import random
 import tasks
 import server/access_test { Customer }
 import server/db { Schema }
@@ -10,6 +10,10 @@ import server/scenarios {
   Reply, TestClient, anonymous, as_user, becomes_true, day, kill, start, wait,
 }
 import server/test_db
+import ./demand { Batch }
+import ./plan
+import ./samples
+import ./timber { Bark, Beam, Grade, Sawlog, Species }
 
 with scenarios
 
@@ -340,6 +344,32 @@ test "a plan follows the species' bark and the mill's allowance" {
   })
 }
 
+// The beams' diagonals are 250, so a log of 270 has room for 10 mm of bark and no more.
+test "each log has its own species' bark, in the plan and in the ranking" {
+  with_mill(() => {
+    expect admin().put("/species/ash", `{"bark_mm":11}`).status() == 204
+    logs = [
+      log_json(4_000, 270, 270),
+      log_json(4_000, 270, 270, wood: "ash"),
+      log_json(4_000, 272, 272, wood: "ash"),
+      log_json(4_000, 269, 269),
+    ]
+    id = offer(add_account("ann", :seller), "900", logs).int_at("id")
+    _ = add_order([line_json(5), line_json(5, wood: "ash")])
+    expect cuts_in_each_log(id) == [1, 0, 1, 0]
+    expect admin().get("/ranking").json_at("items.0.covered_m3") == "0.180000000"
+
+    expect admin().put("/species/oak", `{"bark_mm":9}`).status() == 204
+    expect cuts_in_each_log(id) == [1, 0, 1, 1]
+    expect admin().get("/ranking").json_at("items.0.covered_m3") == "0.270000000"
+  })
+}
+
+fn cuts_in_each_log(lot_id: Int) -> List<Int> {
+  plan = admin().get("/lots/{lot_id}/plan")
+  List.filled_by(plan.int_at("logs.size"), i => plan.int_at("logs.{i}.cuts.size"))
+}
+
 fn ranked_names(client: TestClient) -> List<Text> {
   ranking = client.get("/ranking")
   List.filled_by(ranking.int_at("items.size"), i => ranking.text_at("items.{i}.lot.name"))
@@ -434,6 +464,133 @@ test "a ranking sees an amended order whole, and a withdrawn lot whole or not at
     expect replies[1].status() == 204 and replies[2].status() == 204
     for i in 0..replies[0].int_at("items.size") {
       expect replies[0].json_at("items.{i}.covered_m3") is "0.090000000" | "0.180000000"
+    }
+  })
+}
+
+// ## The whole mill
+// The model keeps the mill's data in plain lists. It calls the same calculations as the server,
+// which have their own proofs and tests, so this tests what's saved, read back and shown.
+
+data ModelLot { id: Int, price: Int, logs: List<Sawlog> }
+data ModelOrder { id: Int, lines: List<Batch> }
+
+type Model {
+  barks: Map<Text, Bark> = Map.of_pairs([("oak", 10), ("ash", 25)]),
+  lots: List<ModelLot> = [],
+  open_orders: List<ModelOrder> = [],
+  stock: Map<Beam, Size> = Map(),
+}
+
+fn any_wood(edit rng: random.Rng) -> Species {
+  if rng.chance(0.5) { "oak" } else { "ash" }
+}
+
+// There are few kinds of beam, so that orders and stock often have the same one.
+fn any_batch(edit rng: random.Rng) -> Batch {
+  (width_mm, height_mm, length_mm) =
+    [(100, 150, 2_000), (150, 100, 2_000), (120, 120, 3_000)][rng.below(3)]
+  beam = samples.oak_beam(width_mm, height_mm, length_mm, Grade.all[1 + rng.below(2)])
+  Batch { beam: Beam { ..beam, species: any_wood(edit rng) }, quantity: 1 + rng.below(4) }
+}
+
+fn Model.offer_lot(edit self, seller: TestClient, edit rng: random.Rng) {
+  logs = List.filled_by(1 + rng.below(3), _ => Sawlog {
+    ..samples.any_log(edit rng),
+    species: any_wood(edit rng),
+  })
+
+  listed = logs.map(log => {
+    grade = log.grade.name.upper_ascii()
+    log_json(log.length_mm, log.large_end_mm, log.small_end_mm, grade, log.species)
+  })
+
+  price = 1 + rng.below(3)
+  @lots.push(ModelLot { id: offer(seller, "{price}", listed).int_at("id"), price, logs })
+}
+
+fn Model.act(edit self, seller: TestClient, edit rng: random.Rng) {
+  lines = List.filled_by(1 + rng.below(3), _ => any_batch(edit rng))
+  listed = lines.map(line => json.encode(line))
+  (lot, order) = (rng.below(max(@lots.size, 1)), rng.below(max(@open_orders.size, 1)))
+  match rng.below(12) {
+    0 if lot < @lots.size => expect seller.delete("/lots/{@lots.remove(lot).id}").status() == 204
+    1 if lot < @lots.size => {
+      @lots[lot].price += 1
+      body = json.object().put("price", @lots[lot].price).finish()
+      expect seller.put("/lots/{@lots[lot].id}/price", body).status() == 204
+    }
+    0..=3 => @offer_lot(seller, edit rng)
+    4 if order < @open_orders.size => {
+      expect admin().post("/orders/{@open_orders.remove(order).id}/close", "").status() == 204
+    }
+    5 if order < @open_orders.size => {
+      @open_orders[order].lines = lines
+      expect admin().put("/orders/{@open_orders[order].id}", order_json(listed)).status() == 204
+    }
+    4..=7 => @open_orders.push(ModelOrder { id: add_order(listed), lines })
+    8 => {
+      (wood, bark_mm) = (any_wood(edit rng), rng.below(40))
+      @barks[wood] = bark_mm
+      body = json.object().put("bark_mm", bark_mm).finish()
+      expect admin().put("/species/{wood}", body).status() == 204
+    }
+    else => {
+      count = Batch { ..lines[0], quantity: rng.below(4) }
+      @stock[count.beam.upright()] = count.quantity
+      set_stock(json.encode(count))
+    }
+  }
+}
+
+fn Model.expect_same_replies(self) {
+  needs = demand.shortages(
+    @open_orders.flat_map(order => order.lines),
+    @stock.map((beam, quantity) => Batch { beam, quantity }),
+  )
+  expect admin().get("/shortages").json_at("items") == json.encode(needs)
+
+  var expected = List<(Int, Int, Int)>()
+  for lot in @lots {
+    logs = lot.logs.map(log => Sawlog { ..log, bark_mm: @barks[log.species] })
+    planned = plan.for_lot(logs, needs, 10)
+    expect_plan(admin().get("/lots/{lot.id}/plan"), planned, needs)
+    expected.push((lot.id, lot.price, planned.volume))
+  }
+
+  // The sort is stable, so the older of two equally good buys stays first.
+  expected.sort_with((a, b) => a.2 * b.1 > b.2 * a.1)
+  ranking = admin().get("/ranking")
+  expect ranking.int_at("items.size") == expected.size
+  for i, (id, _, volume) in expected {
+    expect ranking.int_at("items.{i}.lot.id") == id
+    expect cubic_mm(ranking.json_at("items.{i}.covered_m3")) == volume
+  }
+}
+
+fn expect_plan(shown: Reply, planned: plan.Plan, needs: [Batch]) {
+  expect cubic_mm(shown.json_at("covered_m3")) == planned.volume
+  expect shown.int_at("logs.size") == planned.cuts.size
+  for i, cuts in planned.cuts {
+    expect shown.int_at("logs.{i}.cuts.size") == cuts.size
+    for at, cut in cuts {
+      expect shown.json_at("logs.{i}.cuts.{at}.beam") == json.encode(needs[cut.need].beam)
+      expect shown.int_at("logs.{i}.cuts.{at}.end_mm") == cut.end_mm
+    }
+  }
+}
+
+fn cubic_mm(cubic_meters: Str) -> Int? { cubic_meters.replace(".", "").to_int() }
+
+test "after any changes, the shortages, plans and ranking follow from the mill's data" (seed: u64) {
+  set_time_limit(5m)
+  with_mill(() => {
+    expect admin().put("/species/ash", `{"bark_mm":25}`).status() == 204
+    seller = add_account("ann", :seller)
+    var rng = random.new(seed), model = Model {}
+    for _ in 0..3 {
+      for _ in 0..6 { model.act(seller, edit rng) }
+      model.expect_same_replies()
     }
   })
 }
