@@ -449,22 +449,59 @@ test "with the short beam in stock, only the lot with the long log covers anythi
   })
 }
 
-test "a ranking sees an amended order whole, and a withdrawn lot whole or not at all" {
+// Each of the lot's two logs gives one line of the order, and the four lines' volumes are 0.01,
+// 0.02, 0.04 and 0.08. So the total shows exactly which logs and which lines were seen.
+fn two_lines(length_mm: Int) -> List<Text> {
+  [line_json(1, 100, 100, length_mm), line_json(1, 100, 200, length_mm, wood: "ash")]
+}
+
+test "a ranking or a plan sees an amended order whole, and a withdrawn lot whole or not at all" {
   set_time_limit(120s)
+  is_ranking = each(true, false)
   with_mill(() => {
+    expect admin().put("/species/ash", `{"bark_mm":10}`).status() == 204
     ann = add_account("ann", :seller)
-    lot = offer(ann, "100", [log_json(), log_json()]).int_at("id")
-    order = add_order([line_json(1)])
+    lot = offer(ann, "100", [log_json(4_100), log_json(4_100, wood: "ash")]).int_at("id")
+    order = add_order(two_lines(1_000))
     replies = simulate(only: [], () => tasks.map_index(3, i => match i {
-      0 => admin().get("/ranking")
-      1 => admin().put("/orders/{order}", order_json([line_json(1), line_json(1)]))
+      0 => admin().get(if is_ranking { "/ranking" } else { "/lots/{lot}/plan" })
+      1 => admin().put("/orders/{order}", order_json(two_lines(4_000)))
       else => ann.delete("/lots/{lot}")
     }))
 
     expect replies[1].status() == 204 and replies[2].status() == 204
-    for i in 0..replies[0].int_at("items.size") {
-      expect replies[0].json_at("items.{i}.covered_m3") is "0.090000000" | "0.180000000"
-    }
+    seen = replies[0]
+    is_gone = if is_ranking { seen.json_at("items") == "[]" } else { seen.status() == 404 }
+    covered = if is_ranking { "items.0.covered_m3" } else { "covered_m3" }
+    expect is_gone or seen.json_at(covered) is "0.030000000" | "0.120000000"
+  })
+}
+
+// The yard never lacks the beam, unless the order is read before its delivery and the stock after.
+// The delivery only fits between those two if the database is slow.
+test "a delivery that races a ranking or a plan doesn't make its beams seem to be lacking" {
+  set_time_limit(120s)
+  is_ranking = each(true, false)
+  with_mill(() => {
+    lot = offer(add_account("ann", :seller), "100", [log_json()]).int_at("id")
+    order = add_order([line_json(1)])
+    set_stock(line_json(1))
+    (seen, _) = simulate(
+      only: [:slow],
+      () => tasks.all(
+        () => admin().get(if is_ranking { "/ranking" } else { "/lots/{lot}/plan" }),
+        () => {
+          wait(100ms)
+          if admin().post("/orders/{order}/close", "").end is :status(204) {
+            _ = admin().put("/stock", line_json(0))
+          }
+        },
+      ),
+    )
+
+    // A snapshot that's held up for over 3 s is given up.
+    covered = if is_ranking { "items.0.covered_m3" } else { "covered_m3" }
+    expect seen.status() == 503 or seen.json_at(covered) == "0.000000000"
   })
 }
 
