@@ -19,7 +19,7 @@ type Beams = List<Size> where it.size <= most_beams
 // Returns the need of each beam to cut from each log, from its large end. Returns none if the logs
 // could give more than `most_beams` of the lacking beams.
 pub fn share(logs: [Sawlog], needs: [Batch], allowance: Allowance) -> List<List<Size>>? {
-  claim if lacking_of_species(logs, needs) <= 12 { result is not none }
+  claim if lacking_within_reach(logs, needs, allowance) <= 12 { result is not none }
   claim if result is some(chosen) {
     chosen.size == logs.size and every rival: List<List<Cut>> {
       if is_way_to_saw(rival, logs, needs, allowance) {
@@ -57,6 +57,17 @@ pub spec fn lacking_of_species(logs: [Sawlog], needs: [Batch]) -> Int {
   })
 }
 
+// The lacking beams that one of the logs could give, if it gave no other.
+pub spec fn lacking_within_reach(logs: [Sawlog], needs: [Batch], allowance: Int) -> Int {
+  claim result <= lacking_of_species(logs, needs)
+
+  needs.sum(need => if logs.any(log => layout.fits_alone(log, need.beam, allowance)) {
+    need.quantity
+  } else {
+    0
+  })
+}
+
 pub spec fn times_chosen(chosen: [List<Size>], need: Int) -> Int {
   chosen.sum(of_log => of_log.count(each => each == need))
 }
@@ -78,12 +89,13 @@ pub proof fn cuts_are_as_chosen(cuts: [List<Cut>], chosen: [List<Size>], needs: 
 
 // Leaves out the beams that none of the logs could give.
 fn single_beams(logs: [Sawlog], needs: [Batch], allowance: Allowance) -> Beams? {
-  claim if lacking_of_species(logs, needs) <= 12 { result is not none }
+  claim if lacking_within_reach(logs, needs, allowance) <= 12 { result is not none }
   claim if result is some(beams) { has_all_beams(beams, logs, needs, allowance) }
 
   var beams = List<Size>()
   for need, batch in needs {
-    invariant beams.size <= most_beams and beams.size <= lacking_of_species(logs, needs[..need])
+    invariant beams.size <= most_beams
+    invariant beams.size <= lacking_within_reach(logs, needs[..need], allowance)
     invariant every each in beams { each < need }
     invariant every done in 0..need {
       if logs.any(log => layout.could_give(log, needs[done].beam, allowance)) {

@@ -51,8 +51,14 @@ pub spec fn volume_cut(cuts: [List<Cut>], needs: [Batch]) -> Int {
   range_list(0, needs.size).sum(need => cuts_for(cuts, need) * needs[need].beam.volume())
 }
 
+pub spec fn fits_alone(log: Sawlog, beam: Beam, allowance: Int) -> Bool {
+  log.suits(beam) and timber.is_inside(log, beam, allowance + beam.length_mm)
+}
+
 // Whether the log could give this beam, if it gave no other.
 pub fn could_give(log: Sawlog, beam: Beam, allowance: Allowance) -> Bool {
+  claim result == fits_alone(log, beam, allowance)
+
   log.holds(beam, allowance + beam.length_mm) and log.suits(beam)
 }
 

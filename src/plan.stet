@@ -20,7 +20,8 @@ pub fn for_lot(logs: [Sawlog], needs: [Batch], allowance: Allowance) -> Plan {
   claim every need, count in result.supplied { count == cuts_for(result.cuts, need) }
   claim every need, count in result.supplied { count <= needs[need].quantity }
   claim result.volume == volume_of(result.supplied, needs)
-  claim if exact.lacking_of_species(logs, needs) <= 12 {
+  claim if exact.lacking_of_species(logs, needs) <= 12
+      or exact.lacking_within_reach(logs, needs, allowance) <= 12 {
     every rival: List<List<Cut>> {
       if is_way_to_saw(rival, logs, needs, allowance) { volume_cut(rival, needs) <= result.volume }
     }

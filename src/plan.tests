@@ -122,7 +122,7 @@ fn try_every_sequence(
   }
 }
 
-// Up to 6 logs, and 12 lacking beams of their species.
+// Up to 6 logs, and 12 lacking beams that they might give.
 fn small_lot(edit rng: random.Rng) -> (List<Sawlog>, List<Batch>) {
   var logs = List.filled_by(1 + rng.below(6), _ => samples.any_log(edit rng))
   var needs = samples.any_needs(edit rng, 4 + rng.below(9))
@@ -136,6 +136,10 @@ fn small_lot(edit rng: random.Rng) -> (List<Sawlog>, List<Batch>) {
   }
 
   needs.insert(2, Batch { beam: Beam { ..needs[1].beam, species: "fir" }, quantity: 50 })
+
+  // Nor do beams that are too thick or too long for all of its logs count toward the 12.
+  needs.push(Batch { beam: oak_beam(400, 400, 1_000, :d), quantity: 50 })
+  needs.push(Batch { beam: oak_beam(50, 50, 7_001, :d), quantity: 50 })
   (logs, needs)
 }
 

@@ -65,7 +65,7 @@ pub fn Beam.volume(self) -> Int {
 
 // Whether the log is of the right wood for the beam, whatever their sizes.
 pub fn Sawlog.suits(self, beam: Beam) -> Bool {
-  claim if @species != beam.species or Int(@grade) > Int(beam.grade) { not result }
+  claim result == (@species == beam.species and Int(@grade) <= Int(beam.grade))
 
   @grade.meets(beam.grade) and @species == beam.species
 }
