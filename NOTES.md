@@ -29,6 +29,7 @@ None.
 - Of plans that cover the same volume, any may be shown, but the same data always gives the same one.
 - The order in which a seller lists their logs doesn't change what the lot supplies.
 - Closing an order doesn't change the stock, and nor does removing a lot. The sales office sets the new count.
+- A lot's id is a random number of up to 15 digits, so that it says nothing of other lots. Lots that were offered while ids ran in sequence keep theirs. Lots are listed oldest first.
 - A closed order can't be changed or reopened. A lot's logs can't be changed, so its seller withdraws it and offers another.
 - A species has to be in `/species`, spelled just as it is there.
 - Lengths are 300 to 30,000 mm, diameters 1 to 5,000, a beam's sides 1 to 2,000, bark 0 to 200 and the allowance 0 to 1,000. A price is 0.01 to 1,000,000,000, in one currency.

@@ -16,19 +16,19 @@ That serves http://127.0.0.1:8080 on a development database. In production, buil
     api POST /accounts '{"name": "Ann", "role": "seller"}'
     ann=$(api POST /accounts/2/token | cut -d'"' -f4)
 
-    TOKEN=$ann api POST /lots '{"name": "North wood", "price": 90, "logs": [
-      {"species": "oak", "grade": "B", "length_mm": 6100, "large_end_mm": 360, "small_end_mm": 280}]}'
+    lot=$(TOKEN=$ann api POST /lots '{"name": "North wood", "price": 90, "logs": [
+      {"species": "oak", "grade": "B", "length_mm": 6100, "large_end_mm": 360, "small_end_mm": 280}]}' | tr -dc 0-9)
 
     beam='{"species": "oak", "grade": "B", "width_mm": 150, "height_mm": 200, "length_mm": 3000}'
     api POST /orders '{"customer": "Barn Builders", "lines": [{"beam": '"$beam"', "quantity": 5}]}'
     api PUT /stock '{"beam": '"$beam"', "quantity": 4}'
 
     api GET /ranking
-    api GET /lots/1/plan
+    api GET /lots/$lot/plan
 
 The log could give two beams, but the yard lacks only one, so the ranking is:
 
-    {"items":[{"rank":1,"lot":{"id":1,"seller_id":2,"name":"North wood","price":90.00},"covered_m3":0.090000000,"price_per_m3":1000.00}]}
+    {"items":[{"rank":1,"lot":{"id":90417722356081,"seller_id":2,"name":"North wood","price":90.00},"covered_m3":0.090000000,"price_per_m3":1000.00}]}
 
 ## Routes
 

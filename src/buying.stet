@@ -137,7 +137,7 @@ data Offer { lot: Lot, logs: List<Sawlog> }
 // The oldest comes first, and so wins a tie.
 fn read_offers(staff: Staff<Text>, edit tx: Tx) -> List<Offer> {
   var offers = List<Offer>()
-  for lot in tx.all<Lot>("select * from {access.all_lots(staff)} order by id") {
+  for lot in tx.all<Lot>("select * from {access.all_lots(staff)} order by offered_at, id") {
     offers.push(Offer { lot, logs: read_logs(staff, edit tx, lot.id) })
   }
 

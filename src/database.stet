@@ -90,5 +90,18 @@ pub Migrations is db.Schema {
           primary key (species, width_mm, height_mm, length_mm, grade))
         """,
     ),
+    // Ids in sequence would show a seller how many lots the others have offered. The last 48 bits
+    // of a UUID are random, and fit in any client's numbers. The lots that are already there keep
+    // their ids, and get one time between them, so they keep their order too.
+    db.step(
+      "draw_lot_ids_at_random",
+      """
+        alter table lot
+          alter column id set default ('x' || right(gen_random_uuid()::text, 12))::bit(48)::bigint,
+          add column offered_at timestamptz not null default now();
+        drop sequence lot_id_seq;
+        create index lot_by_age on lot (offered_at, id)
+        """,
+    ),
   ]
 }

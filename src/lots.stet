@@ -58,8 +58,13 @@ pub data Lot { id: Int, seller_id: Int, name: Text, price: Price }
 pub Lot is Json
 pub Lot is Row
 
-fn list_lots(user: MaybeStaff<Text>, paging: owned.Wanted<100>) -> Page<Lot> {
-  db.page<Lot>(access.visible_lots(user), "id", paging.page())
+data DatedLot { lot: format.Flat<Lot>, offered_at: Moment = Moment.from_ms(0) }
+DatedLot is Json { skip offered_at }
+DatedLot is Row
+
+// The oldest comes first. A page's `next` shows what it's sorted by, so that can't be a counter.
+fn list_lots(user: MaybeStaff<Text>, paging: owned.Wanted<100>) -> Page<DatedLot> {
+  db.page<DatedLot>(access.visible_lots(user), "offered_at, id", paging.page())
 }
 
 data LotWithLogs is Json { lot: format.Flat<Lot>, logs: List<ListedLog> }

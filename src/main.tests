@@ -2,6 +2,7 @@
 import json
 import keys { FakeKeys }
 import random
+import sql
 import tasks
 import server/access_test { Customer }
 import server/db { Schema }
@@ -10,6 +11,7 @@ import server/scenarios {
   Reply, TestClient, anonymous, as_user, becomes_true, day, kill, start, wait,
 }
 import server/test_db
+import server/two_worlds
 import ./demand { Batch }
 import ./plan
 import ./samples
@@ -152,6 +154,42 @@ test "staff see every lot and may remove one, and a seller only their own" {
     expect buyer.put("/lots/{id}/price", `{"price":1}`).status() == 403
     expect offer(buyer, "900", [log_json()]).status() == 403
     expect buyer.delete("/lots/{id}").status() == 204
+  })
+}
+
+test "lots are listed oldest first, and the older of two equal buys ranks first" {
+  with_mill(() => {
+    (ann, bo) = (add_account("ann", :seller), add_account("bo", :seller))
+    names = List.filled_by(8, i => "Lot {i}")
+    for i, name in names {
+      _ = offer(if i % 2 == 0 { ann } else { bo }, "9", [log_json()], name)
+    }
+
+    _ = add_order([line_json(1)])
+    expect ranked_names(admin()) == names
+
+    first = admin().get("/lots?limit=4")
+    second = admin().get("/lots?after={first.text_at("next")}")
+    for i in 0..4 {
+      expect first.text_at("items.{i}.name") == names[i]
+      expect second.text_at("items.{i}.name") == names[4 + i]
+      expect bo.get("/lots").text_at("items.{i}.name") == names[2 * i + 1]
+    }
+  })
+}
+
+test "lots from before ids were random keep their ids and their order" {
+  inserts: List<Sql> = [
+    "insert into account (name, role) values ('ann', 'seller')",
+    "insert into species values ('oak', 10)",
+    "insert into lot (seller_id, name, price) values (2, 'first', 9), (2, 'second', 9)",
+  ]
+  test_db.run(main, database.Migrations.steps[..8], inserts: inserts, () => {
+    ann = with_token("ann", admin().post("/accounts/2/token", "").text_at("token"))
+    expect offer(ann, "9", [log_json()], "third").int_at("id") > 3
+    expect ann.get("/lots").json_at("items.1")
+      == `{"id":2,"seller_id":2,"name":"second","price":9.00}`
+    expect ranked_names(admin()) == ["first", "second", "third"]
   })
 }
 
@@ -659,4 +697,36 @@ test "each route keeps sellers apart" {
 test "no sequence of requests gets a 500" (seed: request_search.Seed) {
   set_time_limit(5m)
   request_search.run(with_mill, seed, set_up_seller)
+}
+
+// Bo offers a lot after the secret, and pages through his own, since a new id or a page's `next`
+// could count what was offered in between.
+test "a seller can't tell that another has offered a lot" {
+  set_time_limit(5m)
+  two_worlds.run(with_mill, worlds => {
+    (ann, bo) = (add_account("ann", :seller), add_account("bo", :seller))
+    _ = offer(bo, "700", [log_json()])
+    _ = worlds.secretly(owner: ann, outsiders: [bo, anonymous()], () => offer(ann, "900", [
+      log_json(),
+    ]))
+
+    for _ in 0..2 { _ = offer(bo, "800", [log_json()]) }
+    _ = bo.get("/lots?after={bo.get("/lots?limit=2").text_at("next")}")
+  })
+}
+
+test "a seller can't tell what the mill has on order or in stock" {
+  set_time_limit(5m)
+  is_order = each(true, false)
+  two_worlds.run(with_mill, worlds => {
+    bo = add_account("bo", :seller)
+    _ = offer(bo, "700", [log_json()])
+    _ = worlds.secretly(owner: admin(), outsiders: [bo, anonymous()], () => if is_order {
+      admin().post("/orders", order_json([line_json(5)]))
+    } else {
+      admin().put("/stock", line_json(5))
+    })
+
+    _ = offer(bo, "800", [log_json()])
+  })
 }
