@@ -134,23 +134,28 @@ pub fn visible_logs(user: MaybeStaff<Text>) -> sql.Rows<Logs> {
   if user.staff is some(staff) { all_logs(staff) } else { own_logs(user.caller).read_only() }
 }
 
+// A table that sellers never reach. The claims in main.stet see to that.
+fn mills_own<T: tables.Shared>() -> sql.Writable<T, sql.Everyone> { T.rows() }
+
 pub type Orders {}
 Orders is tables.Shared { name = "customer_order" }
 
-pub fn orders(_: Staff<Text>) -> sql.Rows<Orders> { Orders.rows().read_only() }
+pub fn orders(_: Staff<Text>) -> sql.Rows<Orders> { mills_own<Orders>().read_only() }
 
-pub fn orders_to_edit(_: Sales) -> sql.Writable<Orders, sql.Everyone> { Orders.rows() }
+pub fn orders_to_edit(_: Sales) -> sql.Writable<Orders, sql.Everyone> { mills_own<Orders>() }
 
 pub type OrderLines {}
 OrderLines is tables.Shared { name = "order_line" }
 
-pub fn order_lines(_: Staff<Text>) -> sql.Rows<OrderLines> { OrderLines.rows().read_only() }
+pub fn order_lines(_: Staff<Text>) -> sql.Rows<OrderLines> { mills_own<OrderLines>().read_only() }
 
-pub fn order_lines_to_edit(_: Sales) -> sql.Writable<OrderLines, sql.Everyone> { OrderLines.rows() }
+pub fn order_lines_to_edit(_: Sales) -> sql.Writable<OrderLines, sql.Everyone> {
+  mills_own<OrderLines>()
+}
 
 pub type Stock {}
 Stock is tables.Shared { name = "stock" }
 
-pub fn stock(_: Staff<Text>) -> sql.Rows<Stock> { Stock.rows().read_only() }
+pub fn stock(_: Staff<Text>) -> sql.Rows<Stock> { mills_own<Stock>().read_only() }
 
-pub fn stock_to_edit(_: Sales) -> sql.Writable<Stock, sql.Everyone> { Stock.rows() }
+pub fn stock_to_edit(_: Sales) -> sql.Writable<Stock, sql.Everyone> { mills_own<Stock>() }

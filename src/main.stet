@@ -7,7 +7,9 @@ import settings
 import system
 import server/config
 import server/db { Db, Tx }
-import server/http
+import server/http { MaybeStaff, SignedIn, Staff }
+import server/owned
+import server/tables
 import ./access { Role }
 import ./accounts
 import ./buying
@@ -16,6 +18,42 @@ import ./lots
 import ./orders
 import ./species
 import ./stock
+
+// ## What a seller can reach
+// These cover every route, including any that's added later. They trust `access.sign_in` to say who
+// is calling, and the library to keep a statement to the rows that it's given.
+
+// A seller isn't staff, and only these routes let in anyone who isn't.
+claim before http.serve(config: config) { config.staff_role == Int(Role.buyer) > Int(Role.seller) }
+
+claim before http.Router.adds(_, route, _) {
+  route.entry is :staff
+    or route.text is "GET /healthz" | "GET /species" | "POST /lots" | "GET /lots" | "GET /lots/:id"
+      | "PUT /lots/:id/price" | "DELETE /lots/:id"
+}
+
+spec fn is_from_staff() -> Bool {
+  http.Call<Staff<Text>>.verified returned _
+    or any http.Call<MaybeStaff<Text>>.verified(_) returned user { user.staff is not none }
+}
+
+// Only a request from staff reaches the orders, the stock, or everyone's lots, logs or accounts.
+claim before access.mills_own() inside http.run_route { is_from_staff() }
+claim before owned.Whole.for_staff(_, _) inside http.run_route { is_from_staff() }
+
+claim never uses tables.Shared.rows except [
+  access.mills_own,
+  access.species,
+  access.species_to_edit,
+]
+
+// Any other lots and logs that a request reaches are those of whoever sent it.
+claim before SignedIn<Text>.owner(owner) inside http.run_route {
+  (any http.Call<SignedIn<Text>>.verified(_) returned caller { caller.id == owner.id })
+    or any http.Call<MaybeStaff<Text>>.verified(_) returned user { user.caller.id == owner.id }
+}
+
+// ## The server
 
 fn add_routes(edit router: http.Router<Text>) {
   accounts.add_routes(edit router)
