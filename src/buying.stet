@@ -8,7 +8,7 @@ import server/http { Staff }
 import server/verbs { Verbs }
 import ./access
 import ./demand { Batch }
-import ./layout { Allowance }
+import ./layout { Allowance, Cut }
 import ./lots { Lot, Money }
 import ./plan
 import ./ranking { Rated }
@@ -26,19 +26,18 @@ pub fn add_routes(edit router: http.Router<Text>) {
   })
 }
 
-fn read_shortages(staff: Staff<Text>, edit tx: Tx) -> List<Batch> {
-  ordered = tx.all<Batch>("""
+// ## What's read
+// A proof can't see which rows a statement returns, so the claims below start from these functions.
+
+fn read_ordered(staff: Staff<Text>, edit tx: Tx) -> List<Batch> {
+  tx.all<Batch>("""
     select * from {access.order_lines(staff)}
     where order_id in (select id from {access.orders(staff)} where status = 'open')
     """)
-
-  demand.shortages(ordered, tx.all<Batch>("select * from {access.stock(staff)}"))
 }
 
-data Shortages is Json { items: List<Batch> }
-
-fn list_shortages(staff: Staff<Text>, edit tx: Tx) -> Shortages {
-  Shortages { items: read_shortages(staff, edit tx) }
+fn read_stock(staff: Staff<Text>, edit tx: Tx) -> List<Batch> {
+  tx.all<Batch>("select * from {access.stock(staff)}")
 }
 
 fn read_logs(staff: Staff<Text>, edit tx: Tx, lot_id: Int) -> List<Sawlog> {
@@ -48,6 +47,44 @@ fn read_logs(staff: Staff<Text>, edit tx: Tx, lot_id: Int) -> List<Sawlog> {
     where log.lot_id = {lot_id} order by log.number
     """)
 }
+
+fn read_lot(staff: Staff<Text>, edit tx: Tx, id: Int) -> Lot {
+  error.found(tx.find<Lot>(access.all_lots(staff), id))
+}
+
+// The oldest comes first, and so wins a tie.
+fn read_lots(staff: Staff<Text>, edit tx: Tx) -> List<Lot> {
+  tx.all<Lot>("select * from {access.all_lots(staff)} order by offered_at, id")
+}
+
+fn read_allowance() -> Allowance { Given<Saw>.get().allowance_mm }
+
+// The needs are the open orders less the stock, as this request read them.
+spec fn are_shortages(needs: [Batch]) -> Bool {
+  last read_ordered returned ordered
+    and last read_stock returned stock
+    and needs == demand.shortages(ordered, stock)
+}
+
+spec fn are_logs_of(lot_id: Int, logs: [Sawlog]) -> Bool {
+  any read_logs(_, _, asked) returned found { asked == lot_id and found == logs }
+}
+
+// ## Shortages
+
+fn read_shortages(staff: Staff<Text>, edit tx: Tx) -> List<Batch> {
+  demand.shortages(read_ordered(staff, edit tx), read_stock(staff, edit tx))
+}
+
+data Shortages is Json { items: List<Batch> }
+
+fn list_shortages(staff: Staff<Text>, edit tx: Tx) -> Shortages {
+  claim if succeeds { are_shortages(result.items) }
+
+  Shortages { items: read_shortages(staff, edit tx) }
+}
+
+// ## A lot's plan
 
 // One unit is a cubic millimeter, so nothing is rounded.
 type CubicMeters = Decimal(9)
@@ -65,22 +102,77 @@ data PlanView is Json {
 }
 
 fn show_plan(staff: Staff<Text>, request: http.Request, id: Int) -> PlanView {
+  claim db.snapshot.calls.size <= 1
+  claim if succeeds {
+    any read_lot(_, _, asked) returned lot { asked == id and lot == result.lot }
+  }
+
+  // It shows the plan for this lot's own logs, against the shortages after stock.
+  claim if succeeds {
+    last read_shortages returned needs
+      and are_shortages(needs)
+      and last read_allowance returned allowance
+      and result.cut_allowance_mm == allowance
+      and any read_logs(_, _, asked) returned logs {
+        asked == id and shows(result, plan.for_lot(logs, needs, allowance), needs)
+      }
+  }
+
   (lot, logs, needs) = db.snapshot(
     tx => (
-      error.found(tx.find<Lot>(access.all_lots(staff), id)),
+      read_lot(staff, edit tx, id),
       read_logs(staff, edit tx, id),
       read_shortages(staff, edit tx),
     )
   )
 
-  allowance = Given<Saw>.get().allowance_mm
-  request.compute(() => view_plan(lot, logs, needs, allowance))
+  prove any read_lot(_, _, asked) returned found { asked == id and lot == found }
+  prove are_shortages(needs)
+  prove are_logs_of(id, logs)
+  prove last read_shortages returned n and n == needs
+  allowance = read_allowance()
+  view = request.compute(() => view_plan(lot, logs, needs, allowance))
+  prove view.lot == lot
+  view
+}
+
+// The view has the plan's volume, each of its cuts in the right log, and just what it supplies.
+spec fn shows(view: PlanView, planned: plan.Plan, needs: [Batch]) -> Bool {
+  view.covered_m3.units == planned.volume
+    and view.logs.size == planned.cuts.size
+    and (every i, log in view.logs {
+      log.number == i + 1 and shows_cuts(log.cuts, planned.cuts[i], needs)
+    })
+    and view.supplies == supplies_of(planned.supplied, needs)
+}
+
+spec fn supplies_of(supplied: [Size], needs: [Batch]) -> [Supply] {
+  last = supplied.size - 1
+  if last < 0 or last >= needs.size { return [] }
+  before = supplies_of(supplied[..last], needs)
+  if supplied[last] == 0 { return before }
+  before
+    + [Supply { beam: needs[last].beam, quantity: supplied[last], lacking: needs[last].quantity }]
+}
+
+spec fn shows_cuts(views: [CutView], cuts: [Cut], needs: [Batch]) -> Bool {
+  views.size == cuts.size and every at, cut in cuts {
+    cut.need < needs.size
+      and views[at].beam == needs[cut.need].beam
+      and views[at].start_mm == cut.start_mm
+      and views[at].end_mm == cut.end_mm
+  }
 }
 
 fn view_plan(lot: Lot, logs: [Sawlog], needs: [Batch], allowance: Allowance) -> PlanView {
+  claim result.lot == lot and result.cut_allowance_mm == allowance
+  claim shows(result, plan.for_lot(logs, needs, allowance), needs)
+
   planned = plan.for_lot(logs, needs, allowance)
   var supplies = List<Supply>(), views = List<LogView>()
   for i, need in needs {
+    invariant supplies == supplies_of(planned.supplied[..i], needs)
+
     quantity = planned.supplied[i]
     if quantity > 0 {
       supplies.push(Supply { beam: need.beam, quantity, lacking: need.quantity })
@@ -107,37 +199,115 @@ fn view_plan(lot: Lot, logs: [Sawlog], needs: [Batch], allowance: Allowance) -> 
   }
 }
 
+// ## The ranking
+
 data Place { rank: Size, lot: Lot, covered_m3: CubicMeters, price_per_m3: Money? }
 Place is Json { writes_null = true }
 
 data Ranking is Json { items: List<Place> }
 
+spec fn is_best_first(items: [Place]) -> Bool {
+  every later, place in items {
+    place.rank == later + 1 and every above in items[..later] {
+      place.covered_m3.units * above.lot.price.units
+        <= above.covered_m3.units * place.lot.price.units
+    }
+  }
+}
+
 // Each lot is planned as if it were the only one to be bought.
 fn show_ranking(staff: Staff<Text>, request: http.Request) -> Ranking {
+  claim db.snapshot.calls.size <= 1
+
+  // Each lot has the volume of the very plan that `show_plan` would show for the same reads.
+  claim if succeeds {
+    last read_shortages returned needs
+      and are_shortages(needs)
+      and last read_allowance returned allowance
+      and every place in result.items {
+        any read_logs(_, _, asked) returned logs {
+          asked == place.lot.id
+            and place.covered_m3.units == plan.for_lot(logs, needs, allowance).volume
+        }
+      }
+  }
+
+  claim if succeeds {
+    last read_lots returned all_lots
+      and is_permutation(result.items.map(place => place.lot), all_lots)
+  }
+
+  claim if succeeds { is_best_first(result.items) }
+
   (offers, needs) = db.snapshot(tx => (read_offers(staff, edit tx), read_shortages(staff, edit tx)))
-  allowance = Given<Saw>.get().allowance_mm
-  rated = tasks.map(offers, max_tasks: 4, offer => Rated {
+  allowance = read_allowance()
+  prove are_shortages(needs) and last read_shortages returned found and found == needs
+  prove every offer in offers { are_logs_of(offer.lot.id, offer.logs) }
+  prove last read_lots returned all_lots and offers.map(offer => offer.lot) == all_lots
+  rated = rate(request, offers, needs, allowance)
+  items = places(rated)
+  prove rated.map(each => each.lot) == offers.map(offer => offer.lot)
+  prove every place in items {
+    any offer in offers {
+      offer.lot == place.lot
+        and place.covered_m3.units == plan.for_lot(offer.logs, needs, allowance).volume
+    }
+  }
+
+  Ranking { items }
+}
+
+fn rate(
+  request: http.Request,
+  offers: [Offer],
+  needs: [Batch],
+  allowance: Allowance,
+) -> List<Rated> {
+  claim if succeeds {
+    result.size == offers.size and every i, offer in offers {
+      result[i].lot == offer.lot
+        and result[i].volume == plan.for_lot(offer.logs, needs, allowance).volume
+    }
+  }
+
+  tasks.map(offers, max_tasks: 4, offer => Rated {
     lot: offer.lot,
     volume: request.compute(() => plan.for_lot(offer.logs, needs, allowance).volume),
   })
+}
+
+fn places(rated: [Rated]) -> List<Place> {
+  claim is_permutation(result.map(place => place.lot), rated.map(each => each.lot))
+  claim every place in result {
+    any each in rated {
+      place.lot == each.lot and place.covered_m3.units == each.volume
+    }
+  }
+
+  claim is_best_first(result)
 
   ranked = ranking.rank(rated)
-  Ranking {
-    items: List.filled_by(ranked.size, i => Place {
-      rank: i + 1,
-      lot: ranked[i].lot,
-      covered_m3: CubicMeters.units(ranked[i].volume),
-      price_per_m3: ranked[i].price_per_m3(),
-    }),
-  }
+  List.filled_by(ranked.size, i => Place {
+    rank: i + 1,
+    lot: ranked[i].lot,
+    covered_m3: CubicMeters.units(ranked[i].volume),
+    price_per_m3: ranked[i].price_per_m3(),
+  })
 }
 
 data Offer { lot: Lot, logs: List<Sawlog> }
 
-// The oldest comes first, and so wins a tie.
 fn read_offers(staff: Staff<Text>, edit tx: Tx) -> List<Offer> {
+  claim if succeeds {
+    every offer in result { are_logs_of(offer.lot.id, offer.logs) }
+  }
+
+  claim if succeeds {
+    last read_lots returned all_lots and result.map(offer => offer.lot) == all_lots
+  }
+
   var offers = List<Offer>()
-  for lot in tx.all<Lot>("select * from {access.all_lots(staff)} order by offered_at, id") {
+  for lot in read_lots(staff, edit tx) {
     offers.push(Offer { lot, logs: read_logs(staff, edit tx, lot.id) })
   }
 
