@@ -42,3 +42,45 @@ pub fn any_needs(edit rng: random.Rng, count: Size) -> List<Batch> {
     quantity: 1 + rng.below(3),
   })
 }
+
+// From 3 to 30 meters, and from a cylinder to one that loses half of its width.
+pub fn any_long_log(edit rng: random.Rng) -> Sawlog {
+  small_end_mm = rng.between(150, 400)
+  taper_mm = [0, rng.below(50), rng.below(400)][rng.below(3)]
+  oak_log(rng.between(3_000, 30_000), small_end_mm + taper_mm, small_end_mm, rng.below(20))
+}
+
+// Up to 16 lengths, of up to 4 sections.
+pub fn many_lengths(edit rng: random.Rng) -> List<Batch> {
+  sections = List.filled_by(rng.between(1, 4), _ => (rng.between(20, 250), rng.between(100, 250)))
+  List.filled_by(rng.between(4, 16), i => {
+    (width_mm, height_mm) = sections[i % sections.size]
+    Batch {
+      beam: oak_beam(width_mm, height_mm, rng.between(300, 4_000)),
+      quantity: rng.between(1, 3),
+    }
+  })
+}
+
+// A model of one log. It keeps the most volume that ends at each millimeter, and tries each single
+// beam in turn, the thickest first.
+pub fn most_volume_by_mm(log: Sawlog, needs: [Batch], allowance: Int) -> Int {
+  var most = List.filled(log.length_mm + 1, 0)
+  for need in needs.sorted_by(need => -need.beam.diagonal_squared()) {
+    beam = need.beam
+    if not log.suits(beam) { continue }
+
+    step_mm = allowance + beam.length_mm
+    last_mm = (List
+        .filled_by(log.length_mm + 1, at => log.holds(beam, at))
+        .find_last_where(fits => fits)
+      else 0)
+    for _ in 0..need.quantity {
+      for end_mm in reverse step_mm..last_mm + 1 {
+        most[end_mm] = max(most[end_mm], most[end_mm - step_mm] + beam.volume())
+      }
+    }
+  }
+
+  most.max() else 0
+}

@@ -98,3 +98,25 @@ pub proof fn fits_all_along(log: Sawlog, beam: Beam, narrow_end: Int, at: Int) {
   require is_inside(log, beam, narrow_end), 0 <= at <= narrow_end
   claim is_inside(log, beam, at)
 }
+
+// The beam's narrow end can't lie at this point, or at any further from the large end.
+pub spec fn is_past_reach(log: Sawlog, beam: Beam, from: Int) -> Bool {
+  every at in from..log.length_mm + 1 { not is_inside(log, beam, at) }
+}
+
+// The furthest from the large end that the beam's narrow end may lie.
+pub fn Sawlog.reach(self, beam: Beam) -> Size {
+  require @holds(beam, 0)
+  claim is_inside(self, beam, result) and is_past_reach(self, beam, result + 1)
+
+  if @holds(beam, @length_mm) { return @length_mm }
+
+  // As in `holds`, these are diameters times the log's length.
+  least_wood = (beam.diagonal_squared() * @length_mm * @length_mm - 1).isqrt() + 1
+  spare = (@large_end_mm - 2 * @bark_mm) * @length_mm - least_wood
+  prove every at in 0..@length_mm + 1 {
+    is_inside(self, beam, at) == (scaled_wood(self, at) >= least_wood)
+  }
+
+  spare / (@large_end_mm - @small_end_mm)
+}

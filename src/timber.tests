@@ -28,3 +28,11 @@ test "a log suits beams of its species, and of its grade or a worse one" {
   expect Grade.all.filter(grade => log.suits(oak_beam(100, 100, 1_000, grade))) == [:b, :c, :d]
   expect not log.suits(Beam { ..oak_beam(100, 100, 1_000), species: "ash" })
 }
+
+test "a beam's reach is the last millimeter at which it fits" {
+  beam = oak_beam(150, 200, 3_000)
+  expect oak_log(5_000, 300, 250, bark_mm: 10).reach(beam) == 3_000
+  expect oak_log(5_000, 270, 269, bark_mm: 10).reach(beam) == 0
+  expect oak_log(5_000, 270, 270, bark_mm: 10).reach(beam) == 5_000
+  expect oak_log(30_000, 5_000, 1).reach(oak_beam(2_000, 2_000, 300)) == 13_032
+}

@@ -176,3 +176,18 @@ proof fn gains_are_under_ceiling(
     gain_is_under_ceiling(ceilings, items, at, offered, row.length)
   }
 }
+
+// `most_gain` allows for taking any number of an item that's in reach.
+pub proof fn taking_some(items: [Item], at: Int, offered: Int, taken: Int, length: Int) {
+  require 0 <= at < items.size, 0 <= taken <= items[at].count - offered
+  require length + taken * items[at].length <= items[at].reach
+  decreases items[at].count - offered
+  claim most_gain(items, at, offered, length)
+    >= taken * items[at].worth + most_gain(items, at + 1, 0, length + taken * items[at].length)
+
+  if taken > 0 {
+    taking_some(items, at, offered + 1, taken - 1, length + items[at].length)
+  } else if offered < items[at].count {
+    taking_some(items, at, offered + 1, 0, length)
+  }
+}
