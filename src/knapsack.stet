@@ -46,7 +46,7 @@ pub fn best_row(items: [Item]) -> List<Item> {
 
   // A high bar makes most rows hopeless, so a search that fails costs little. Start near the
   // ceiling, and lower the bar until a row clears it.
-  top = ceilings[0].gain(items[0], 0)
+  top = ceilings[0].gain(items[0], 0) / fineness
   var gap = 1 + top / 1_024
   while gap < top {
     if best_above(top - gap, items, ceilings) is some(row) { return row }
@@ -55,6 +55,9 @@ pub fn best_row(items: [Item]) -> List<Item> {
 
   best_above(0, items, ceilings) else []
 }
+
+// Rates and ceilings count in this fraction of a unit of worth, so rounding hardly loosens them.
+pub const fineness = 4_096
 
 // From one item on, no unit of length up to its reach earns more than `rate`, and all that's past
 // its reach earns no more than `beyond`.
@@ -66,9 +69,9 @@ fn Ceiling.gain(self, item: Item, length: Size) -> Int {
 
 // The worth of one unit of its length, rounded up.
 pub fn Item.rate(self) -> Size {
-  claim result * @length >= @worth
+  claim result * @length >= fineness * @worth
 
-  @worth.ceil_div(@length)
+  (fineness * @worth).ceil_div(@length)
 }
 
 fn ceilings_of(items: [Item]) -> List<Ceiling> {
@@ -120,7 +123,7 @@ fn best_above(bar: Size, items: [Item], ceilings: [Ceiling]) -> List<Item>? {
 
       to_beat = max(bar, steps[best].worth)
       proof gains_are_under_ceiling(rows, ceilings, items, at, offered)
-      rows.retain(row => row.worth + ceilings[at].gain(item, row.length) > to_beat)
+      rows.retain(row => row.worth + ceilings[at].gain(item, row.length) / fineness > to_beat)
       prove most <= to_beat or can_reach(rows, most, items, at, offered)
 
       steps_before = steps.size

@@ -43,7 +43,7 @@ pub fn saw(log: Sawlog, needs: [Batch], left: [Size], allowance: Allowance) -> L
 }
 
 // This is over any item's rate, which is at most the area of the largest section.
-const over_any_rate = 2_000 * 2_000 + 1
+const over_any_rate = knapsack.fineness * 2_000 * 2_000 + 1
 
 fn items_for(log: Sawlog, needs: [Batch], left: [Size], allowance: Allowance) -> List<Item> {
   require left.size == needs.size

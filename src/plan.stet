@@ -2,7 +2,7 @@
 import ./demand { Batch }
 import ./exact
 import ./layout { Allowance, Cut, cuts_for, is_way_to_saw, volume_cut }
-import ./search
+import ./one_log
 import ./timber { Sawlog }
 import ./tolls
 
@@ -38,7 +38,8 @@ pub fn for_lot(logs: [Sawlog], needs: [Batch], allowance: Allowance) -> Plan {
 fn share_roughly(logs: [Sawlog], needs: [Batch], allowance: Allowance) -> List<List<Size>> {
   order = poorest_first(logs)
   sorted = order.map(i => logs[i])
-  improved = tolls.improve(log_by_log(sorted, needs, allowance), sorted, needs, allowance)
+  first = log_by_log(sorted, needs, allowance).map(cuts => cuts.map(cut => cut.need))
+  improved = tolls.improve(first, sorted, needs, allowance)
 
   var chosen = List.filled(logs.size, List<Size>())
   for at, of_log in take improved { chosen[order[at]] = of_log }
@@ -46,16 +47,15 @@ fn share_roughly(logs: [Sawlog], needs: [Batch], allowance: Allowance) -> List<L
 }
 
 // Each log in turn gives the most that it can of what's still needed.
-fn log_by_log(logs: [Sawlog], needs: [Batch], allowance: Allowance) -> List<List<Size>> {
-  order = search.thickest_first(needs)
-  var chosen = List<List<Size>>(), left = needs.map(need => need.quantity)
+fn log_by_log(logs: [Sawlog], needs: [Batch], allowance: Allowance) -> List<List<Cut>> {
+  var sawn = List<List<Cut>>(), left = needs.map(need => need.quantity)
   for log in logs {
-    of_log = search.choose(log, needs, order, left, allowance)
-    for need in of_log { left[need] -= 1 }
-    chosen.push(of_log)
+    cuts = one_log.saw(log, needs, left, allowance)
+    for cut in cuts { left[cut.need] -= 1 }
+    sawn.push(cuts)
   }
 
-  chosen
+  sawn
 }
 
 // Poor logs go first, to take the beams that any log could give, and leave the good logs free for

@@ -240,15 +240,25 @@ test "a long chain loses at most one beam in a hundred" {
   expect supplied_by_chain(20, 5).sum() >= 99
 }
 
+// A search that merged near ties left 50 mm more of this log unused.
+test "a log gives the very most, even against more beams than can be shared out exactly" {
+  needs = [1_010, 1_930, 1_770, 1_765].map(length_mm => Batch {
+    beam: oak_beam(150, 150, length_mm),
+    quantity: 10,
+  })
+
+  expect for_lot([oak_log(12_000, 400, 300)], needs, 10).volume == 268_425_000
+}
+
 // How every lot was once planned: the poorest log first, and each for the most that it can give.
 fn volume_log_by_log(logs: [Sawlog], needs: [Batch]) -> Int {
   var left = needs.map(need => need.quantity), volume = 0
   for log in logs.sorted_by(
     log => (-Int(log.grade), log.small_end_mm, log.length_mm, log.large_end_mm)
   ) {
-    for need in search.choose(log, needs, search.thickest_first(needs), left, 10) {
-      left[need] -= 1
-      volume += needs[need].beam.volume()
+    for cut in one_log.saw(log, needs, left, 10) {
+      left[cut.need] -= 1
+      volume += needs[cut.need].beam.volume()
     }
   }
 

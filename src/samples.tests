@@ -84,3 +84,27 @@ pub fn most_volume_by_mm(log: Sawlog, needs: [Batch], allowance: Int) -> Int {
 
   most.max() else 0
 }
+
+// Another model of one log. It tries every sequence of beams, in every order, with the geometry
+// done in floats.
+pub fn most_volume(log: Sawlog, edit needs: List<Batch>, allowance: Int, from_mm: Int) -> Int {
+  var most = 0
+  for i in 0..needs.size {
+    beam = copy needs[i].beam
+    to_mm = from_mm + allowance + beam.length_mm
+    if needs[i].quantity == 0 or to_mm > log.length_mm or Int(beam.grade) < Int(log.grade) {
+      continue
+    }
+
+    taper = F64((log.large_end_mm - log.small_end_mm) * to_mm) / F64(log.length_mm)
+    diagonal = F64(beam.width_mm * beam.width_mm + beam.height_mm * beam.height_mm).sqrt()
+    if diagonal > F64(log.large_end_mm - 2 * log.bark_mm) - taper { continue }
+
+    needs[i].quantity -= 1
+    rest = most_volume(log, edit needs, allowance, to_mm)
+    most = max(most, beam.width_mm * beam.height_mm * beam.length_mm + rest)
+    needs[i].quantity += 1
+  }
+
+  most
+}

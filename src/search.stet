@@ -1,5 +1,5 @@
-// Chooses the beams that get the most out of one log. A beam is worth its volume, unless the caller
-// says otherwise.
+// Chooses the beams that are worth most in one log, at the caller's prices. A lot's logs are each
+// searched many times over, so unlike one_log this may miss the very best to save time.
 //
 // Thick beams have to lie nearer the large end, so any set of beams that fits at all fits in order
 // of their diagonals. That makes this a knapsack. It offers the beams in that order to a list of
@@ -10,7 +10,7 @@ import ./timber { Beam, Sawlog }
 
 // The choice is the best there is, unless it takes more partly sawn logs than this to find it.
 // Then those that have used nearly the same length are treated as one, which bounds the time.
-pub const most_partials = 256
+const most_partials = 64
 
 // The positions of the needs, in the order that their beams would lie along a log.
 pub fn thickest_first(needs: [Batch]) -> List<Size> {
@@ -19,34 +19,10 @@ pub fn thickest_first(needs: [Batch]) -> List<Size> {
   order
 }
 
-// Returns the need of each beam to cut, from the large end. It takes at most `left[need]` of each.
-pub fn choose(
-  log: Sawlog,
-  needs: [Batch],
-  order: [Size],
-  left: [Size],
-  allowance: Allowance,
-  limit: Size = most_partials,
-) -> List<Size> {
-  var search = Search {}
-  for need in order {
-    beam = needs[need].beam
-    if not layout.could_give(log, beam, allowance) { continue }
-
-    for _ in 0..left[need] {
-      if not search.offer(log, need, beam, F64(beam.volume()), allowance, limit) { break }
-    }
-  }
-
-  search.best()
-}
-
-// A lot's logs are each searched many times over by worth, so that search keeps fewer partials.
-const most_partials_by_worth = 64
-
-// The same, where `worth(need, n)` is what one more beam adds when the log has `n` of that need
-// already. It mustn't rise with `n`, and the log has to suit each need in `order`. Returns none if
-// it finds nothing that's worth more than `to_beat`, which saves it much of the search.
+// Returns the need of each beam to cut, from the large end. `worth(need, n)` is what one more beam
+// adds when the log has `n` of that need already. It mustn't rise with `n`, and the log has to suit
+// each need in `order`. Returns none if it finds nothing that's worth more than `to_beat`, which
+// saves it much of the search.
 pub fn Search.choose_by_worth(
   edit self,
   log: Sawlog,
@@ -55,7 +31,7 @@ pub fn Search.choose_by_worth(
   allowance: Allowance,
   to_beat: F64,
   worth: fn(Size, Size) -> F64,
-  limit: Size = most_partials_by_worth,
+  limit: Size = most_partials,
 ) -> List<Size>? {
   @restart()
   @effort += 1 + 2 * order.size

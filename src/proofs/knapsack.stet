@@ -135,7 +135,7 @@ spec fn follows_on(ceilings: [Ceiling], items: [Item], at: Int) -> Bool {
 
 spec fn are_ceilings(ceilings: [Ceiling], items: [Item]) -> Bool {
   ceilings.size == items.size and is_by_reach(items) and every at, item in items {
-    ceilings[at].rate * item.length >= item.worth and follows_on(ceilings, items, at)
+    ceilings[at].rate * item.length >= fineness * item.worth and follows_on(ceilings, items, at)
   }
 }
 
@@ -148,7 +148,8 @@ proof fn gain_is_under_ceiling(
 ) {
   require are_ceilings(ceilings, items), 0 <= at < items.size
   decreases (items.size - at, max(items[at].count - offered, 0))
-  claim most_gain(items, at, offered, length) <= ceiling_gain(ceilings[at], items[at], length)
+  claim fineness * most_gain(items, at, offered, length)
+    <= ceiling_gain(ceilings[at], items[at], length)
 
   item = items[at]
   if offered < item.count {
@@ -171,7 +172,8 @@ proof fn gains_are_under_ceiling(
 ) {
   require are_ceilings(ceilings, items), 0 <= at < items.size
   claim every row in rows {
-    most_gain(items, at, offered, row.length) <= ceiling_gain(ceilings[at], items[at], row.length)
+    fineness * most_gain(items, at, offered, row.length)
+      <= ceiling_gain(ceilings[at], items[at], row.length)
   } by {
     gain_is_under_ceiling(ceilings, items, at, offered, row.length)
   }
