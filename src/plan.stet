@@ -22,36 +22,141 @@ pub fn for_lot(logs: [Sawlog], needs: [Batch], allowance: Allowance) -> Plan {
   claim result.volume == volume_of(result.supplied, needs)
   claim if exact.lacking_of_species(logs, needs) <= 12
       or exact.lacking_within_reach(logs, needs, allowance) <= 12 {
-    every rival: List<List<Cut>> {
-      if is_way_to_saw(rival, logs, needs, allowance) { volume_cut(rival, needs) <= result.volume }
-    }
+    matches_every_way(result.volume, logs, needs, allowance)
   }
+
+  claim matches_every_way(result.volume, logs, needs, allowance)
+    or matches_log_by_log(result.volume, logs, needs, allowance)
 
   chosen = exact.share(logs, needs, allowance) else share_roughly(logs, needs, allowance)
   cuts = List.filled_by(logs.size, i => layout.lay_out(chosen[i], logs[i], needs, allowance))
   proof exact.cuts_are_as_chosen(cuts, chosen, needs)
   supplied = tally(cuts, needs)
+  prove volume_of(supplied, needs) == exact.volume_chosen(chosen, needs)
   Plan { cuts, supplied, volume: total_volume(supplied, needs) }
+}
+
+pub spec fn matches_every_way(volume: Int, logs: [Sawlog], needs: [Batch], allowance: Int) -> Bool {
+  every rival: List<List<Cut>> {
+    if is_way_to_saw(rival, logs, needs, allowance) { volume_cut(rival, needs) <= volume }
+  }
+}
+
+// If a log could give its most in several ways, this is only about one of them.
+pub spec fn matches_log_by_log(
+  volume: Int,
+  logs: [Sawlog],
+  needs: [Batch],
+  allowance: Int,
+) -> Bool {
+  any turns: List<Sawlog> {
+    is_permutation(turns, logs) and is_poorest_first(turns) and any sawn: List<List<Cut>> {
+      is_log_by_log(sawn, turns, needs, allowance) and volume_cut(sawn, needs) <= volume
+    }
+  }
+}
+
+spec fn is_poorest_first(logs: [Sawlog]) -> Bool {
+  every at in 1..logs.size {
+    (a, b) = (logs[at - 1], logs[at])
+    (-Int(a.grade), a.small_end_mm, a.length_mm, a.large_end_mm)
+      <= (-Int(b.grade), b.small_end_mm, b.length_mm, b.large_end_mm)
+  }
+}
+
+spec fn is_log_by_log(sawn: [List<Cut>], logs: [Sawlog], needs: [Batch], allowance: Int) -> Bool {
+  is_way_to_saw(sawn, logs, needs, allowance)
+    and every i, log in logs { gives_most(sawn[i], sawn[..i], log, needs, allowance) }
+}
+
+// No other cuts would get more out of the log, of what the earlier logs leave lacking.
+spec fn gives_most(
+  cuts: [Cut],
+  earlier: [List<Cut>],
+  log: Sawlog,
+  needs: [Batch],
+  allowance: Int,
+) -> Bool {
+  every rival: List<Cut> {
+    if layout.fits_somehow(rival, log, needs, allowance) and every need, batch in needs {
+      cuts_for(earlier, need) + rival.count(cut => cut.need == need) <= batch.quantity
+    } {
+      one_log.volume_in_log(rival, needs) <= one_log.volume_in_log(cuts, needs)
+    }
+  }
 }
 
 // Starts from a plan that's made log by log, and so never covers less than that.
 fn share_roughly(logs: [Sawlog], needs: [Batch], allowance: Allowance) -> List<List<Size>> {
-  order = poorest_first(logs)
-  sorted = order.map(i => logs[i])
-  first = log_by_log(sorted, needs, allowance).map(cuts => cuts.map(cut => cut.need))
-  improved = tolls.improve(first, sorted, needs, allowance)
+  claim result.size == logs.size
+  claim matches_log_by_log(exact.volume_chosen(result, needs), logs, needs, allowance)
 
-  var chosen = List.filled(logs.size, List<Size>())
-  for at, of_log in take improved { chosen[order[at]] = of_log }
+  (sorted, order) = poorest_first(logs)
+  sawn = log_by_log(sorted, needs, allowance)
+  first = sawn.map(cuts => cuts.map(cut => cut.need))
+  proof exact.cuts_are_as_chosen(sawn, first, needs)
+
+  chosen = as_listed(tolls.improve(first, sorted, needs, allowance), order)
+  prove volume_cut(sawn, needs) <= exact.volume_chosen(chosen, needs)
+  chosen
+}
+
+spec fn has_no_repeats(order: [Size]) -> Bool {
+  every later in 0..order.size {
+    every earlier in 0..later { order[earlier] != order[later] }
+  }
+}
+
+// Puts each log's choice back where its seller listed that log.
+fn as_listed(in_turn: [List<Size>], order: [Size]) -> List<List<Size>> {
+  require in_turn.size == order.size
+  proved require has_no_repeats(order)
+  claim result.size == order.size
+  claim every need: Int {
+    exact.times_chosen(result, need) == exact.times_chosen(in_turn, need)
+  }
+
+  var chosen = List.filled(order.size, List<Size>())
+  for at, of_log in in_turn {
+    invariant chosen.size == order.size
+    invariant every later in at..order.size {
+      order[later] >= order.size or chosen[order[later]].is_empty()
+    }
+
+    invariant every need: Int {
+      exact.times_chosen(chosen, need) == exact.times_chosen(in_turn[..at], need)
+    }
+
+    chosen[order[at]] = of_log
+  }
+
   chosen
 }
 
 // Each log in turn gives the most that it can of what's still needed.
 fn log_by_log(logs: [Sawlog], needs: [Batch], allowance: Allowance) -> List<List<Cut>> {
+  claim is_log_by_log(result, logs, needs, allowance)
+
   var sawn = List<List<Cut>>(), left = needs.map(need => need.quantity)
-  for log in logs {
+  for i, log in logs {
+    invariant sawn.size == i and left.size == needs.size
+    invariant every need, batch in needs { cuts_for(sawn, need) + left[need] == batch.quantity }
+    invariant every done in 0..i {
+      layout.fits_somehow(sawn[done], logs[done], needs, allowance)
+        and gives_most(sawn[done], sawn[..done], logs[done], needs, allowance)
+    }
+
     cuts = one_log.saw(log, needs, left, allowance)
-    for cut in cuts { left[cut.need] -= 1 }
+    prove gives_most(cuts, sawn, log, needs, allowance)
+    for at, cut in cuts {
+      invariant left.size == needs.size and every need, batch in needs {
+        cuts_for(sawn, need) + cuts[..at].count(each => each.need == need) + left[need]
+          == batch.quantity
+      }
+
+      left[cut.need] -= 1
+    }
+
     sawn.push(cuts)
   }
 
@@ -60,8 +165,14 @@ fn log_by_log(logs: [Sawlog], needs: [Batch], allowance: Allowance) -> List<List
 
 // Poor logs go first, to take the beams that any log could give, and leave the good logs free for
 // those that only they can. The key is the whole log, so a seller's order of listing has no effect.
-fn poorest_first(logs: [Sawlog]) -> List<Size> {
+// Returns them with the position that each had.
+fn poorest_first(logs: [Sawlog]) -> (List<Sawlog>, List<Size>) {
+  claim is_permutation(result.0, logs) and is_poorest_first(result.0)
+  claim result.1.size == logs.size and has_no_repeats(result.1)
+
   var order = List.filled_by(logs.size, i => Size(i))
+  spec listed = order
+  prove listed.map(i => logs[i]) == logs
   order.sort_by(i => {
     log = logs[i]
     (
@@ -74,7 +185,8 @@ fn poorest_first(logs: [Sawlog]) -> List<Size> {
     )
   })
 
-  order
+  prove is_permutation(order.map(i => logs[i]), listed.map(i => logs[i]))
+  (order.map(i => logs[i]), order)
 }
 
 // Counts the cuts afresh, so that what a lot is credited with doesn't rest on the search.

@@ -6,6 +6,7 @@
 // move to it, and leave the beam to those that haven't. This is an augmented Lagrangian method.
 import random
 import ./demand { Batch }
+import ./exact
 import ./layout { Allowance }
 import ./search { Search, thickest_first }
 import ./timber { Sawlog }
@@ -38,6 +39,8 @@ pub fn improve(
   needs: [Batch],
   allowance: Allowance,
 ) -> List<List<Size>> {
+  claim exact.volume_chosen(result, needs) >= exact.volume_chosen(old chosen, needs)
+
   var best = Sawing(chosen, needs)
   if logs.size == 1 or not best.has_rivalry(logs, needs) { return best.chosen }
 
@@ -48,11 +51,26 @@ pub fn improve(
 
     for sawing in take run(best, job, shake, edit search, edit rng) {
       settled = settle(sawing, job, edit search)
-      if settled.covered(job) > best.covered(job) { best = settled }
+      if volume_of(settled.chosen, needs) > volume_of(best.chosen, needs) { best = settled }
     }
   }
 
   best.chosen
+}
+
+// Counts the beams afresh, so that keeping the better choice doesn't rest on the search's counts.
+fn volume_of(chosen: [List<Size>], needs: [Batch]) -> Int {
+  claim result == exact.volume_chosen(chosen, needs)
+
+  var counts = List.filled(needs.size, Size(0))
+  for of_log in chosen {
+    for need in of_log { counts[need] += 1 }
+  }
+
+  prove every need, count in counts { count == exact.times_chosen(chosen, need) }
+  var volume = 0
+  for need, count in counts { volume += count * needs[need].beam.volume() }
+  volume
 }
 
 type Job {
