@@ -163,6 +163,8 @@ fn log_by_log(logs: [Sawlog], needs: [Batch], allowance: Allowance) -> List<List
   sawn
 }
 
+type Turn { log: Sawlog, position: Size }
+
 // Poor logs go first, to take the beams that any log could give, and leave the good logs free for
 // those that only they can. The key is the whole log, so a seller's order of listing has no effect.
 // Returns them with the position that each had.
@@ -170,11 +172,11 @@ fn poorest_first(logs: [Sawlog]) -> (List<Sawlog>, List<Size>) {
   claim is_permutation(result.0, logs) and is_poorest_first(result.0)
   claim result.1.size == logs.size and has_no_repeats(result.1)
 
-  var order = List.filled_by(logs.size, i => Size(i))
-  spec listed = order
-  prove listed.map(i => logs[i]) == logs
-  order.sort_by(i => {
-    log = logs[i]
+  var turns = List.filled_by(logs.size, i => Turn { log: logs[i], position: i })
+  spec listed = turns
+  prove listed.map(turn => turn.log) == logs
+  turns.sort_by(turn => {
+    log = turn.log
     (
       -Int(log.grade),
       log.small_end_mm,
@@ -185,8 +187,9 @@ fn poorest_first(logs: [Sawlog]) -> (List<Sawlog>, List<Size>) {
     )
   })
 
-  prove is_permutation(order.map(i => logs[i]), listed.map(i => logs[i]))
-  (order.map(i => logs[i]), order)
+  // Sorting the turns only reorders their logs.
+  proof permutation_map(turns, listed, turn => turn.log)
+  (turns.map(turn => turn.log), turns.map(turn => turn.position))
 }
 
 // Counts the cuts afresh, so that what a lot is credited with doesn't rest on the search.
