@@ -94,7 +94,6 @@ fn single_beams(logs: [Sawlog], needs: [Batch], allowance: Allowance) -> Beams? 
 
   var beams = List<Size>()
   for need, batch in needs {
-    invariant beams.size <= most_beams
     invariant beams.size <= lacking_within_reach(logs, needs[..need], allowance)
     invariant every each in beams { each < need }
     invariant every done in 0..need {
@@ -151,7 +150,6 @@ fn saw(
   suits = beams.map(need => log.suits(needs[need].beam))
   for set in 0..ways.size {
     invariant can_be_read_back(ways, beams)
-    invariant every each, way in ways { way.used_mm <= (old ways)[each].used_mm }
 
     // Only larger sets change from here on, so what was tried stays tried.
     invariant every done in 0..set {

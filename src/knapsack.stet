@@ -80,7 +80,6 @@ fn ceilings_of(items: [Item]) -> List<Ceiling> {
 
   var ceilings = items.map(item => Ceiling { rate: item.rate(), beyond: 0 })
   for at in reverse 1..items.size {
-    invariant ceilings.size == items.size
     invariant every each in 0..items.size { ceilings[each].rate >= items[each].rate() }
     invariant every each in at..items.size { follows_on(ceilings, items, each) }
 
@@ -112,13 +111,11 @@ fn best_above(bar: Size, items: [Item], ceilings: [Ceiling]) -> List<Item>? {
   spec most = most_gain(items, 0, 0, 0)
   var rows: List<Row> = [Row { length: 0, worth: 0, step: 0 }], merged = List<Row>()
   var steps: List<Step> = [Step { item: 0, previous: 0, worth: 0 }], best: Size = 0
-  prove rows[0].worth + most_gain(items, 0, 0, rows[0].length) >= most
   for at, item in items {
     invariant is_recorded(rows, steps, best, items)
     invariant most <= max(bar, steps[best].worth) or can_reach(rows, most, items, at, 0)
 
     for offered in 0..item.count {
-      invariant is_recorded(rows, steps, best, items)
       invariant most <= max(bar, steps[best].worth) or can_reach(rows, most, items, at, offered)
 
       to_beat = max(bar, steps[best].worth)
@@ -163,14 +160,9 @@ fn offer(
   merged.clear()
   var next = 0
   for done, row in rows {
-    invariant 0 <= next <= rows.size and steps.size >= old steps.size
     invariant is_recorded(rows, steps, best, items) and is_recorded(merged, steps, best, items)
     invariant steps[best].worth >= (old steps)[old best].worth
     invariant every each in rows[..next] { is_matched(merged, each.length, each.worth) }
-    invariant are_extended(rows[..done], merged, item)
-    invariant if steps.size == old steps.size {
-      every each in merged { rows.has(each) }
-    }
 
     longer = Row {
       length: row.length + item.length,
@@ -198,16 +190,7 @@ fn offer(
     }
   }
 
-  for rest in next..rows.size {
-    invariant is_recorded(merged, steps, best, items)
-    invariant every each in rows[..rest] { is_matched(merged, each.length, each.worth) }
-    invariant are_extended(rows, merged, item)
-    invariant if steps.size == old steps.size {
-      every each in merged { rows.has(each) }
-    }
-
-    _ = keep_if_better(edit merged, rows[rest])
-  }
+  for rest in next..rows.size { _ = keep_if_better(edit merged, rows[rest]) }
 }
 
 // Returns whether it kept the row.
@@ -237,7 +220,6 @@ fn read_back(last: Size, steps: [Step], items: [Item]) -> List<Item> {
   var row = List<Item>(), step = last
   while step > 0 {
     invariant step < steps.size and worth_of(row) + steps[step].worth == steps[last].worth
-    invariant every item in row { items.has(item) }
 
     row.push(items[steps[step].item])
     step = steps[step].previous

@@ -97,7 +97,6 @@ fn share_roughly(logs: [Sawlog], needs: [Batch], allowance: Allowance) -> List<L
   proof exact.cuts_are_as_chosen(sawn, first, needs)
 
   chosen = as_listed(tolls.improve(first, sorted, needs, allowance), order)
-  prove volume_cut(sawn, needs) <= exact.volume_chosen(chosen, needs)
   chosen
 }
 
@@ -118,13 +117,8 @@ fn as_listed(in_turn: [List<Size>], order: [Size]) -> List<List<Size>> {
 
   var chosen = List.filled(order.size, List<Size>())
   for at, of_log in in_turn {
-    invariant chosen.size == order.size
     invariant every later in at..order.size {
       order[later] >= order.size or chosen[order[later]].is_empty()
-    }
-
-    invariant every need: Int {
-      exact.times_chosen(chosen, need) == exact.times_chosen(in_turn[..at], need)
     }
 
     chosen[order[at]] = of_log
@@ -147,7 +141,6 @@ fn log_by_log(logs: [Sawlog], needs: [Batch], allowance: Allowance) -> List<List
     }
 
     cuts = one_log.saw(log, needs, left, allowance)
-    prove gives_most(cuts, sawn, log, needs, allowance)
     for at, cut in cuts {
       invariant left.size == needs.size and every need, batch in needs {
         cuts_for(sawn, need) + cuts[..at].count(each => each.need == need) + left[need]

@@ -158,8 +158,6 @@ proof fn gain_is_under_ceiling(
   } else if at + 1 < items.size {
     gain_is_under_ceiling(ceilings, items, at + 1, 0, length)
     prove follows_on(ceilings, items, at + 1)
-    prove ceiling_gain(ceilings[at + 1], items[at + 1], length)
-      <= ceiling_gain(ceilings[at], item, length)
   }
 }
 

@@ -68,8 +68,6 @@ proof fn one_more_item(
 
   if cuts.last() is some(last) {
     one_more_item(cuts[..cuts.size - 1], items, at, log, needs, left, allowance)
-    prove times_named(items[..at + 1], last.need)
-      == times_named(items[..at], last.need) + Int(items[at].name == last.need)
   }
 }
 
@@ -91,9 +89,6 @@ proof fn taken_within_reach(
 
   if cuts.last() is some(last) {
     taken_within_reach(cuts[..cuts.size - 1], items, reach, log, needs, left, allowance)
-    if items.first_where(item => item.name == last.need) is some(item) {
-      prove last.end_mm <= item.reach
-    }
   }
 }
 
@@ -117,11 +112,10 @@ proof fn rival_is_followed(
   if done > 0 {
     (at, item) = (done - 1, items[done - 1])
     rival_is_followed(cuts, items, at, log, needs, left, allowance)
-    prove times_named(items, item.name)
-      == times_named(items[..at], item.name) + times_named(items[at..], item.name)
     one_more_item(cuts, items, at, log, needs, left, allowance)
     taken_within_reach(cuts, items[..done], item.reach, log, needs, left, allowance)
-    prove taken(cuts, item) * item.length <= item.reach
+
+    // So cutting the item's count down to what's in reach lost nothing.
     prove taken(cuts, item) <= item.count
     knapsack.taking_some(
       items,
@@ -152,7 +146,6 @@ proof fn rivals_are_rows(
       prove rival.count(each => each.need == cut.need) > 0
     }
 
-    prove volume_in_log(rival, needs) == volume_taken(rival, items, needs)
     rival_is_followed(rival, items, items.size, log, needs, left, allowance)
   }
 }
