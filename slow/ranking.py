@@ -10,7 +10,7 @@ from pathlib import Path
 top = Path(__file__).resolve().parent.parent
 sys.path.insert(0, str(top / "test"))
 from largest import BARK, add_seller, any_line, any_log, call, check_plan, key, offer, timed_get
-from largest import with_server
+from largest import rng, with_server
 
 os.environ.setdefault("PROGRAM", str(top / "tmp" / "main"))
 os.environ.setdefault("URL", f"http://127.0.0.1:{os.environ.get('PORT', 8080)}")
@@ -21,13 +21,27 @@ def offer_all(lots):
     return [offer(seller, logs) for logs in lots]
 
 
-def time_ranking(log_count, lot_size, kinds, most_of_each):
+SECTIONS = [(50, 150), (75, 200), (100, 100), (100, 250), (150, 150)]
+
+
+# Many short lengths of a few sections, in very long logs, give the most near ties to tell apart.
+def short_line(species):
+    line, (width, height) = any_line(species), rng.choice(SECTIONS)
+    line["beam"].update(width_mm=width, height_mm=height, length_mm=rng.randint(300, 2000))
+    return {**line, "quantity": rng.randint(1, 200)}
+
+
+def long_log(species):
+    return {**any_log(species), "length_mm": rng.randint(20000, 30000)}
+
+
+def time_ranking(log_count, lot_size, kinds, most_of_each, make_log=any_log, make_line=any_line):
     print(f"{log_count} logs in lots of {lot_size}, against {kinds} kinds of beam")
-    lines = [any_line("oak") for _ in range(kinds)]
+    lines = [make_line("oak") for _ in range(kinds)]
     lines = [{**line, "quantity": 1 + line["quantity"] % most_of_each} for line in lines]
     order = call("POST", "/orders", {"customer": "Barn Builders", "lines": lines})["id"]
 
-    lots = [[any_log("oak") for _ in range(lot_size)] for _ in range(log_count // lot_size)]
+    lots = [[make_log("oak") for _ in range(lot_size)] for _ in range(log_count // lot_size)]
     lots = [lot for at in range(0, len(lots), 50) for lot in offer_all(lots[at:at + 50])]
 
     covered = {place["lot"]["id"]: place["covered_m3"] for place in timed_get("/ranking")["items"]}
@@ -50,6 +64,8 @@ def run():
     time_ranking(25_000, 6, 200, 2)
     time_ranking(25_000, 6, 12, 1)
     time_ranking(500_000, 500, 200, 20)
+    print("Long logs and short beams:")
+    time_ranking(25_000, 500, 200, 200, long_log, short_line)
 
 
 with_server(run)
