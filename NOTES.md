@@ -1,7 +1,7 @@
 # Notes
 
 ## Open questions
-None.
+- Rule 9 doesn't say what happens when a log could give its most in several ways, which leave different beams for the later logs. It's taken to mean one such sawing, and not the luckiest, since finding that is as hard as finding the best plan.
 
 ## Rules that must always hold
 1. A planned beam is really in the log: its diagonal fits under the bark at the narrow end of its section.
@@ -26,6 +26,7 @@ None.
 - A beam's width and height can be swapped. Stock, shortages and plans show the smaller as the width.
 - Spare stock of a better grade goes to the best grade that's still short.
 - Each lot is ranked as if it were the only one bought. Of equally good buys the older comes first, and lots that cover nothing come last.
+- The poorest log is the one of the worst grade, and then the thinnest at its small end, the shortest, and the thinnest at its large end.
 - Of plans that cover the same volume, any may be shown, but the same data always gives the same one.
 - The order in which a seller lists their logs doesn't change what the lot supplies.
 - Closing an order doesn't change the stock, and nor does removing a lot. The sales office sets the new count.

@@ -54,7 +54,7 @@ The ranking and the shortages come whole. Other lists come 100 at a time, so pas
 
 A lot is credited with the most volume that its logs can give between them if **at most 12 lacking beams in all are of its species**, however many logs it has. Beams that none of its logs could give don't count toward the 12.
 
-Past that limit, a bounded search starts by sawing the logs one at a time, poorest first, and keeps only what covers more. The plan can be sawn, but might be bettered. These random lots of mixed logs were measured against a ceiling that no plan can pass, so the true gap is no larger:
+Past that limit, a bounded search starts by sawing the logs one at a time, poorest first, each for the very most, and keeps only what covers more. The plan can be sawn, but might be bettered. These random lots of mixed logs were measured against a ceiling that no plan can pass, so the true gap is no larger:
 
 | Lots | Logs in each | Kinds of beam on order | Short on average | At worst |
 |-|-|-|-|-|
@@ -68,26 +68,39 @@ Past that limit, a bounded search starts by sawing the logs one at a time, poore
 
 The ceiling is loose for small lots. Compared with trying every way, at least 98 of 100 lots of 7 logs against 25 beams get the very most, and none is over 1% short. `slow/nearness.stet` makes the table.
 
-A ranking is worked out afresh for each request. On four cores and against 200 kinds of beam, 25,000 logs took about a second, and half a million took 15 to 20 seconds. It gets a 504 after two minutes. `slow/ranking.py` times it.
+A ranking is worked out afresh for each request. On four cores and against 200 kinds of beam, 25,000 logs took about a second, and half a million took 15 to 20 seconds. 25,000 logs of 20 to 30 m, against 200 short lengths of five sections, took 6 seconds. `slow/ranking.py` times those. Finding a log's very most is slowest where many lengths nearly tie: against contrived orders, such as 200 lengths under 600 mm, one log took up to about 50 ms. A ranking gets a 504 after two minutes.
 
 ## How far to trust it
 
+The numbers are those of the rules in NOTES.md.
+
 **Proved,** for the calculations, whatever they're given:
-- The test of whether a beam fits at a point in a log is exact, with nothing rounded. A beam that fits at its narrow end fits along all of its length.
-- The shortages are exactly what must go unfilled however the stock is shared out, with the best grades served first. They include no beam that the stock covers, and no beam in stock is counted twice or for a better grade.
+- The test of whether a beam fits at a point in a log is exact, with nothing rounded. A beam that fits at its narrow end fits along all of its length (1).
+- The shortages are exactly what must go unfilled however the stock is shared out, with the best grades served first. They include no beam that the stock covers, and no beam in stock is counted twice or for a better grade (4).
 - A plan's volume is that of the beams that it cuts.
-- When at most 12 lacking beams are of a lot's species, no way of sawing the lot gives a greater volume of them than its plan does.
-- Given each lot's volume, the ranking has every lot once, and none is below one that covers less for its price.
+- When at most 12 lacking beams are of a lot's species, no way of sawing the lot gives a greater volume of them than its plan does. Beams that none of its logs could give don't count toward the 12 (8).
+- Any other lot gets the most that there is, or at least what its logs give one at a time, poorest first, each for the very most that it can give. Where a log could give its most in several ways, that's for one of them (9).
+
+**Proved,** for the routes that show those, starting from the rows that were read:
+- `/shortages` shows the open orders less the stock. A plan shows the planner's volume, cuts and supplies for those shortages and the logs that were read for that lot (4, 5).
+- The ranking has each lot once, with the volume that its plan would show for the same rows (10). No lot is below one that covers less for its price (6).
+- A proof can't see which rows a statement returns. So it's only tested that those are the lot's logs with their own species' bark, the open orders and the stock, all at one moment.
+
+**Proved,** for every route, including any that's added later (7):
+- Only staff are let in, except to `/healthz`, `GET /species` and the five routes for a seller's lots.
+- Only a request from staff reaches the orders, the stock or everyone's lots, and so the ranking. Any other request reaches lots and logs only as those of whoever sent it.
+- That trusts the sign-in to say who's calling, and the server library to keep a statement to its owner's rows. It doesn't cover what a reply might hint at, as by an id or a refusal. Those are only tested.
 
 **Checked on every call.** A search chooses the beams, and it's proved that no plan is returned unless these hold. If the search ever broke one, the request would get a 500.
-- Each beam's diagonal is under the bark at its narrow end, and its log is of its species and of its grade or better.
-- A log's beams don't overlap, and with their allowances they're no longer than the log.
-- A lot supplies no more of any beam than the shortages have.
+- Each beam's diagonal is under the bark at its narrow end, and its log is of its species and of its grade or better (1, 3).
+- A log's beams don't overlap, and with their allowances they're no longer than the log (2).
+- A lot supplies no more of any beam than the shortages have (5).
+
+The proofs are about the answers that are given. That a request gets one, and in time, is only tested.
 
 **Only tested:**
-- That the search finds the most volume in one log, by comparing it with trying every sequence. With very many lengths on order it merges near ties, and then came within 2% in the tests.
-- That a lot past the limit gets at least what its logs would give one at a time, and how near it comes to the most.
+- How near a lot past the limit comes to the most. The search that improves its first plan may merge near ties.
 - That the same data gives the same plan, and that the order of a lot's logs doesn't change what it supplies.
-- That a lot's volume in the ranking is that of its plan.
-- That each lot is planned from its own logs and the current open orders, stock and bark, and that the replies show what was worked out.
-- Who may see and change what, the order of tied lots, and requests that race or are repeated.
+- That what's sent is saved and read back, and that the replies' JSON has what was worked out. Random changes to a mill with two species are compared with a plain model.
+- That a seller is sent the same bytes whether or not another has offered a lot, or the mill has an order or stock. How long a reply takes isn't compared.
+- What each of the staff's roles may change, the price of a cubic meter, the order of tied lots, and requests that race or are repeated.
