@@ -61,6 +61,13 @@ test "only an admin hands out tokens, and a new token ends the last one" {
   })
 }
 
+test "the first admin isn't told that its token was replaced, since only ADMIN_TOKEN can do that" {
+  with_server(() => {
+    reply = admin().post("/accounts/1/token", "")
+    expect reply.status() == 409 and reply.contains("ADMIN_TOKEN")
+  })
+}
+
 test "staff can look up who a seller is, and other sellers can't" {
   with_server(() => {
     (ann, buyer) = (add_account("ann", :seller), add_account("bea", :buyer))
