@@ -68,6 +68,38 @@ test "the first admin isn't told that its token was replaced, since only ADMIN_T
   })
 }
 
+// Account 1 is the first admin, 2 is another admin and 3 is a seller.
+test "however tokens are replaced, only each account's latest one works" {
+  set_time_limit(120s)
+  changes = [each(0..=3), each(0..=3)]  // an account's id, or 0 for the setting
+  with_server(() => {
+    var latest: Map<Int, Text> = Map.of_pairs([(1, admin_token)])
+    for id, role in Map.of_pairs([(2, Role.admin), (3, Role.seller)]) {
+      _ = add_account("ann", role)
+      latest[id] = admin().post("/accounts/{id}/token", "").text_at("token")
+    }
+
+    var issued = latest.values()
+    for i, id in changes {
+      if id == 0 {
+        latest[1] = "{admin_token}, number {i}"
+        Keys.put("ADMIN_TOKEN", latest[1])
+        start([])
+      } else {
+        reply = with_token("admin", latest[1]).post("/accounts/{id}/token", "")
+        expect reply.status() == 201 or id == 1
+        if reply.status() == 201 { latest[id] = reply.text_at("token") }
+      }
+
+      issued += latest.values()
+      for token in issued {
+        expect with_token("anyone", token).get("/species").status()
+          == if latest.values().has(token) { 200 } else { 401 }
+      }
+    }
+  })
+}
+
 test "staff can look up who a seller is, and other sellers can't" {
   with_server(() => {
     (ann, buyer) = (add_account("ann", :seller), add_account("bea", :buyer))
