@@ -32,6 +32,7 @@
 - Closing an order doesn't change the stock, and nor does removing a lot. The sales office sets the new count.
 - A lot's id is a random number of up to 15 digits, so that it says nothing of other lots. Lots that were offered while ids ran in sequence keep theirs. Lots are listed oldest first.
 - A closed order can't be changed or reopened. A lot's logs can't be changed, so its seller withdraws it and offers another.
+- The first admin, account 1, signs in only with `ADMIN_TOKEN`. To replace that token, change the setting and restart. Asking the service to gets a 409.
 - A species has to be in `/species`, spelled just as it is there.
 - Lengths are 300 to 30,000 mm, diameters 1 to 5,000, a beam's sides 1 to 2,000, bark 0 to 200 and the allowance 0 to 1,000. A price is 0.01 to 1,000,000,000, in one currency.
 - A seller has at most 50 lots, of 1 to 500 logs each. An order has 1 to 200 lines. A line or a count has at most 1,000,000 beams.

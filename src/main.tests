@@ -68,6 +68,17 @@ test "the first admin isn't told that its token was replaced, since only ADMIN_T
   })
 }
 
+test "a token that an earlier build stored for the first admin doesn't work" {
+  inserts: List<Sql> = [
+    "update account set token_hash = sha256(repeat('a', 64)::bytea)",
+    "insert into account values (2, 'bo', 'admin', sha256(repeat('b', 64)::bytea))",
+  ]
+  test_db.run(main, database.Migrations.steps, inserts: inserts, () => {
+    expect with_token("first", "a".repeat(64)).get("/accounts").status() == 401
+    expect with_token("bo", "b".repeat(64)).get("/accounts").status() == 200
+  })
+}
+
 // Account 1 is the first admin, 2 is another admin and 3 is a seller.
 test "however tokens are replaced, only each account's latest one works" {
   set_time_limit(120s)
