@@ -130,6 +130,20 @@ test "an admin sets the bark of a species, and may correct it" {
   })
 }
 
+test "a species' name may have any punctuation, and up to 60 characters" {
+  with_server(() => {
+    ann = add_account("ann", :seller)
+    for name in ["spruce/fir", "/", "a/../b", "50% oak?", "a%2Fb", "é/".repeat(30)] {
+      expect admin().put("/species/{name.percent_encode()}", `{"bark_mm":9}`).status() == 204
+      expect offer(ann, "900", [log_json(wood: name)]).status() == 201
+    }
+
+    expect admin().put("/species/{"a".repeat(61)}", `{"bark_mm":9}`).status() == 404
+    expect admin().put("/species/a%00b", `{"bark_mm":9}`).status() == 400
+    expect ann.get("/species").int_at("items.size") == 6
+  })
+}
+
 // ## Lots
 
 fn log_json(
