@@ -36,4 +36,4 @@
 - A species has to be in `/species`, spelled just as it is there.
 - Lengths are 300 to 30,000 mm, diameters 1 to 5,000, a beam's sides 1 to 2,000, bark 0 to 200 and the allowance 0 to 1,000. A price is 0.01 to 1,000,000,000, in one currency.
 - A seller has at most 50 lots, of 1 to 500 logs each. An order has 1 to 200 lines. A line or a count has at most 1,000,000 beams.
-- A species' name has 1 to 60 characters, and any other name 1 to 100.
+- A species' name has 1 to 60 characters, and any other name 1 to 100. A species' name is sent in a path, with a slash as `%2F`, so it can't have a control character, or be `.` or `..`, alone or beside a slash.

@@ -133,13 +133,16 @@ test "an admin sets the bark of a species, and may correct it" {
 test "a species' name may have any punctuation, and up to 60 characters" {
   with_server(() => {
     ann = add_account("ann", :seller)
-    for name in ["spruce/fir", "/", "a/../b", "50% oak?", "a%2Fb", "é/".repeat(30)] {
+    for name in ["spruce/fir", "/", "Abies spp./fir", "50% oak?", "a%2Fb", "é/".repeat(30)] {
       expect admin().put("/species/{name.percent_encode()}", `{"bark_mm":9}`).status() == 204
       expect offer(ann, "900", [log_json(wood: name)]).status() == 201
     }
 
     expect admin().put("/species/{"a".repeat(61)}", `{"bark_mm":9}`).status() == 404
-    expect admin().put("/species/a%00b", `{"bark_mm":9}`).status() == 400
+    for odd in ["a%00b", "a%0Ab", "..", "a%2F..%2Fb"] {
+      expect admin().put("/species/{odd}", `{"bark_mm":9}`).status() == 400
+    }
+
     expect ann.get("/species").int_at("items.size") == 6
   })
 }
@@ -746,7 +749,12 @@ fn set_up_seller(name: Str) -> Customer {
     people: [seller],
     staff: [admin()],
     staff_only: [
-      "/accounts/*", "PUT /species/:name", "/orders/*", "/stock", "/shortages", "/lots/:id/plan",
+      "/accounts/*",
+      "PUT /species/:name*",
+      "/orders/*",
+      "/stock",
+      "/shortages",
+      "/lots/:id/plan",
       "/ranking",
     ],
   }

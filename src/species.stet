@@ -11,7 +11,7 @@ import ./timber { Bark, Species }
 
 pub fn add_routes(edit router: http.Router<Text>) {
   router.read("GET /species", list_species)
-  router.change("PUT /species/:name", set_bark)
+  router.change("PUT /species/:name*", set_bark)
 }
 
 data Listed is Json, Row { name: Species, bark_mm: Bark }
@@ -22,9 +22,10 @@ fn list_species(_: SignedIn<Text>, paging: owned.Wanted<100>) -> Page<Listed> {
 
 data NewBark is Json { bark_mm: Bark }
 
-fn set_bark(admin: Admin, edit tx: Tx, name: Species, new: NewBark) {
+fn set_bark(admin: Admin, edit tx: Tx, name: http.WithSlashes, new: NewBark) {
+  species = error.found(Species.of(name.text))
   tx.execute("""
-    insert into {access.species_to_edit(admin)} (name, bark_mm) values ({name}, {new.bark_mm})
+    insert into {access.species_to_edit(admin)} (name, bark_mm) values ({species}, {new.bark_mm})
     on conflict (name) do update set bark_mm = excluded.bark_mm
     """)
 }
