@@ -11,6 +11,7 @@ top = Path(__file__).resolve().parent.parent
 sys.path.insert(0, str(top / "test"))
 from largest import BARK, add_seller, any_line, any_log, call, check_plan, key, offer, timed_get
 from largest import rng, with_server
+from slowest import lines_of, tapering_log
 
 os.environ.setdefault("PROGRAM", str(top / "tmp" / "main"))
 os.environ.setdefault("URL", f"http://127.0.0.1:{os.environ.get('PORT', 8080)}")
@@ -66,6 +67,9 @@ def run():
     time_ranking(500_000, 500, 200, 20)
     print("Long logs and short beams:")
     time_ranking(25_000, 500, 200, 200, long_log, short_line)
+    print("Long tapering logs, and many lengths of two sections:")
+    lines = lines_of([(150, 200), (100, 200)], 2000, 6000)
+    time_ranking(25_000, 500, 200, 200, lambda _: tapering_log(), lambda _: lines.pop())
 
 
 with_server(run)

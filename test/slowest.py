@@ -1,0 +1,65 @@
+#!/usr/bin/env python3
+"""Sees that no logs which a seller might offer would keep the ranking from being answered.
+
+A seller may offer 25,000 logs. Ordinary ones are ranked in about a second, and a ranking has two
+minutes. So no log may take over 100 times as long as an ordinary one, on whatever machine this is.
+"""
+import sys
+import time
+
+sys.dont_write_bytecode = True
+from largest import BARK, add_seller, any_line, any_log, call, check_plan, key, offer, rng
+from largest import with_server
+
+MOST_TIMES_ORDINARY = 100
+
+
+# It tries again while it's over `enough`, since the machine may have been busy.
+def seconds_per_log(logs, lines, enough):
+    order = call("POST", "/orders", {"customer": "Barn Builders", "lines": lines})["id"]
+    lot_id, _ = offer(add_seller(), logs)
+    times = []
+    while len(times) < 5 and all(each > enough for each in times):
+        started = time.monotonic()
+        plan = call("GET", f"/lots/{lot_id}/plan")
+        times.append((time.monotonic() - started) / len(logs))
+
+    lacking = {key(each["beam"]): each["quantity"] for each in call("GET", "/shortages")["items"]}
+    check_plan(plan, logs, lacking)
+    call("POST", f"/orders/{order}/close")
+    return min(times)
+
+
+def tapering_log():
+    return {"species": "oak", "grade": "A", "length_mm": 30000,
+            "large_end_mm": rng.randint(400, 900), "small_end_mm": rng.randint(200, 270)}
+
+
+def lines_of(sections, shortest, longest):
+    return [{"beam": {"species": "oak", "grade": rng.choice("CD"), "width_mm": width,
+                      "height_mm": height, "length_mm": rng.randint(shortest, longest)},
+             "quantity": rng.randint(1, 200)} for width, height in rng.choices(sections, k=200)]
+
+
+def cases():
+    lines = lines_of([(150, 200), (100, 200)], 2000, 6000)
+    yield "long tapering logs, two sections", [tapering_log() for _ in range(40)], lines
+
+
+def run():
+    call("PUT", "/species/oak", {"bark_mm": BARK})
+    ordinary = seconds_per_log(
+        [any_log("oak") for _ in range(500)], [any_line("oak") for _ in range(200)], enough=0)
+
+    too_slow = []
+    for name, logs, lines in cases():
+        ratio = seconds_per_log(logs, lines, MOST_TIMES_ORDINARY * ordinary) / ordinary
+        print(f"{name}: {ratio:.0f} times an ordinary log", flush=True)
+        if ratio > MOST_TIMES_ORDINARY:
+            too_slow.append(round(ratio))
+
+    assert not too_slow, f"some logs took {too_slow} times as long as an ordinary one"
+
+
+if __name__ == "__main__":
+    with_server(run)
