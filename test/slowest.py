@@ -6,6 +6,7 @@ minutes. So no log may take over 100 times as long as an ordinary one, on whatev
 """
 import sys
 import time
+from itertools import product
 
 sys.dont_write_bytecode = True
 from largest import BARK, add_seller, any_line, any_log, call, check_plan, key, offer, rng
@@ -35,6 +36,15 @@ def tapering_log():
             "large_end_mm": rng.randint(400, 900), "small_end_mm": rng.randint(200, 270)}
 
 
+def cylinder():
+    return {**tapering_log(), "length_mm": rng.randint(29000, 30000),
+            "large_end_mm": 600, "small_end_mm": 600}
+
+
+def long_log():
+    return {**any_log("oak"), "length_mm": rng.randint(12000, 30000)}
+
+
 def lines_of(sections, shortest, longest):
     return [{"beam": {"species": "oak", "grade": rng.choice("CD"), "width_mm": width,
                       "height_mm": height, "length_mm": rng.randint(shortest, longest)},
@@ -44,6 +54,12 @@ def lines_of(sections, shortest, longest):
 def cases():
     lines = lines_of([(150, 200), (100, 200)], 2000, 6000)
     yield "long tapering logs, two sections", [tapering_log() for _ in range(40)], lines
+
+    lengths = [(300, 600), (300, 2000), (2000, 6000), (300, 15000)]
+    for make_log, count, span in product([long_log, cylinder, tapering_log], [1, 2, 5, 200], lengths):
+        sections = [(rng.randint(50, 200), rng.randint(100, 250)) for _ in range(count)]
+        name = f"{make_log.__name__}, {count} sections, lengths {span}"
+        yield name, [make_log() for _ in range(20)], lines_of(sections, *span)
 
 
 def run():
