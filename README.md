@@ -68,7 +68,16 @@ Past that limit, a bounded search starts by sawing the logs one at a time, poore
 
 The ceiling is loose for small lots. Compared with trying every way, at least 98 of 100 lots of 7 logs against 25 beams get the very most, and none is over 1% short. `slow/nearness.stet` makes the table.
 
-A ranking is worked out afresh for each request. On four cores and against 200 kinds of beam, 25,000 logs took about a second, and half a million took 15 to 20 seconds. 25,000 logs of 20 to 30 m, against 200 short lengths of five sections, took 6 seconds. `slow/ranking.py` times those. Finding a log's very most is slowest where many lengths nearly tie: against contrived orders, such as 200 lengths under 600 mm, one log took up to about 50 ms. A ranking gets a 504 after two minutes.
+A ranking is worked out afresh for each request, and gets a 504 after two minutes. `slow/ranking.py` took these times on four cores, against 200 kinds of beam. A busy machine took up to three times as long.
+
+| Logs | Beams on order | Time |
+|-|-|-|
+| 25,000 of 3 to 12 m | Mixed sections | 1 s |
+| Half a million of those | Mixed sections | 13 s |
+| 25,000 of 20 to 30 m | Short lengths of five sections | 6 s |
+| 25,000 of 30 m, strongly tapered | Lengths of two sections | 17 s |
+
+Finding a log's very most is slowest where it's long and many lengths nearly tie. `test/slowest.py` tries logs and orders of many such shapes, of which the worst took about 40 times as long as an ordinary log.
 
 ## How far to trust it
 

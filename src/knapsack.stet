@@ -2,14 +2,17 @@
 // which is the furthest that it may end, so those with the least reach go first.
 //
 // It offers the items in that order to a list of partial rows. It forgets a row only if another is
-// no longer and worth no less, or if it couldn't beat the best so far even at its ceiling.
+// no longer and worth no less, or if it couldn't beat the best so far even at its ceiling. That
+// usually leaves few. But where many lengths nearly tie it may leave one for each unit of length,
+// and then a table is far quicker.
 
-part proofs/knapsack
+part knapsack_table, proofs/knapsack, proofs/knapsack_table
 
 pub type Span = Int where 1 <= it <= 31_000
+pub type Count = Int where 0 <= it <= 255
 
 // There are `count` of these to choose from. `name` is the caller's.
-pub data Item { name: Size, length: Span, reach: Span, worth: Size, count: Size }
+pub data Item { name: Size, length: Span, reach: Span, worth: Size, count: Count }
 
 // The most that a row of this length could gain, by trying every choice. Those before `items[at]`,
 // and `offered` of that one, are past.
@@ -47,13 +50,17 @@ pub fn best_row(items: [Item]) -> List<Item> {
   // A high bar makes most rows hopeless, so a search that fails costs little. Start near the
   // ceiling, and lower the bar until a row clears it.
   top = ceilings[0].gain(items[0], 0) / fineness
-  var gap = 1 + top / 1_024
-  while gap < top {
-    if best_above(top - gap, items, ceilings) is some(row) { return row }
+  var gap = 1 + top / 1_024, effort_left = table_effort(items)
+  loop {
+    bar = max(top - gap, 0)
+    match best_above(bar, items, ceilings, edit effort_left) {
+      :found(row) => return row
+      :too_many_rows => return best_by_table(items, ceilings)
+      :under_bar => if bar == 0 { return [] }
+    }
+
     gap *= 4
   }
-
-  best_above(0, items, ceilings) else []
 }
 
 // Rates and ceilings count in this fraction of a unit of worth, so rounding hardly loosens them.
@@ -99,12 +106,14 @@ type Row { length: Size, worth: Size, step: Size }
 // The first step stands for the empty row.
 type Step { item: Size, previous: Size, worth: Size }
 
-// Returns the best row, or none if that isn't worth more than `bar`.
-fn best_above(bar: Size, items: [Item], ceilings: [Ceiling]) -> List<Item>? {
+type Outcome = found(List<Item>) | under_bar | too_many_rows
+
+// Finds the best row, if that's worth more than `bar`. Each row that it visits costs one effort.
+fn best_above(bar: Size, items: [Item], ceilings: [Ceiling], edit effort_left: Int) -> Outcome {
   proved require are_ceilings(ceilings, items)
-  claim if result is some(row) {
+  claim if result is :found(row) {
     worth_of(row) >= most_gain(items, 0, 0, 0) and every item in row { items.has(item) }
-  } else {
+  } else if result is :under_bar {
     bar >= most_gain(items, 0, 0, 0)
   }
 
@@ -117,6 +126,9 @@ fn best_above(bar: Size, items: [Item], ceilings: [Ceiling]) -> List<Item>? {
 
     for offered in 0..item.count {
       invariant most <= max(bar, steps[best].worth) or can_reach(rows, most, items, at, offered)
+
+      effort_left -= rows.size
+      if effort_left < 0 { return :too_many_rows }
 
       to_beat = max(bar, steps[best].worth)
       proof gains_are_under_ceiling(rows, ceilings, items, at, offered)
@@ -137,7 +149,7 @@ fn best_above(bar: Size, items: [Item], ceilings: [Ceiling]) -> List<Item>? {
     if rows.is_empty() { break }
   }
 
-  if steps[best].worth > bar { read_back(best, steps, items) } else { none }
+  if steps[best].worth > bar { :found(read_back(best, steps, items)) } else { :under_bar }
 }
 
 // Merges the rows with those that have one more of `items[at]`, in order of length.

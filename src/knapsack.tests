@@ -15,6 +15,15 @@ fn most_worth(edit items: List<Item>, from: Int) -> Int {
   most
 }
 
+fn checked_worth(row: [Item]) -> Int {
+  for at, item in row {
+    expect row[..=at].sum(each => each.length) <= item.reach
+    expect row.count(each => each == item) <= item.count
+  }
+
+  row.sum(item => item.worth)
+}
+
 test "the best row is in reach, and as good as trying every sequence" (seed: u64) {
   var rng = random.new(seed)
   for _ in 0..20 {
@@ -27,12 +36,23 @@ test "the best row is in reach, and as good as trying every sequence" (seed: u64
     })
 
     items.sort_by_int(item => item.reach)
-    row = best_row(items)
-    for at, item in row {
-      expect row[..=at].sum(each => each.length) <= item.reach
-      expect row.count(each => each == item) <= item.count
-    }
-
-    expect row.sum(item => item.worth) == most_worth(edit items, 0)
+    most = most_worth(edit items, 0)
+    expect checked_worth(best_row(items)) == most
+    expect items.is_empty() or checked_worth(best_by_table(items, ceilings_of(items))) == most
   }
+}
+
+test "the table agrees with the search, on long rows of items that nearly tie" (seed: u64) {
+  set_time_limit(120s)
+  var rng = random.new(seed), effort = Int.max_value()
+  var items = List.filled_by(rng.between(1, 8), name => {
+    length = rng.between(5, 60)
+    worth = rng.between(20, 21) * (length - 1)
+    Item { name, length, reach: rng.between(60, 600), worth, count: rng.between(1, 20) }
+  })
+
+  items.sort_by_int(item => item.reach)
+  most = checked_worth(best_by_table(items, ceilings_of(items)))
+  outcome = best_above(0, items, ceilings_of(items), edit effort)
+  expect outcome is :found(row) and checked_worth(row) == most
 }
