@@ -51,19 +51,40 @@ def lines_of(sections, shortest, longest):
              "quantity": rng.randint(1, 200)} for width, height in rng.choices(sections, k=200)]
 
 
+def any_sections(count):
+    return [(rng.randint(50, 200), rng.randint(100, 250)) for _ in range(count)]
+
+
 def cases():
     lines = lines_of([(150, 200), (100, 200)], 2000, 6000)
     yield "long tapering logs, two sections", [tapering_log() for _ in range(40)], lines
 
     lengths = [(300, 600), (300, 2000), (2000, 6000), (300, 15000)]
     for make_log, count, span in product([long_log, cylinder, tapering_log], [1, 2, 5, 200], lengths):
-        sections = [(rng.randint(50, 200), rng.randint(100, 250)) for _ in range(count)]
         name = f"{make_log.__name__}, {count} sections, lengths {span}"
-        yield name, [make_log() for _ in range(20)], lines_of(sections, *span)
+        yield name, [make_log() for _ in range(20)], lines_of(any_sections(count), *span)
+
+
+# A ranking plans several lots at once, and they share one limit on memory.
+def rank_against_many_kinds(sections):
+    orders = [call("POST", "/orders", {"customer": "Barn Builders", "lines": lines})["id"]
+              for lines in [lines_of(sections, 2000, 6000) for _ in range(25)]]
+    seller = add_seller()
+    lots = [offer(seller, [tapering_log() for _ in range(3)])[0] for _ in range(8)]
+    covered = {place["lot"]["id"]: place["covered_m3"] for place in call("GET", "/ranking")["items"]}
+    assert sorted(covered) == sorted(lots) and min(covered.values()) > 0
+
+    for order in orders:
+        call("POST", f"/orders/{order}/close")
+    for lot_id in lots:
+        call("DELETE", f"/lots/{lot_id}")
 
 
 def run():
     call("PUT", "/species/oak", {"bark_mm": BARK})
+    for count in [2, 20, 5000]:
+        rank_against_many_kinds(any_sections(count))
+
     ordinary = seconds_per_log(
         [any_log("oak") for _ in range(500)], [any_line("oak") for _ in range(200)], enough=0)
 
