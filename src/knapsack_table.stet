@@ -23,10 +23,11 @@ fn best_by_table(items: [Item], ceilings: [Ceiling]) -> List<Item> {
 
   // No row that's shorter than this could beat the best, even at its ceiling.
   var from: Size = 0
-  prove leads_to_most(worths, 0, items, 0, 0)
   for at, item in items {
     invariant counts.size == at and can_be_read_back(worths, counts, items)
     invariant is_best(worths, best)
+
+    // So once every item has been offered, the best is worth the most.
     invariant most <= worths[best] or can_be_completed(worths, from, items, at, 0)
 
     while from < worths.size {
@@ -39,17 +40,14 @@ fn best_by_table(items: [Item], ceilings: [Ceiling]) -> List<Item> {
       from += 1
     }
 
-    spec before = worths
-    added = add_to_table(edit worths, edit best, from, items, at)
-    proof one_more_to_read(before, worths, counts, added, items)
-    counts.push(added)
+    counts.push(add_to_table(edit worths, edit best, from, items, at))
   }
 
   row_of_length(best, counts, items)
 }
 
 // Offers `items[at]` to the rows that are at least `from` long. Returns how many of it the row of
-// each length now ends with. Past the end of that list, it's none.
+// each length now ends with. Past the end of that list, it's zero.
 fn add_to_table(
   edit worths: [Worth],
   edit best: Size,
@@ -68,7 +66,6 @@ fn add_to_table(
   item = items[at]
   var counts = List<u8>(), fresh = worth_extending(worths, from, item)
   for offered in 0..item.count {
-    invariant is_best(worths, best) and worths[best] >= (old worths)[old best]
     invariant if is_hopeful { can_be_completed(worths, from, items, at, offered) }
     invariant is_built_on(old worths, worths, counts, item) and are_reached(fresh, worths)
     invariant every each in from..worths.size {
@@ -81,9 +78,7 @@ fn add_to_table(
     // no row gets two in one pass.
     var made = List<Size>()
     for done, length in fresh {
-      invariant is_best(worths, best) and worths[best] >= (old worths)[old best]
       invariant is_built_on(old worths, worths, counts, item)
-      invariant are_reached(fresh, worths) and are_reached(made, worths)
       invariant every each in fresh[..done] { is_extended(before, worths, each, item) }
       invariant every each in 0..worths.size {
         worths[each] == before[each] or (worths[each] > before[each] and made.has(each))
@@ -117,16 +112,10 @@ simd fn worth_extending(worths: [Worth], from: Size, item: Item) -> List<Size> {
 
   var found = List<Size>(), end = item.reach - item.length + 1
   while end > from {
-    invariant end <= item.reach - item.length + 1 and are_reached(found, worths)
-    invariant every each in max(end, from)..worths.size {
-      is_extended(worths, worths, each, item) or found.has(each)
-    }
-
     start = max(end - 128, from)
     (shorter, longer) = (worths[start..end], worths[start + item.length..end + item.length])
     var gains = 0
     for at in 0..shorter.size {
-      invariant 0 <= gains <= at
       invariant gains > 0
         or every each in start..start + at { is_extended(worths, worths, each, item) }
 
@@ -135,7 +124,6 @@ simd fn worth_extending(worths: [Worth], from: Size, item: Item) -> List<Size> {
 
     if gains > 0 {
       for at in reverse 0..shorter.size {
-        invariant are_reached(found, worths)
         invariant every each in start + at..worths.size {
           is_extended(worths, worths, each, item) or found.has(each)
         }

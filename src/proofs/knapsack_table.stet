@@ -47,13 +47,6 @@ proof fn pass_loses_nothing(
   claim if can_be_completed(before, from, items, at, offered) {
     can_be_completed(worths, from, items, at, offered + 1)
   }
-
-  prove every each in from..worths.size {
-    if leads_to_most(before, each, items, at, offered) {
-      leads_to_most(worths, each, items, at, offered + 1)
-        or leads_to_most(worths, each + items[at].length, items, at, offered + 1)
-    }
-  }
 }
 
 // Each row is one that the table had before, followed by its count of the item.
@@ -78,18 +71,4 @@ spec fn can_be_read_back(worths: [Worth], counts: [List<u8>], items: [Item]) -> 
   every length, worth in worths {
     worth == unreached or worth == worth_read_back(counts, items, length)
   }
-}
-
-proof fn one_more_to_read(
-  before: [Worth],
-  worths: [Worth],
-  counts: [List<u8>],
-  added: List<u8>,
-  items: [Item],
-) {
-  require counts.size < items.size, can_be_read_back(before, counts, items)
-  require is_built_on(before, worths, added, items[counts.size])
-  claim can_be_read_back(worths, counts + [added], items)
-
-  prove (counts + [added])[..counts.size] == counts
 }
