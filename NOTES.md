@@ -1,6 +1,9 @@
 # Notes
 
 ## Open questions
+- Is it all right that very long logs are ranked slowly? 25,000 ordinary logs take the few seconds that were asked for, but as many of 30 m can take half a minute, and several sellers' worth could get the whole ranking a 504. Most of that is for rule 9, which is kept. The alternatives are to let such logs fall a little short of their most, or to take fewer or shorter logs from a seller.
+- Should a seller's changes have a rate limit? There's none, and each `Idempotency-Key` is kept for a day, at about 400 bytes. So a seller who sent them without pause could add tens of GB to the database, until an admin replaced their token.
+- May a seller learn how many accounts were added before theirs? Account ids run in sequence, and a seller's lots show their own. The alternative is random ids, as lots have.
 - Rule 9 doesn't say what happens when a log could give its most in several ways, which leave different beams for the later logs. It's taken to mean one such sawing, and not the luckiest, since finding that is as hard as finding the best plan.
 
 ## Rules that must always hold
@@ -36,4 +39,4 @@
 - A species has to be in `/species`, spelled just as it is there.
 - Lengths are 300 to 30,000 mm, diameters 1 to 5,000, a beam's sides 1 to 2,000, bark 0 to 200 and the allowance 0 to 1,000. A price is 0.01 to 1,000,000,000, in one currency.
 - A seller has at most 50 lots, of 1 to 500 logs each. An order has 1 to 200 lines. A line or a count has at most 1,000,000 beams.
-- A species' name has 1 to 60 characters, and any other name 1 to 100. A species' name is sent in a path, with a slash as `%2F`, so it can't have a control character, or be `.` or `..`, alone or beside a slash.
+- A species' name has 1 to 60 characters, and any other name 1 to 100, none of them NUL. A species' name is sent in a path, with a slash as `%2F`, so it can't have an ASCII control character, or be `.` or `..`, alone or beside a slash.

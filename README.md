@@ -54,7 +54,7 @@ The ranking and the shortages come whole. Other lists come 100 at a time, so pas
 
 A lot is credited with the most volume that its logs can give between them if **at most 12 lacking beams in all are of its species**, however many logs it has. Beams that none of its logs could give don't count toward the 12.
 
-Past that limit, a bounded search starts by sawing the logs one at a time, poorest first, each for the very most, and keeps only what covers more. The plan can be sawn, but might be bettered. These random lots of mixed logs were measured against a ceiling that no plan can pass, so the true gap is no larger:
+Past that limit, a bounded search starts by sawing the logs one at a time, poorest first, each for the very most, and keeps only what covers more. The plan can be sawn, but might be bettered, so a lot can even get a little less than some of its own logs would as a lot. These random lots of mixed logs were measured against a ceiling that no plan can pass, so the true gap is no larger:
 
 | Lots | Logs in each | Kinds of beam on order | Short on average | At worst |
 |-|-|-|-|-|
@@ -68,16 +68,16 @@ Past that limit, a bounded search starts by sawing the logs one at a time, poore
 
 The ceiling is loose for small lots. Compared with trying every way, at least 98 of 100 lots of 7 logs against 25 beams get the very most, and none is over 1% short. `slow/nearness.stet` makes the table.
 
-A ranking is worked out afresh for each request, and gets a 504 after two minutes. `slow/ranking.py` took these times on four cores, against 200 kinds of beam. A busy machine took up to three times as long.
+A ranking is worked out afresh for each request, and gets a 504 after two minutes. `slow/ranking.py` took these times on four cores, against 200 kinds of beam.
 
 | Logs | Beams on order | Time |
 |-|-|-|
-| 25,000 of 3 to 12 m | Mixed sections | 1 s |
-| Half a million of those | Mixed sections | 13 s |
-| 25,000 of 20 to 30 m | Short lengths of five sections | 6 s |
-| 25,000 of 30 m, strongly tapered | Lengths of two sections | 17 s |
+| 25,000 of 3 to 12 m | Mixed sections | 1 to 4 s |
+| Half a million of those | Mixed sections | 13 to 20 s |
+| 25,000 of 20 to 30 m | Short lengths of five sections | 6 to 12 s |
+| 25,000 of 30 m, strongly tapered | Lengths of two sections | 17 to 29 s |
 
-Finding a log's very most is slowest where it's long and many lengths nearly tie. `test/slowest.py` tries logs and orders of many such shapes, of which the worst took about 40 times as long as an ordinary log.
+Finding a log's very most is slowest where it's long and many lengths nearly tie. `test/slowest.py` tries logs and orders of many such shapes, of which the worst took about 50 times as long as an ordinary log. More kinds of beam take longer too, and rankings that are asked for at once share the cores.
 
 ## How far to trust it
 
