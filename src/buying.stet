@@ -54,8 +54,10 @@ fn read_lot(staff: Staff<Text>, edit tx: Tx, id: Int) -> Lot {
 }
 
 // The oldest comes first, and so wins a tie.
-fn read_lots(staff: Staff<Text>, edit tx: Tx) -> List<Lot> {
-  tx.all<Lot>("select * from {access.all_lots(staff)} order by offered_at, id")
+fn read_offered_lots(staff: Staff<Text>, edit tx: Tx) -> List<Lot> {
+  tx.all<Lot>(
+    "select * from {access.all_lots(staff)} where status = 'offered' order by offered_at, id"
+  )
 }
 
 fn read_allowance() -> Allowance { Given<Saw>.get().allowance_mm }
@@ -216,7 +218,7 @@ spec fn is_best_first(items: [Place]) -> Bool {
   }
 }
 
-// Each lot is planned as if it were the only one to be bought.
+// Each lot is planned as if it were the next one to be bought.
 fn show_ranking(staff: Staff<Text>, request: http.Request) -> Ranking {
   claim db.snapshot.calls.size <= 1
 
@@ -234,8 +236,8 @@ fn show_ranking(staff: Staff<Text>, request: http.Request) -> Ranking {
   }
 
   claim if succeeds {
-    last read_lots returned all_lots
-      and is_permutation(result.items.map(place => place.lot), all_lots)
+    last read_offered_lots returned offered
+      and is_permutation(result.items.map(place => place.lot), offered)
   }
 
   claim if succeeds { is_best_first(result.items) }
@@ -244,7 +246,7 @@ fn show_ranking(staff: Staff<Text>, request: http.Request) -> Ranking {
   allowance = read_allowance()
   prove are_shortages(needs) and last read_shortages returned found and found == needs
   prove every offer in offers { are_logs_of(offer.lot.id, offer.logs) }
-  prove last read_lots returned all_lots and offers.map(offer => offer.lot) == all_lots
+  prove last read_offered_lots returned offered and offers.map(offer => offer.lot) == offered
   rated = rate(request, offers, needs, allowance)
   items = places(rated)
   prove rated.map(each => each.lot) == offers.map(offer => offer.lot)
@@ -304,11 +306,11 @@ fn read_offers(staff: Staff<Text>, edit tx: Tx) -> List<Offer> {
   }
 
   claim if succeeds {
-    last read_lots returned all_lots and result.map(offer => offer.lot) == all_lots
+    last read_offered_lots returned offered and result.map(offer => offer.lot) == offered
   }
 
   var offers = List<Offer>()
-  for lot in read_lots(staff, edit tx) {
+  for lot in read_offered_lots(staff, edit tx) {
     offers.push(Offer { lot, logs: read_logs(staff, edit tx, lot.id) })
   }
 

@@ -103,5 +103,37 @@ pub Migrations is db.Schema {
         create index lot_by_age on lot (offered_at, id)
         """,
     ),
+    // An older build would rank the lots that are bought, and send the buyer for their beams again.
+    db.step(
+      "add_lot_status",
+      """
+        alter table lot add column status text not null default 'offered'
+          check (status in ('offered', 'bought', 'sawn', 'canceled'));
+        create index lot_by_status on lot (status, offered_at, id)
+        """,
+    ).block_rollback(),
+    db_rules.always(
+      "offered_lot_quota",
+      "account",
+      "(select count(*) from lot where seller_id = account.id and status = 'offered') <= 50",
+      message: "A seller may offer at most 50 lots at once.",
+    ),
+    db_rules.drop("lot_quota"),
+    // This covers any update, so a lot that isn't offered can't be repriced either.
+    db_rules.on_update(
+      "lot_status_allows_change",
+      "lot",
+      """
+        (old.status = 'offered' and new.status in ('offered', 'bought'))
+          or (old.status = 'bought' and new.status in ('sawn', 'canceled'))
+        """,
+      message: "The lot's status doesn't allow that.",
+    ),
+    db_rules.on_delete(
+      "only_offers_are_withdrawn",
+      "lot",
+      "old.status = 'offered'",
+      message: "Only an offered lot can be withdrawn.",
+    ),
   ]
 }

@@ -54,7 +54,12 @@ fn offer_lot(seller: Seller, edit tx: Tx, new: NewLot) -> Created<Added> {
   Created(added)
 }
 
-pub data Lot { id: Int, seller_id: Int, name: Text, price: Price }
+// The rules in database.stet say which changes each allows, and refuse any other with a 409.
+pub type Status = offered | bought | sawn | canceled
+pub Status is Json
+pub Status is Row
+
+pub data Lot { id: Int, seller_id: Int, name: Text, price: Price, status: Status }
 pub Lot is Json
 pub Lot is Row
 
@@ -62,9 +67,13 @@ data DatedLot { lot: format.Flat<Lot>, offered_at: Moment = Moment.from_ms(0) }
 DatedLot is Json { skip offered_at }
 DatedLot is Row
 
+data Filter is http.Query { status: Status? = none }
+
 // The oldest comes first. A page's `next` shows what it's sorted by, so that can't be a counter.
-fn list_lots(user: MaybeStaff<Text>, paging: owned.Wanted<100>) -> Page<DatedLot> {
-  db.page<DatedLot>(access.visible_lots(user), "offered_at, id", paging.page())
+fn list_lots(user: MaybeStaff<Text>, filter: Filter, paging: owned.Wanted<100>) -> Page<DatedLot> {
+  var rows = access.visible_lots(user)
+  if filter.status is some(status) { rows = rows.where("status = {status}") }
+  db.page<DatedLot>(rows, "offered_at, id", paging.page())
 }
 
 data LotWithLogs is Json { lot: format.Flat<Lot>, logs: List<ListedLog> }
@@ -83,7 +92,7 @@ fn set_price(seller: Seller, edit tx: Tx, id: Int, new: NewPrice) {
   tx.must_change("update {access.own_lots(seller.caller)} set price = {new.price} where id = {id}")
 }
 
-// Staff may too, as when they've bought the lot or its seller has gone.
+// Staff may too, as when its seller has gone.
 fn withdraw_lot(user: MaybeStaff<Text>, edit tx: Tx, id: Int) {
   if user.staff is some(staff) {
     tx.must_change("delete from {access.all_lots(staff)} where id = {id}")

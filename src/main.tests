@@ -255,8 +255,38 @@ test "lots from before ids were random keep their ids and their order" {
     ann = with_token("ann", admin().post("/accounts/2/token", "").text_at("token"))
     expect offer(ann, "9", [log_json()], "third").int_at("id") > 3
     expect ann.get("/lots").json_at("items.1")
-      == `{"id":2,"seller_id":2,"name":"second","price":9.00}`
+      == `{"id":2,"seller_id":2,"name":"second","price":9.00,"status":"offered"}`
     expect ranked_names(admin()) == ["first", "second", "third"]
+  })
+}
+
+test "only an offered lot is ranked, repriced or withdrawn, and lots can be listed by status" {
+  inserts: List<Sql> = [
+    "insert into account (name, role) values ('ann', 'seller'), ('bo', 'seller')",
+    """
+      insert into lot (id, seller_id, name, price, status) values (1, 2, 'offered', 9, 'offered'),
+        (2, 2, 'bought', 9, 'bought'), (3, 2, 'sawn', 9, 'sawn'), (4, 2, 'canceled', 9, 'canceled')
+      """,
+  ]
+  test_db.run(main, database.Migrations.steps, inserts: inserts, () => {
+    ann = with_token("ann", admin().post("/accounts/2/token", "").text_at("token"))
+    bo = with_token("bo", admin().post("/accounts/3/token", "").text_at("token"))
+    for id in 2..=4 {
+      expect ann.put("/lots/{id}/price", `{"price":9}`).status() == 409
+      expect ann.delete("/lots/{id}").status() == 409
+      expect admin().delete("/lots/{id}").status() == 409
+      expect bo.put("/lots/{id}/price", `{"price":9}`).status() == 404
+      expect bo.delete("/lots/{id}").status() == 404
+    }
+
+    expect ranked_names(admin()) == ["offered"]
+    expect ann.get("/lots").int_at("items.size") == 4
+    expect ann.get("/lots?status=sold").status() == 400
+    for status in ["offered", "bought", "sawn", "canceled"] {
+      listed = ann.get("/lots?status={status}")
+      expect listed.int_at("items.size") == 1 and listed.text_at("items.0.status") == status
+      expect bo.get("/lots?status={status}").int_at("items.size") == 0
+    }
   })
 }
 

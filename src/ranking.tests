@@ -1,7 +1,7 @@
 import ./lots { Price }
 
 fn rated(id: Int, price: Price, volume: Size) -> Rated {
-  Rated { lot: Lot { id, seller_id: 1, name: "Lot", price }, volume }
+  Rated { lot: Lot { id, seller_id: 1, name: "Lot", price, status: :offered }, volume }
 }
 
 fn ids(unranked: [Rated]) -> List<Int> { rank(unranked).map(each => each.lot.id) }
