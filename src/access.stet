@@ -160,3 +160,13 @@ Stock is tables.Shared { name = "stock" }
 pub fn stock(_: Staff<Text>) -> sql.Rows<Stock> { mills_own<Stock>().read_only() }
 
 pub fn stock_to_edit(_: Sales) -> sql.Writable<Stock, sql.Everyone> { mills_own<Stock>() }
+
+pub type Purchases {}
+Purchases is tables.Shared { name = "purchase" }
+
+pub fn purchases(_: Staff<Text>) -> sql.Writable<Purchases, sql.Everyone> { mills_own<Purchases>() }
+
+pub type Supplies {}
+Supplies is tables.Shared { name = "supply" }
+
+pub fn supplies(_: Staff<Text>) -> sql.Writable<Supplies, sql.Everyone> { mills_own<Supplies>() }

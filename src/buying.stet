@@ -5,6 +5,8 @@ import settings { Given }
 import tasks
 import server/db { Tx }
 import server/http { Staff }
+import server/row
+import server/row_ids
 import server/verbs { Verbs }
 import ./access
 import ./demand { Batch }
@@ -19,9 +21,12 @@ pub data Saw { allowance_mm: Allowance }
 // Planning can take a while. So a route reads what it needs in one snapshot, gives its connection
 // back, and then computes without holding up other requests. Only staff can call these.
 // Each log that's being sawn may take 30 KB for each kind of beam that's lacking.
+pub const planning_limits = http.Options { cpu: 60s, time_limit: 120s, memory: 1 << 30 }
+
 pub fn add_routes(edit router: http.Router<Text>) {
-  router.with(http.Options { cpu: 60s, time_limit: 120s, memory: 1 << 30 }, group => {
+  router.with(planning_limits, group => {
     group.query("GET /shortages", list_shortages)
+    group.query("GET /incoming", list_incoming)
     group.read("GET /lots/:id/plan", show_plan)
     group.read("GET /ranking", show_ranking)
   })
@@ -41,7 +46,23 @@ fn read_stock(staff: Staff<Text>, edit tx: Tx) -> List<Batch> {
   tx.all<Batch>("select * from {access.stock(staff)}")
 }
 
-fn read_logs(staff: Staff<Text>, edit tx: Tx, lot_id: Int) -> List<Sawlog> {
+fn read_incoming(staff: Staff<Text>, edit tx: Tx) -> List<Batch> {
+  tx.all<Batch>("""
+    select * from {access.supplies(staff)}
+    where lot_id in (select id from {access.all_lots(staff)} where status = 'bought')
+    """)
+}
+
+// The plan that a lot had when it was bought.
+fn read_purchase(staff: Staff<Text>, edit tx: Tx, lot_id: Int) -> PlanView {
+  row.required(
+    tx.one<json.AsText<PlanView>>(
+      "select plan from {access.purchases(staff)} where lot_id = {lot_id}"
+    )
+  ).value
+}
+
+pub fn read_logs(staff: Staff<Text>, edit tx: Tx, lot_id: Int) -> List<Sawlog> {
   tx.all<Sawlog>("""
     select log.*, species.bark_mm
     from {access.all_logs(staff)} join {access.species()} on species.name = log.species
@@ -49,7 +70,7 @@ fn read_logs(staff: Staff<Text>, edit tx: Tx, lot_id: Int) -> List<Sawlog> {
     """)
 }
 
-fn read_lot(staff: Staff<Text>, edit tx: Tx, id: Int) -> Lot {
+pub fn read_lot(staff: Staff<Text>, edit tx: Tx, id: Int) -> Lot {
   error.found(tx.find<Lot>(access.all_lots(staff), id))
 }
 
@@ -60,13 +81,14 @@ fn read_offered_lots(staff: Staff<Text>, edit tx: Tx) -> List<Lot> {
   )
 }
 
-fn read_allowance() -> Allowance { Given<Saw>.get().allowance_mm }
+pub fn read_allowance() -> Allowance { Given<Saw>.get().allowance_mm }
 
-// The needs are the open orders less the stock, as this request read them.
+// The needs are the open orders less the stock and the beams on the way, as this request read them.
 spec fn are_shortages(needs: [Batch]) -> Bool {
   last read_ordered returned ordered
     and last read_stock returned stock
-    and needs == demand.shortages(ordered, stock)
+    and last read_incoming returned incoming
+    and needs == demand.shortages(ordered, stock + incoming)
 }
 
 spec fn are_logs_of(lot_id: Int, logs: [Sawlog]) -> Bool {
@@ -75,28 +97,35 @@ spec fn are_logs_of(lot_id: Int, logs: [Sawlog]) -> Bool {
 
 // ## Shortages
 
-fn read_shortages(staff: Staff<Text>, edit tx: Tx) -> List<Batch> {
-  demand.shortages(read_ordered(staff, edit tx), read_stock(staff, edit tx))
+pub fn read_shortages(staff: Staff<Text>, edit tx: Tx) -> List<Batch> {
+  demand.shortages(
+    read_ordered(staff, edit tx),
+    read_stock(staff, edit tx) + read_incoming(staff, edit tx),
+  )
 }
 
-data Shortages is Json { items: List<Batch> }
+data Batches is Json { items: List<Batch> }
 
-fn list_shortages(staff: Staff<Text>, edit tx: Tx) -> Shortages {
+fn list_shortages(staff: Staff<Text>, edit tx: Tx) -> Batches {
   claim if succeeds { are_shortages(result.items) }
 
-  Shortages { items: read_shortages(staff, edit tx) }
+  Batches { items: read_shortages(staff, edit tx) }
+}
+
+fn list_incoming(staff: Staff<Text>, edit tx: Tx) -> Batches {
+  Batches { items: demand.summed(read_incoming(staff, edit tx)) }
 }
 
 // ## A lot's plan
 
 // One unit is a cubic millimeter, so nothing is rounded.
-type CubicMeters = Decimal(9)
+pub type CubicMeters = Decimal(9)
 
-data Supply { beam: Beam, quantity: Size, lacking: Size }
-data CutView { beam: Beam, start_mm: Size, end_mm: Size }
-data LogView { number: Size, cuts: List<CutView> }
+pub data Supply { beam: Beam, quantity: Size, lacking: Size }
+pub data CutView { beam: Beam, start_mm: Size, end_mm: Size }
+pub data LogView { number: Size, cuts: List<CutView> }
 
-data PlanView is Json {
+pub data PlanView {
   lot: Lot,
   covered_m3: CubicMeters,
   cut_allowance_mm: Allowance,
@@ -104,14 +133,26 @@ data PlanView is Json {
   logs: List<LogView>,
 }
 
+pub PlanView is Json
+
+// A purchase replies with this, and neither a bought lot nor its plan is ever deleted.
+pub PlanView is row_ids.Searchable {
+  skip lot
+  skip supplies
+  skip logs
+}
+
+// What a lot's plan is shown from.
+type Source = fresh(List<Sawlog>, List<Batch>) | saved(PlanView)
+
 fn show_plan(staff: Staff<Text>, request: http.Request, id: Int) -> PlanView {
   claim db.snapshot.calls.size <= 1
   claim if succeeds {
     any read_lot(_, _, asked) returned lot { asked == id and lot == result.lot }
   }
 
-  // It shows the plan for this lot's own logs, against the shortages after stock.
-  claim if succeeds {
+  // An offered lot shows the plan for its own logs, against the shortages.
+  claim if succeeds and result.lot.status is :offered {
     last read_shortages returned needs
       and are_shortages(needs)
       and last read_allowance returned allowance
@@ -121,22 +162,35 @@ fn show_plan(staff: Staff<Text>, request: http.Request, id: Int) -> PlanView {
       }
   }
 
-  (lot, logs, needs) = db.snapshot(
-    tx => (
-      read_lot(staff, edit tx, id),
-      read_logs(staff, edit tx, id),
-      read_shortages(staff, edit tx),
-    )
-  )
+  // Any other shows the plan that was saved.
+  claim if succeeds and result.lot.status is not :offered {
+    any read_purchase(_, _, asked) returned saved {
+      asked == id and result == PlanView { ..saved, lot: result.lot }
+    }
+  }
+
+  (lot, source) = db.snapshot(tx => {
+    found = read_lot(staff, edit tx, id)
+    if found.status is :offered {
+      (found, Source.fresh(read_logs(staff, edit tx, id), read_shortages(staff, edit tx)))
+    } else {
+      (found, Source.saved(read_purchase(staff, edit tx, id)))
+    }
+  })
 
   prove any read_lot(_, _, asked) returned found { asked == id and lot == found }
-  prove are_shortages(needs)
-  prove are_logs_of(id, logs)
-  prove last read_shortages returned n and n == needs
-  allowance = read_allowance()
-  view = request.compute(() => view_plan(lot, logs, needs, allowance))
-  prove view.lot == lot
-  view
+  match source {
+    :saved(view) => PlanView { ..view, lot }
+    :fresh(logs, needs) => {
+      prove are_shortages(needs)
+      prove are_logs_of(id, logs)
+      prove last read_shortages returned n and n == needs
+      allowance = read_allowance()
+      view = request.compute(() => view_plan(lot, logs, needs, allowance))
+      prove view.lot == lot
+      view
+    }
+  }
 }
 
 // The view has the plan's volume, each of its cuts in the right log, and just what it supplies.
@@ -167,7 +221,7 @@ spec fn shows_cuts(views: [CutView], cuts: [Cut], needs: [Batch]) -> Bool {
   }
 }
 
-fn view_plan(lot: Lot, logs: [Sawlog], needs: [Batch], allowance: Allowance) -> PlanView {
+pub fn view_plan(lot: Lot, logs: [Sawlog], needs: [Batch], allowance: Allowance) -> PlanView {
   claim result.lot == lot and result.cut_allowance_mm == allowance
   claim shows(result, plan.for_lot(logs, needs, allowance), needs)
 

@@ -135,5 +135,23 @@ pub Migrations is db.Schema {
       "old.status = 'offered'",
       message: "Only an offered lot can be withdrawn.",
     ),
+    // A purchase's supplies are on the way for as long as its lot's status is 'bought'.
+    db.step(
+      "create_purchase",
+      """
+        create table purchase (
+          lot_id bigint primary key references lot,
+          plan text not null);
+        create table supply (
+          lot_id bigint not null references purchase,
+          species text not null references species,
+          grade text not null,
+          width_mm integer not null,
+          height_mm integer not null check (width_mm <= height_mm),
+          length_mm integer not null,
+          quantity integer not null check (quantity > 0),
+          primary key (lot_id, species, width_mm, height_mm, length_mm, grade))
+        """,
+    ),
   ]
 }

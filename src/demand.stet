@@ -66,6 +66,13 @@ pub fn shortages(ordered: [Batch], stock: [Batch]) -> List<Batch> {
   short
 }
 
+// Returns one batch for each beam, in the form and order of the shortages.
+pub fn summed(batches: [Batch]) -> List<Batch> {
+  claim every beam: Beam { count(result, beam) == count(batches, beam) }
+
+  shortages(batches, [])
+}
+
 type Totals = Map<Beam, Size>
 
 fn totals(batches: [Batch]) -> Totals {

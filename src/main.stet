@@ -16,6 +16,7 @@ import ./buying
 import ./database
 import ./lots
 import ./orders
+import ./purchases
 import ./species
 import ./stock
 
@@ -37,7 +38,8 @@ spec fn is_from_staff() -> Bool {
     or any http.Call<MaybeStaff<Text>>.verified(_) returned user { user.staff is not none }
 }
 
-// Only a request from staff reaches the orders, the stock, or everyone's lots, logs or accounts.
+// Only a request from staff reaches the orders, the stock, the purchases, or everyone's lots, logs
+// or accounts.
 claim before access.mills_own() inside http.run_route { is_from_staff() }
 claim before owned.Whole.for_staff(_, _) inside http.run_route { is_from_staff() }
 
@@ -62,6 +64,7 @@ fn add_routes(edit router: http.Router<Text>) {
   orders.add_routes(edit router)
   stock.add_routes(edit router)
   buying.add_routes(edit router)
+  purchases.add_routes(edit router)
   router.health("/healthz", () => true)
 }
 

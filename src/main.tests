@@ -640,6 +640,184 @@ test "a delivery that races a ranking or a plan doesn't make its beams seem to b
   })
 }
 
+// ## Purchases
+// These start from a mill that has 5 of one beam on order and 1 in stock. P could give 1 of them, Q
+// 4 and R 2.
+
+data Offered { seller: TestClient, buyer: TestClient, order: Int, p: Int, q: Int, r: Int }
+
+fn with_three_lots(scene: fn(Offered)) {
+  with_mill(() => {
+    (seller, long) = (add_account("ann", :seller), log_json(6_100, 360, 280))
+    set_stock(line_json(1))
+    scene(Offered {
+      seller,
+      buyer: add_account("bea", :buyer),
+      order: add_order([line_json(5)]),
+      p: offer(seller, "40", [log_json(3_100, 320, 300)], "P").int_at("id"),
+      q: offer(seller, "200", [long, long], "Q").int_at("id"),
+      r: offer(seller, "110", [long], "R").int_at("id"),
+    })
+  })
+}
+
+fn buy(buyer: TestClient, id: Int, price: Int) -> Reply {
+  buyer.post("/lots/{id}/buy", json.object().put("price", price).finish())
+}
+
+// Whether the list has just this many of the mill's one beam.
+fn lists(path: Str, quantity: Int) -> Bool {
+  admin().get(path).json_at("items") == if quantity == 0 { "[]" } else { "[{line_json(quantity)}]" }
+}
+
+fn beams_supplied(plan: Reply) -> Int {
+  List.filled_by(plan.int_at("supplies.size"), i => plan.int_at("supplies.{i}.quantity")).sum()
+}
+
+test "a bought lot's beams are on the way, and count against the orders" {
+  with_three_lots(mill => {
+    before = mill.buyer.get("/lots/{mill.r}/plan")
+    bought = buy(mill.buyer, mill.r, 110)
+    expect bought.status() == 200 and beams_supplied(bought) == 2
+    expect bought.body == before.body.replace("offered", "bought")
+    expect lists("/shortages", 2) and lists("/incoming", 2) and lists("/stock", 1)
+
+    ranking = mill.buyer.get("/ranking")
+    expect ranked_names(mill.buyer) == ["P", "Q"]
+    expect ranking.json_at("items.0.covered_m3") == "0.090000000"
+    expect ranking.json_at("items.0.price_per_m3") == "444.44"
+    expect ranking.json_at("items.1.covered_m3") == "0.180000000"
+    expect ranking.json_at("items.1.price_per_m3") == "1111.11"
+
+    expect mill.seller.get("/lots/{mill.r}").text_at("status") == "bought"
+    expect mill.seller.put("/lots/{mill.r}/price", `{"price":120}`).status() == 409
+    expect mill.seller.delete("/lots/{mill.r}").status() == 409
+    expect mill.seller.get("/lots/{mill.r}/plan").status() == 403
+    expect buy(mill.buyer, mill.r, 110).status() == 409
+  })
+}
+
+test "a lot is only bought at the buyer's price, and if it still covers enough" {
+  with_three_lots(mill => {
+    path = "/lots/{mill.r}/buy"
+    expect mill.seller.put("/lots/{mill.r}/price", `{"price":120}`).status() == 204
+    expect buy(mill.buyer, mill.r, each(110, 130)).status() == 409
+    expect mill.buyer.post(path, `{"price":120,"min_covered_m3":0.180000001}`).status() == 409
+    expect mill.buyer.get("/lots/{mill.r}").text_at("status") == "offered"
+    expect lists("/incoming", 0)
+
+    expect mill.buyer.post("/lots/{mill.q}/buy", `{"price":200,"min_covered_m3":0.36}`).status()
+      == 200
+    expect mill.buyer.post(path, `{"price":120,"min_covered_m3":0.18}`).status() == 409
+    bought = buy(mill.buyer, mill.r, 120)
+    expect bought.json_at("supplies") == "[]" and bought.text_at("lot.status") == "bought"
+    expect lists("/incoming", 4)
+  })
+}
+
+test "a purchase that makes no sense, or comes from a seller, changes nothing" {
+  with_three_lots(mill => {
+    for bad in [`{}`, `{"price":0}`, `{"price":110,"min_covered_m3":-1}`, `{"price":110,"min":1}`] {
+      expect mill.buyer.post("/lots/{mill.r}/buy", bad).status() == 400
+    }
+
+    expect buy(mill.buyer, 99, 110).status() == 404
+    expect mill.buyer.post("/lots/r/buy", `{"price":110}`).status() == 404
+    expect buy(mill.seller, mill.r, 110).status() == 403
+    expect buy(anonymous(), mill.r, 110).status() == 401
+    expect mill.seller.get("/incoming").status() == 403
+    expect ranked_names(mill.buyer).size == 3 and lists("/incoming", 0)
+  })
+}
+
+test "a bought lot keeps its plan, whatever changes later" {
+  with_three_lots(mill => {
+    bought = buy(mill.buyer, mill.r, 110)
+    expect admin().put("/species/oak", `{"bark_mm":60}`).status() == 204
+    expect admin().post("/orders/{mill.order}/close", "").status() == 204
+    kill()
+    start(["CUT_ALLOWANCE_MM=500"])
+    expect mill.buyer.get("/lots/{mill.r}/plan").body == bought.body
+    expect lists("/incoming", 2)
+  })
+}
+
+test "a repeated purchase gets its first reply, even if that was lost" {
+  with_three_lots(mill => {
+    buyer = mill.buyer.with_header("idempotency-key", "k")
+    expect buy(buyer, mill.r, 100).status() == 409
+    _ = simulate(only: [:lost_reply], () => buy(buyer, mill.r, 110))
+    replies = tasks.map_index(2, _ => buy(buyer, mill.r, 110))
+    expect replies.all(reply => reply.status() == 200 and beams_supplied(reply) == 2)
+    expect lists("/incoming", 2)
+
+    for reused in [buy(buyer, mill.q, 200), buyer.delete("/lots/{mill.q}")] {
+      expect reused.status() == 409 and reused.contains("key_reused")
+    }
+  })
+}
+
+test "twins that race under one key both get the plan" {
+  with_three_lots(mill => {
+    buyer = mill.buyer.with_header("idempotency-key", "k")
+    replies = simulate(only: [], () => tasks.map_index(2, _ => buy(buyer, mill.r, 110)))
+    expect replies[0].status() == 200 and replies[0].body == replies[1].body
+  })
+}
+
+test "when purchases race, each lot is bought once, and no beam twice" {
+  set_time_limit(120s)
+  with_three_lots(mill => {
+    statuses = simulate(only: [], () => tasks.map_index(10, i => {
+      (id, price) = if i % 2 == 0 { (mill.q, 200) } else { (mill.r, 110) }
+      buy(mill.buyer, id, price).status()
+    }))
+
+    expect statuses.sorted() == [200, 200] + List.filled(8, 409)
+    expect ranked_names(mill.buyer) == ["P"] and lists("/incoming", 4)
+    expect [mill.q, mill.r].sum(id => beams_supplied(mill.buyer.get("/lots/{id}/plan"))) == 4
+  })
+}
+
+test "a purchase that races its seller is at the buyer's price, or isn't made" {
+  set_time_limit(120s)
+  is_withdrawal = each(true, false)
+  with_three_lots(mill => {
+    (bought, changed) = simulate(
+      only: [],
+      () => tasks.all(
+        () => buy(mill.buyer, mill.r, 110).status(),
+        () => if is_withdrawal {
+          mill.seller.delete("/lots/{mill.r}").status()
+        } else {
+          mill.seller.put("/lots/{mill.r}/price", `{"price":120}`).status()
+        },
+      ),
+    )
+
+    if bought == 200 {
+      expect changed == 409 and mill.buyer.get("/lots/{mill.r}").json_at("price") == "110.00"
+    } else {
+      expect changed == 204 and bought == if is_withdrawal { 404 } else { 409 }
+    }
+
+    expect lists("/incoming", if bought == 200 { 2 } else { 0 })
+  })
+}
+
+test "a bought lot doesn't count toward its seller's 50" {
+  with_three_lots(mill => {
+    for _ in 0..47 {
+      expect offer(mill.seller, "900", [log_json()]).status() == 201
+    }
+
+    expect offer(mill.seller, "900", [log_json()]).status() == 409
+    expect buy(mill.buyer, mill.r, 110).status() == 200
+    expect offer(mill.seller, "900", [log_json()]).status() == 201
+    expect offer(mill.seller, "900", [log_json()]).status() == 409
+  })
+}
+
 // ## The whole mill
 // The model keeps the mill's data in plain lists. It calls the same calculations as the server,
 // which have their own proofs and tests, so this tests what's saved, read back and shown.
@@ -784,7 +962,9 @@ fn set_up_seller(name: Str) -> Customer {
       "/orders/*",
       "/stock",
       "/shortages",
+      "/incoming",
       "/lots/:id/plan",
+      "/lots/:id/buy",
       "/ranking",
     ],
   }

@@ -1,0 +1,112 @@
+// Buying a lot, which fixes its plan and puts its beams on the way.
+import error
+import json { Json }
+import sql { Row }
+import type_parts
+import server/db { Tx }
+import server/http { Staff }
+import server/repeats
+import server/verbs
+import ./access
+import ./buying { CubicMeters, PlanView }
+import ./demand { Batch }
+import ./lots { Lot, Price }
+import ./timber { Sawlog }
+
+pub fn add_routes(edit router: http.Router<Text>) {
+  router.with(buying.planning_limits, group => add_buy_route(edit group, "POST /lots/:id/buy"))
+}
+
+// ## Buying
+
+type LeastCover = CubicMeters where it >= 0
+data Terms is Json { price: Price, min_covered_m3: LeastCover? = none }
+data BuyInputs { id: Int, terms: Terms }
+
+// What a plan is made from.
+data Basis { lot: Lot, logs: List<Sawlog>, needs: List<Batch> }
+
+data Draft { basis: Basis, view: PlanView }
+data Unplanned { basis: Basis }
+
+// This is a `router.change` that can stop to plan. Planning may take longer than a transaction can
+// sit idle, so the transaction is rolled back for it, and then run again from the top. If another
+// request has changed the basis by then, the lot is planned again.
+fn add_buy_route(edit router: http.Router<Text>, route: BuyRoute) {
+  router.writes(route.planned, call => {
+    key = repeats.key_sent(call)
+    var draft: Draft? = none
+    loop {
+      return verbs.change_once<http.Router<Text>, Staff<Text>, BuyInputs, PlanView, Unplanned>(
+        call,
+        key,
+        :optional,
+        (staff, tx) => buy(staff, edit tx, call.inputs<BuyInputs>(), draft),
+      ) catch Unplanned(unplanned) {
+        draft = make_draft(call.request, unplanned.basis)
+        continue
+      }
+    }
+  })
+}
+
+// The library's own type of route is private to its verbs.
+type BuyRoute { planned: read BuyPlan }
+type BuyPlan = http.Planned<http.Writes, Staff<Text>>
+
+BuyRoute is FromLiteral<()> {
+  fn plan(pieces: [Str], _known: [type_parts.Nothing?]) -> BuyPlan fails type_parts.Refused {
+    http.plan<http.Writes, Text, Staff<Text>>(pieces[0], [], http.taken_by<BuyInputs>)
+  }
+
+  fn fill(plan: BuyPlan, .._holes: ()) -> BuyRoute { BuyRoute { planned: plan } }
+}
+
+fn make_draft(request: http.Request, basis: Basis) -> Draft {
+  (bought, allowance) = (Lot { ..basis.lot, status: :bought }, buying.read_allowance())
+  view = request.compute(() => buying.view_plan(bought, basis.logs, basis.needs, allowance))
+  Draft { basis, view }
+}
+
+fn buy(staff: Staff<Text>, edit tx: Tx, given: BuyInputs, draft: Draft?) -> PlanView {
+  lot = buying.read_lot(staff, edit tx, given.id)
+  if lot.status is not :offered {
+    fail error.conflict("that lot isn't on offer", code: "not_offered")
+  }
+
+  if lot.price != given.terms.price {
+    fail error.conflict("that isn't the lot's price", code: "price_changed")
+  }
+
+  basis = Basis {
+    lot,
+    logs: buying.read_logs(staff, edit tx, lot.id),
+    needs: buying.read_shortages(staff, edit tx),
+  }
+
+  planned = draft else fail Unplanned { basis }
+  if planned.basis != basis { fail Unplanned { basis } }
+  if given.terms.min_covered_m3 is some(least) and planned.view.covered_m3 < least {
+    fail error.conflict("the lot now covers less than that", code: "covers_less")
+  }
+
+  save_purchase(staff, edit tx, planned.view)
+  planned.view
+}
+
+data SupplyRow is Row { lot_id: Int, batch: Batch }
+
+fn save_purchase(staff: Staff<Text>, edit tx: Tx, view: PlanView) {
+  lot_id = view.lot.id
+  tx.must_change("update {access.all_lots(staff)} set status = 'bought' where id = {lot_id}")
+  tx.execute(
+    "insert into {access.purchases(staff)} (lot_id, plan) values ({lot_id}, {json.AsText(view)})"
+  )
+
+  rows = view.supplies.map(supply => SupplyRow {
+    lot_id,
+    batch: Batch { beam: supply.beam, quantity: supply.quantity },
+  })
+
+  _ = tx.insert_all(access.supplies(staff), rows)
+}
