@@ -28,12 +28,14 @@ pub Seller is verbs.Caller<Text> {
   }
 }
 
-pub check Sales {}
+pub check Sales { pub staff: Staff<Text> }
 
 pub Sales is verbs.Caller<Text> {
   checks = ["sales"]
   role = Int(Role.sales)
-  fn admit(take _by: Staff<Text>, _given: (), edit _tx: verbs.NoDatabase) -> Sales { Sales {} }
+  fn admit(take by: Staff<Text>, _given: (), edit _tx: verbs.NoDatabase) -> Sales {
+    Sales { staff: by }
+  }
 }
 
 pub check Admin { staff: Staff<Text> }

@@ -153,5 +153,11 @@ pub Migrations is db.Schema {
           primary key (lot_id, species, width_mm, height_mm, length_mm, grade))
         """,
     ),
+    db_rules.always(
+      "stock_count_limit",
+      "stock",
+      "quantity <= 1000000",
+      message: "A count may have at most 1,000,000 beams.",
+    ),
   ]
 }

@@ -818,6 +818,116 @@ test "a bought lot doesn't count toward its seller's 50" {
   })
 }
 
+fn lines_json(lines: [Text]) -> Text { "\{\"lines\":[{lines.join(",")}]}" }
+
+fn mark_sawn(id: Int, body: Str = `{}`) -> Int { admin().post("/lots/{id}/sawn", body).status() }
+
+fn cancel(id: Int) -> Int { admin().post("/lots/{id}/cancel", "").status() }
+
+test "sawing moves a lot's supplies into stock, once" {
+  with_three_lots(mill => {
+    bought = buy(mill.buyer, mill.r, 110)
+    expect admin().put("/species/oak", `{"bark_mm":60}`).status() == 204
+    expect cuts_in_each_log(mill.r) == [2] and lists("/incoming", 2)
+    expect mill.buyer.post("/lots/{mill.r}/sawn", `{}`).status() == 403
+
+    sales = add_account("sal", :sales).with_header("idempotency-key", "k")
+    for _ in 0..2 {
+      expect sales.post("/lots/{mill.r}/sawn", `{}`).status() == 204
+    }
+
+    expect mark_sawn(mill.r) == 409 and cancel(mill.r) == 409
+    expect buy(mill.buyer, mill.r, 110).status() == 409
+    expect lists("/stock", 3) and lists("/incoming", 0) and lists("/shortages", 2)
+    expect mill.buyer.get("/lots/{mill.r}/plan").body == bought.body.replace("bought", "sawn")
+  })
+}
+
+test "what came off the saw may differ from the plan" {
+  with_three_lots(mill => {
+    _ = buy(mill.buyer, mill.r, 110)
+    lines = lines_json([line_json(1), line_json(1, 200, 150, grade: "C")])
+    expect mark_sawn(mill.r, lines) == 204
+    expect mark_sawn(mill.p) == 409 and mark_sawn(mill.p, lines) == 409
+    expect admin().get("/stock").json_at("items") == "[{line_json(2)},{line_json(1, grade: "C")}]"
+    expect lists("/shortages", 3)
+
+    _ = buy(mill.buyer, mill.q, 200)
+    expect mark_sawn(mill.q, lines_json([])) == 204
+    expect lists("/shortages", 3) and lists("/incoming", 0)
+  })
+}
+
+test "a sawing that makes no sense, or would pass a count's limit, changes nothing" {
+  with_three_lots(mill => {
+    _ = buy(mill.buyer, mill.r, 110)
+    expect mark_sawn(99) == 404 and mark_sawn(99, lines_json([line_json(1)])) == 404
+    expect mark_sawn(mill.r, `{"lines":null}`) == 400
+    expect mark_sawn(mill.r, lines_json(List.filled(201, line_json(1)))) == 400
+    for bad in [line_json(0), line_json(1_000_001), line_json(1, wood: "teak")] {
+      expect mark_sawn(mill.r, lines_json([line_json(1), bad])) == 400
+    }
+
+    expect mark_sawn(mill.r, lines_json(List.filled(2, line_json(500_001, 100)))) == 409
+    set_stock(line_json(999_999))
+    expect mark_sawn(mill.r) == 409
+    expect lists("/stock", 999_999) and lists("/incoming", 2)
+
+    set_stock(line_json(999_998))
+    expect mark_sawn(mill.r, lines_json([line_json(1), line_json(1, 200, 150)])) == 204
+    expect lists("/stock", 1_000_000)
+  })
+}
+
+test "a canceled lot's beams are lacking again, and the other purchases keep their plans" {
+  with_three_lots(mill => {
+    expect cancel(mill.r) == 409 and cancel(99) == 404
+    _ = buy(mill.buyer, mill.r, 110)
+    expect beams_supplied(buy(mill.buyer, mill.q, 200)) == 2 and lists("/incoming", 4)
+    expect mill.seller.post("/lots/{mill.r}/cancel", "").status() == 403
+    expect mill.buyer.post("/lots/{mill.r}/cancel", "").status() == 204
+    expect cancel(mill.r) == 409 and mark_sawn(mill.r) == 409
+    expect buy(mill.buyer, mill.r, 110).status() == 409
+    for id in [mill.q, mill.r] {
+      expect beams_supplied(mill.buyer.get("/lots/{id}/plan")) == 2
+    }
+
+    expect lists("/shortages", 2) and ranked_names(mill.buyer) == ["P"]
+
+    // Like stock, beams on the way may fill an order for a worse grade.
+    expect admin().post("/orders/{mill.order}/close", "").status() == 204
+    _ = add_order([line_json(3, grade: "C")])
+    expect lists("/shortages", 0)
+  })
+}
+
+test "while a lot is sawn, its beams are counted once by the shortages and by a purchase" {
+  set_time_limit(120s)
+  with_three_lots(mill => {
+    _ = buy(mill.buyer, mill.r, 110)
+    replies = simulate(only: [], () => tasks.map_index(4, i => match i {
+      0 => mill.buyer.get("/shortages")
+      1 => buy(mill.buyer, mill.q, 200)
+      else => admin().post("/lots/{mill.r}/sawn", `{}`)
+    }))
+
+    expect ["[]", "[{line_json(2)}]"].has(replies[0].json_at("items"))
+    expect beams_supplied(replies[1]) == 2
+    expect replies[2..].map(reply => reply.status()).sorted() == [204, 409]
+    expect lists("/stock", 3) and lists("/incoming", 2)
+  })
+}
+
+test "when sawing and canceling race, just one of them happens" {
+  with_three_lots(mill => {
+    _ = buy(mill.buyer, mill.r, 110)
+    (sawn, canceled) =
+      simulate(only: [], () => tasks.all(() => mark_sawn(mill.r), () => cancel(mill.r)))
+    expect [sawn, canceled].sorted() == [204, 409]
+    expect lists("/stock", if sawn == 204 { 3 } else { 1 }) and lists("/incoming", 0)
+  })
+}
+
 // ## The whole mill
 // The model keeps the mill's data in plain lists. It calls the same calculations as the server,
 // which have their own proofs and tests, so this tests what's saved, read back and shown.
@@ -953,6 +1063,13 @@ fn set_up_seller(name: Str) -> Customer {
   _ = seller.get("/lots?after={seller.get("/lots?limit=1").text_at("next")}")
   _ = add_order([line_json(5)])
   set_stock(line_json(2))
+  bought = List.filled_by(3, _ => offer(seller, "900", [log_json()], name).int_at("id"))
+  for id in bought {
+    _ = admin().post("/lots/{id}/buy", `{"price":900,"min_covered_m3":0}`)
+  }
+
+  _ = mark_sawn(bought[0], lines_json([line_json(1)]))
+  _ = cancel(bought[1])
   Customer {
     people: [seller],
     staff: [admin()],
@@ -965,6 +1082,8 @@ fn set_up_seller(name: Str) -> Customer {
       "/incoming",
       "/lots/:id/plan",
       "/lots/:id/buy",
+      "/lots/:id/sawn",
+      "/lots/:id/cancel",
       "/ranking",
     ],
   }

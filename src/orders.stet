@@ -26,7 +26,9 @@ Status is Row
 
 type Customer = Text where 1 <= it.char_count() <= 100
 type Quantity = Int where 1 <= it <= 1_000_000
-data Line is Json, Row { beam: Beam, quantity: Quantity }
+pub data Line { beam: Beam, quantity: Quantity }
+pub Line is Json
+pub Line is Row
 type Lines = List<Line> where 1 <= it.size <= 200
 
 data NewOrder is Json { customer: Customer, lines: Lines }

@@ -1,4 +1,4 @@
-// Buying a lot, which fixes its plan and puts its beams on the way.
+// Buying a lot fixes its plan, and puts its beams on the way until it's sawn or canceled.
 import error
 import json { Json }
 import sql { Row }
@@ -6,15 +6,20 @@ import type_parts
 import server/db { Tx }
 import server/http { Staff }
 import server/repeats
-import server/verbs
-import ./access
+import server/verbs { Verbs }
+import ./access { Sales }
 import ./buying { CubicMeters, PlanView }
 import ./demand { Batch }
 import ./lots { Lot, Price }
+import ./orders { Line }
+import ./species
+import ./stock
 import ./timber { Sawlog }
 
 pub fn add_routes(edit router: http.Router<Text>) {
   router.with(buying.planning_limits, group => add_buy_route(edit group, "POST /lots/:id/buy"))
+  router.change("POST /lots/:id/sawn", mark_sawn)
+  router.change("POST /lots/:id/cancel", cancel)
 }
 
 // ## Buying
@@ -109,4 +114,30 @@ fn save_purchase(staff: Staff<Text>, edit tx: Tx, view: PlanView) {
   })
 
   _ = tx.insert_all(access.supplies(staff), rows)
+}
+
+// ## Sawing and canceling
+// Leaving 'bought' is all that it takes to end a lot's beams being on the way. A rule in
+// database.stet refuses the whole change if the lot had any other status.
+
+type SawnLines = List<Line> where it.size <= 200
+
+// A null could be meant as no beams or as the plan's, so it's refused.
+data Sawn { lines: SawnLines? = none }
+Sawn is Json { null_is_none = false }
+
+fn mark_sawn(sales: Sales, edit tx: Tx, id: Int, sawn: Sawn) {
+  tx.must_change("update {access.all_lots(sales.staff)} set status = 'sawn' where id = {id}")
+  beams = if sawn.lines is some(lines) {
+    species.check_known(edit tx, lines.map(line => line.beam.species))
+    lines.map(line => Batch { beam: line.beam, quantity: line.quantity })
+  } else {
+    tx.all<Batch>("select * from {access.supplies(sales.staff)} where lot_id = {id}")
+  }
+
+  stock.add(sales, edit tx, beams)
+}
+
+fn cancel(staff: Staff<Text>, edit tx: Tx, id: Int) {
+  tx.must_change("update {access.all_lots(staff)} set status = 'canceled' where id = {id}")
 }

@@ -6,6 +6,7 @@ import server/http { Staff }
 import server/owned
 import server/verbs { Verbs }
 import ./access { Sales }
+import ./demand { Batch }
 import ./species
 import ./timber { Beam }
 
@@ -28,6 +29,14 @@ fn set_count(sales: Sales, edit tx: Tx, count: Count) {
     """)
 
   if count.quantity > 0 { tx.insert(stock, Count { beam, quantity: count.quantity }) }
+}
+
+// A rule in database.stet refuses the whole change if a count would pass its limit.
+pub fn add(sales: Sales, edit tx: Tx, batches: [Batch]) {
+  _ = tx.insert_all(access.stock_to_edit(sales), demand.summed(batches), on_conflict: """
+    (species, width_mm, height_mm, length_mm, grade)
+    do update set quantity = stock.quantity + excluded.quantity
+    """)
 }
 
 fn list_stock(staff: Staff<Text>, paging: owned.Wanted<100>) -> Page<Count> {
