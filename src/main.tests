@@ -934,10 +934,19 @@ test "when sawing and canceling race, just one of them happens" {
 
 data ModelLot { id: Int, price: Int, logs: List<Sawlog> }
 data ModelOrder { id: Int, lines: List<Batch> }
+data ModelPurchase { id: Int, planned: plan.Plan, needs: List<Batch>, is_on_the_way: Bool = true }
+
+fn ModelPurchase.supplies(self) -> List<Batch> {
+  @planned.cuts.flat_map(cuts => cuts.map(cut => Batch {
+    beam: @needs[cut.need].beam,
+    quantity: 1,
+  }))
+}
 
 type Model {
   barks: Map<Text, Bark> = Map.of_pairs([("oak", 10), ("ash", 25)]),
   lots: List<ModelLot> = [],
+  purchases: List<ModelPurchase> = [],
   open_orders: List<ModelOrder> = [],
   stock: Map<Beam, Size> = Map(),
 }
@@ -973,7 +982,8 @@ fn Model.act(edit self, seller: TestClient, edit rng: random.Rng) {
   lines = List.filled_by(1 + rng.below(3), _ => any_batch(edit rng))
   listed = lines.map(line => json.encode(line))
   (lot, order) = (rng.below(max(@lots.size, 1)), rng.below(max(@open_orders.size, 1)))
-  match rng.below(12) {
+  purchase = rng.below(max(@purchases.size, 1))
+  match rng.below(17) {
     0 if lot < @lots.size => expect seller.delete("/lots/{@lots.remove(lot).id}").status() == 204
     1 if lot < @lots.size => {
       @lots[lot].price += 1
@@ -995,6 +1005,8 @@ fn Model.act(edit self, seller: TestClient, edit rng: random.Rng) {
       body = json.object().put("bark_mm", bark_mm).finish()
       expect admin().put("/species/{wood}", body).status() == 204
     }
+    9..=11 if purchase < @purchases.size => @end_purchase(purchase, lines, edit rng)
+    9..=13 => if lot < @lots.size { @buy(lot) } else { @offer_lot(seller, edit rng) }
     else => {
       count = Batch { ..lines[0], quantity: rng.below(4) }
       @stock[count.beam.upright()] = count.quantity
@@ -1003,17 +1015,56 @@ fn Model.act(edit self, seller: TestClient, edit rng: random.Rng) {
   }
 }
 
+fn Model.buy(edit self, at: Size) {
+  (lot, needs) = (@lots.remove(at), @needs())
+  planned = plan.for_lot(@logs_of(lot), needs, 10)
+  expect_plan(buy(admin(), lot.id, lot.price), planned, needs)
+  @purchases.push(ModelPurchase { id: lot.id, planned, needs })
+}
+
+// Cancels it, or has it sawn as planned, or into these lines.
+fn Model.end_purchase(edit self, at: Size, lines: [Batch], edit rng: random.Rng) {
+  purchase = copy @purchases[at]
+  (status, sawn) = match rng.below(3) {
+    0 => (cancel(purchase.id), List<Batch>())
+    1 => (mark_sawn(purchase.id), purchase.supplies())
+    else => (mark_sawn(purchase.id, lines_json(lines.map(line => json.encode(line)))), copy lines)
+  }
+
+  expect status == if purchase.is_on_the_way { 204 } else { 409 }
+  if not purchase.is_on_the_way { return }
+  @purchases[at].is_on_the_way = false
+  for batch in sawn {
+    @stock.get_or_insert(batch.beam.upright(), 0) += batch.quantity
+  }
+}
+
+fn Model.logs_of(self, lot: ModelLot) -> List<Sawlog> {
+  lot.logs.map(log => Sawlog { ..log, bark_mm: @barks[log.species] })
+}
+
+fn Model.incoming(self) -> List<Batch> {
+  @purchases.filter(each => each.is_on_the_way).flat_map(each => each.supplies())
+}
+
+fn Model.yard(self) -> List<Batch> { @stock.map((beam, quantity) => Batch { beam, quantity }) }
+
+fn Model.needs(self) -> List<Batch> {
+  demand.shortages(@open_orders.flat_map(order => order.lines), @yard() + @incoming())
+}
+
 fn Model.expect_same_replies(self) {
-  needs = demand.shortages(
-    @open_orders.flat_map(order => order.lines),
-    @stock.map((beam, quantity) => Batch { beam, quantity }),
-  )
+  needs = @needs()
   expect admin().get("/shortages").json_at("items") == json.encode(needs)
+  expect admin().get("/incoming").json_at("items") == json.encode(demand.summed(@incoming()))
+  expect admin().get("/stock").int_at("items.size") == demand.summed(@yard()).size
+  for purchase in @purchases {
+    expect_plan(admin().get("/lots/{purchase.id}/plan"), purchase.planned, purchase.needs)
+  }
 
   var expected = List<(Int, Int, Int)>()
   for lot in @lots {
-    logs = lot.logs.map(log => Sawlog { ..log, bark_mm: @barks[log.species] })
-    planned = plan.for_lot(logs, needs, 10)
+    planned = plan.for_lot(@logs_of(lot), needs, 10)
     expect_plan(admin().get("/lots/{lot.id}/plan"), planned, needs)
     expected.push((lot.id, lot.price, planned.volume))
   }
@@ -1049,7 +1100,7 @@ test "after any changes, the shortages, plans and ranking follow from the mill's
     seller = add_account("ann", :seller)
     var rng = random.new(seed), model = Model {}
     for _ in 0..3 {
-      for _ in 0..6 { model.act(seller, edit rng) }
+      for _ in 0..9 { model.act(seller, edit rng) }
       model.expect_same_replies()
     }
   })
