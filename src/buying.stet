@@ -11,9 +11,10 @@ import server/verbs { Verbs }
 import ./access
 import ./demand { Batch }
 import ./layout { Allowance, Cut }
-import ./lots { Lot, Money }
+import ./lots { Lot, Money, Price }
 import ./plan
 import ./ranking { Rated }
+import ./suggestion { Market, Offer }
 import ./timber { Beam, Sawlog }
 
 pub data Saw { allowance_mm: Allowance }
@@ -29,6 +30,7 @@ pub fn add_routes(edit router: http.Router<Text>) {
     group.query("GET /incoming", list_incoming)
     group.read("GET /lots/:id/plan", show_plan)
     group.read("GET /ranking", show_ranking)
+    group.read("GET /suggestion", show_suggestion)
   })
 }
 
@@ -352,8 +354,6 @@ fn places(rated: [Rated]) -> List<Place> {
   })
 }
 
-data Offer { lot: Lot, logs: List<Sawlog> }
-
 fn read_offers(staff: Staff<Text>, edit tx: Tx) -> List<Offer> {
   claim if succeeds {
     every offer in result { are_logs_of(offer.lot.id, offer.logs) }
@@ -369,4 +369,25 @@ fn read_offers(staff: Staff<Text>, edit tx: Tx) -> List<Offer> {
   }
 
   offers
+}
+
+// ## The suggestion
+
+data Wanted is http.Query { budget: Price }
+
+data Item { lot: Lot, covered_m3: CubicMeters, price_per_m3: Money? }
+data Suggestion is Json { items: List<Item>, price: Money, covered_m3: CubicMeters }
+
+fn show_suggestion(staff: Staff<Text>, wanted: Wanted) -> Suggestion {
+  (offers, needs) = db.snapshot(tx => (read_offers(staff, edit tx), read_shortages(staff, edit tx)))
+  picks = Market { offers, needs, allowance: read_allowance(), budget: wanted.budget }.suggest()
+  Suggestion {
+    items: picks.map(pick => Item {
+      lot: offers[pick.offer].lot,
+      covered_m3: CubicMeters.units(pick.volume),
+      price_per_m3: Rated { lot: offers[pick.offer].lot, volume: pick.volume }.price_per_m3(),
+    }),
+    price: Money.units(suggestion.cents(picks)),
+    covered_m3: CubicMeters.units(suggestion.volume(picks)),
+  }
 }

@@ -928,6 +928,37 @@ test "when sawing and canceling race, just one of them happens" {
   })
 }
 
+// ## Suggestions
+
+// The names of the lots, sorted, and then the totals.
+fn suggestion_for(budget: Str) -> Text {
+  reply = admin().get("/suggestion?budget={budget}")
+  names = List.filled_by(reply.int_at("items.size"), i => reply.text_at("items.{i}.lot.name"))
+  "{names.sorted().join("")} {reply.json_at("price")} {reply.json_at("covered_m3")}"
+}
+
+test "a suggestion covers the most that its budget can, for the least" {
+  with_three_lots(mill => {
+    expect suggestion_for("39.99") == " 0.00 0.000000000"
+    expect suggestion_for("149.99") == "R 110.00 0.180000000"
+    expect suggestion_for("150") == "PR 150.00 0.270000000"
+    for budget in ["240", "1000", "1000000000"] {
+      expect suggestion_for(budget) == "Q 200.00 0.360000000"
+    }
+
+    for bad in ["", "?budget=", "?budget=0", "?budget=1.005", "?budget=1000000000.01"] {
+      expect mill.buyer.get("/suggestion{bad}").status() == 400
+    }
+
+    expect mill.seller.get("/suggestion?budget=240").status() == 403
+    expect ranked_names(mill.buyer).size == 3 and lists("/incoming", 0)
+
+    _ = buy(mill.buyer, mill.r, 110)
+    expect suggestion_for("199") == "P 40.00 0.090000000"
+    expect suggestion_for("1000") == "Q 200.00 0.180000000"
+  })
+}
+
 // ## The whole mill
 // The model keeps the mill's data in plain lists. It calls the same calculations as the server,
 // which have their own proofs and tests, so this tests what's saved, read back and shown.
@@ -1091,9 +1122,32 @@ fn expect_plan(shown: Reply, planned: plan.Plan, needs: [Batch]) {
   }
 }
 
+fn expect_suggestion_comes_true(budget: Int) {
+  suggested = admin().get("/suggestion?budget={budget}")
+  var (spent, covered) = (0, 0)
+  for i in 0..suggested.int_at("items.size") {
+    (item, ranking) = ("items.{i}", admin().get("/ranking"))
+    expect List
+      .filled_by(ranking.int_at("items.size"), at => "items.{at}")
+      .any(
+        place => ["lot", "covered_m3", "price_per_m3"].all(
+          field => ranking.json_at("{place}.{field}") == suggested.json_at("{item}.{field}")
+        )
+      )
+
+    price = suggested.json_at("{item}.lot.price").cut('.').0.to_int() else panic("prices are whole")
+    bought = buy(admin(), suggested.int_at("{item}.lot.id"), price)
+    spent += price
+    covered += cubic_mm(bought.json_at("covered_m3")) else panic("a volume is a number")
+  }
+
+  expect spent <= budget and suggested.json_at("price") == "{spent}.00"
+  expect cubic_mm(suggested.json_at("covered_m3")) == covered
+}
+
 fn cubic_mm(cubic_meters: Str) -> Int? { cubic_meters.replace(".", "").to_int() }
 
-test "after any changes, the shortages, plans and ranking follow from the mill's data" (seed: u64) {
+test "after any changes, what the buyer is shown follows from the mill's data" (seed: u64) {
   set_time_limit(5m)
   with_mill(() => {
     expect admin().put("/species/ash", `{"bark_mm":25}`).status() == 204
@@ -1103,6 +1157,9 @@ test "after any changes, the shortages, plans and ranking follow from the mill's
       for _ in 0..9 { model.act(seller, edit rng) }
       model.expect_same_replies()
     }
+
+    for _ in 0..rng.below(6) { model.offer_lot(seller, edit rng) }
+    expect_suggestion_comes_true(1 + rng.below(8))
   })
 }
 
@@ -1121,6 +1178,7 @@ fn set_up_seller(name: Str) -> Customer {
 
   _ = mark_sawn(bought[0], lines_json([line_json(1)]))
   _ = cancel(bought[1])
+  _ = admin().get("/suggestion?budget=900")
   Customer {
     people: [seller],
     staff: [admin()],
@@ -1136,6 +1194,7 @@ fn set_up_seller(name: Str) -> Customer {
       "/lots/:id/sawn",
       "/lots/:id/cancel",
       "/ranking",
+      "/suggestion",
     ],
   }
 }

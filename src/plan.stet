@@ -12,6 +12,15 @@ pub data Plan {
   volume: Size,           // in cubic millimeters
 }
 
+// The beams that it supplies, of the needs that it was made for.
+pub fn Plan.supplies(self, needs: [Batch]) -> List<Batch> {
+  require @supplied.size == needs.size
+
+  List
+    .filled_by(needs.size, i => Batch { beam: needs[i].beam, quantity: @supplied[i] })
+    .filter(batch => batch.quantity > 0)
+}
+
 // Where the yard lacks only a few beams that the lot could give, the plan is the best there is.
 // Otherwise it's the best that a bounded search finds.
 pub fn for_lot(logs: [Sawlog], needs: [Batch], allowance: Allowance) -> Plan {

@@ -1,0 +1,164 @@
+import random
+import ./ranking { Rated }
+import ./samples { oak_beam, oak_log }
+import ./timber { Beam, Grade }
+
+fn offers_at(lots: [(Price, List<Sawlog>)]) -> List<Offer> {
+  List.filled_by(lots.size, id => Offer {
+    lot: Lot { id, seller_id: 1, name: "Lot", price: lots[id].0, status: :offered },
+    logs: lots[id].1,
+  })
+}
+
+fn suggested(offers: [Offer], needs: [Batch], budget: Price) -> List<Size> {
+  offers_of(Market { offers, needs, allowance: 10, budget }.suggest())
+}
+
+// Each of these logs gives one of those beams.
+fn short_logs(count: Size) -> List<Sawlog> { List.filled(count, oak_log(3_100, 320, 300)) }
+
+fn beams(quantity: Size) -> List<Batch> { [Batch { beam: oak_beam(150, 200, 3_000), quantity }] }
+
+test "a lot that could give either beam is bought after one that can give only the larger" {
+  needs = [
+    Batch { beam: oak_beam(100, 100, 4_000), quantity: 1 },
+    Batch { beam: oak_beam(150, 200, 3_000), quantity: 1 },
+  ]
+  offers = offers_at([(1, [oak_log(4_100, 320, 300)]), (9, short_logs(1))])
+  expect suggested(offers, needs, 10) == [1, 0]
+  expect suggested([], needs, 10).is_empty() and suggested(offers, [], 10).is_empty()
+}
+
+test "bargains that the last lot would have covered anyway are left out" {
+  offers = offers_at(List.filled(6, (Price(1), short_logs(1))) + [(Price(100), short_logs(9))])
+  expect suggested(offers, beams(9), 1_000) == [6]
+  expect suggested(offers, beams(11), 1_000).size == 3
+}
+
+test "at most ten lots are suggested, and of equal ones the oldest" {
+  offers = offers_at(List.filled(12, (Price(0.01), short_logs(1))))
+  expect suggested(offers, beams(12), 1_000_000_000) == [0, 1, 2, 3, 4, 5, 6, 7, 8, 9]
+}
+
+// ## A plain model
+// It buys lots as the mill would, by adding each cut to the beams that are on the way.
+
+type Mill { offers: [Offer], ordered: [Batch], stock: [Batch], budget: Price }
+
+fn Mill.needs_after(self, order: [Size]) -> List<Batch> {
+  var held = copy @stock
+  for offer in order {
+    needs = demand.shortages(@ordered, held)
+    for cuts in plan.for_lot(@offers[offer].logs, needs, 10).cuts {
+      held += cuts.map(cut => Batch { beam: needs[cut.need].beam, quantity: 1 })
+    }
+  }
+
+  demand.shortages(@ordered, held)
+}
+
+fn Mill.covered(self, order: [Size]) -> Int {
+  volume_of(@needs_after([])) - volume_of(@needs_after(order))
+}
+
+fn volume_of(batches: [Batch]) -> Int { batches.sum(batch => batch.quantity * batch.beam.volume()) }
+
+fn Mill.cost(self, order: [Size]) -> Int { order.sum(offer => @offers[offer].lot.price.units) }
+
+fn Mill.affordable_after(self, order: [Size]) -> List<Size> {
+  List
+    .filled_by(@offers.size, i => Size(i))
+    .filter(offer => not order.has(offer) and @cost(order + [offer]) <= @budget.units)
+}
+
+fn Mill.down_the_ranking(self) -> List<Size> {
+  var order = List<Size>()
+  for _ in 0..10 {
+    needs = @needs_after(order)
+    rated = @affordable_after(order).map(offer => Rated {
+      lot: @offers[offer].lot,
+      volume: plan.for_lot(@offers[offer].logs, needs, 10).volume,
+    })
+
+    if ranking.rank(rated).first() is some(top) { order.push(top.lot.id) }
+  }
+
+  order
+}
+
+fn Mill.expect_none_beats(self, chosen: (Int, Int), rival: [Size]) {
+  expect (@covered(rival), -@cost(rival)) <= chosen
+  for offer in @affordable_after(rival) { @expect_none_beats(chosen, rival + [offer]) }
+}
+
+// Returns the suggestion, having checked all that's promised of any.
+fn Mill.checked_suggestion(self) -> List<Size> {
+  picks =
+    Market { offers: @offers, needs: @needs_after([]), allowance: 10, budget: @budget }.suggest()
+  (order, covered) = (offers_of(picks), volume(picks))
+  expect order.size <= 10 and Set.of(order).size == order.size
+  expect cents(picks) == @cost(order) <= @budget.units
+  for at in 0..order.size {
+    expect volume(picks[..at + 1]) == @covered(order[..at + 1])
+    expect @covered(order[..at] + order[at + 1..]) < covered
+  }
+
+  for offer in @affordable_after([]) { expect @covered([offer]) <= covered }
+  expect @covered(@down_the_ranking()) <= covered
+  order
+}
+
+// There are few prices, so that they often tie or just fit.
+fn any_offers(edit rng: random.Rng, count: Size) -> List<Offer> {
+  prices: List<Price> = [1, 2, 3, 5, 9]
+  offers_at(
+    List.filled_by(
+      count,
+      _ => (
+        prices[rng.below(prices.size)],
+        List.filled_by(rng.between(1, 3), _ => samples.any_log(edit rng)),
+      ),
+    )
+  )
+}
+
+fn any_budget(edit rng: random.Rng) -> Price {
+  budgets: List<Price> = [1, 4, 7, 10, 15, 1_000]
+  budgets[rng.below(budgets.size)]
+}
+
+// Stock is of the same sizes as the orders, but of any grade.
+fn any_stock(edit rng: random.Rng, ordered: [Batch]) -> List<Batch> {
+  ordered.map(batch => Batch {
+    beam: Beam { ..batch.beam, grade: Grade.all[rng.below(4)] },
+    quantity: rng.below(2),
+  })
+}
+
+test "of five lots, no choice and order covers more, or as much for less" (seed: u64) {
+  set_time_limit(120s)
+  var rng = random.new(seed)
+  ordered = samples.any_needs(edit rng, rng.between(1, 4))
+
+  // The last two don't count, since one covers nothing and the other is too dear.
+  var offers = any_offers(edit rng, 7)
+  offers[5].logs = [oak_log(300, 100, 100)]
+  offers[6].lot.price = 1_000.01
+  mill = Mill { offers, ordered, stock: any_stock(edit rng, ordered), budget: any_budget(edit rng) }
+  order = mill.checked_suggestion()
+  Mill { ..mill, offers: offers[..5] }.expect_none_beats(
+    (mill.covered(order), -mill.cost(order)),
+    [],
+  )
+}
+
+test "of many lots, a suggestion does as well as any one or the ranking, and needs each" (
+  seed: u64,
+) {
+  set_time_limit(120s)
+  var rng = random.new(seed)
+  ordered = samples.any_needs(edit rng, rng.between(1, 25))
+  offers = any_offers(edit rng, rng.between(6, 20))
+  mill = Mill { offers, ordered, stock: any_stock(edit rng, ordered), budget: any_budget(edit rng) }
+  _ = mill.checked_suggestion()
+}
