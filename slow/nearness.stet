@@ -11,7 +11,7 @@ import /src/plan
 import /src/search { Search, thickest_first }
 import /src/timber { Beam, Grade, Sawlog }
 
-const allowance = 10
+pub const allowance = 10
 
 // With room for this many partly sawn logs, a search merges none, and so finds the very most.
 const every_length = 30_001
@@ -28,7 +28,7 @@ const shapes = [
   Shape { lots: 1, logs: 500, lines: 1_000, most_of_each: 5 },
 ]
 
-fn any_log(edit rng: random.Rng) -> Sawlog {
+pub fn any_log(edit rng: random.Rng) -> Sawlog {
   small_end_mm = rng.between(180, 500)
   Sawlog {
     species: "oak",
@@ -40,7 +40,7 @@ fn any_log(edit rng: random.Rng) -> Sawlog {
   }
 }
 
-fn any_need(edit rng: random.Rng, most: Size) -> Batch {
+pub fn any_need(edit rng: random.Rng, most: Size) -> Batch {
   beam = Beam {
     species: "oak",
     grade: Grade.all[rng.below(4)],

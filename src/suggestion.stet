@@ -4,6 +4,7 @@
 // lots before it. Those plans are the very ones that buying would give.
 import cores
 import error
+import random
 import tasks
 import ./demand { Batch }
 import ./layout { Allowance }
@@ -38,7 +39,7 @@ fn merit(picks: [Pick]) -> (Int, Int) { (volume(picks), -cents(picks)) }
 pub fn Market.suggest(self) -> List<Pick> {
   firsts = @next_picks([], List.filled_by(@offers.size, i => Size(i)))
   if firsts.size <= few_lots { return @best_of_all(firsts) }
-  @trim(@fill([], firsts))
+  @trim(@improve(@down_the_ranking(firsts), firsts))
 }
 
 // ## Buying one more
@@ -68,11 +69,26 @@ fn Market.pick(self, offer: Size, needs: [Batch]) -> Pick {
 fn Market.next_picks(self, picks: [Pick], offers: [Size]) -> List<Pick> {
   needs = @needs_after(picks)
   fitting = offers.filter(offer => @can_add(picks, offer))
-  planned = tasks.map(fitting, max_tasks: 4, offer => {
-    cores.compute(() => @pick(offer, needs)) else fail error.unavailable("planning was cut short")
-  })
-
+  planned = tasks.map(fitting, max_tasks: 4, offer => compute(() => @pick(offer, needs)))
   planned.filter(pick => pick.volume > 0)
+}
+
+// Goes on to buy each of these offers in turn, if it still fits and covers something.
+fn Market.extended(self, take picks: Basket, offers: [Size]) -> Basket {
+  var needs = @needs_after(picks)
+  for offer in offers {
+    if not @can_add(picks, offer) { continue }
+    pick = @pick(offer, needs)
+    if pick.volume == 0 { continue }
+    picks.push(pick)
+    needs = @needs_after(picks)
+  }
+
+  picks
+}
+
+fn compute<R: Copy + Owned>(f: pure fn() -> R) -> R {
+  cores.compute(f) else fail error.unavailable("planning was cut short")
 }
 
 fn offers_of(picks: [Pick]) -> List<Size> { picks.map(pick => pick.offer) }
@@ -97,10 +113,10 @@ fn Market.best_of_all(self, firsts: [Pick]) -> Basket {
   best
 }
 
-// Keeps adding the top-ranked of `nexts`, and planning the rest again. At each turn it also tries
-// ending with the one that covers most, so it does no worse than any one of them.
-fn Market.fill(self, take picks: Basket, take nexts: List<Pick>) -> Basket {
-  var best = copy picks
+// Keeps adding the top-ranked lot, and planning the rest again. At each turn it also tries ending
+// with the lot that covers most, so it does no worse than any one lot.
+fn Market.down_the_ranking(self, firsts: [Pick]) -> Basket {
+  var best = Basket(), picks = Basket(), nexts = copy firsts
   while nexts.max_by(pick => (pick.volume, -pick.price.units)) is some(largest) {
     ended = picks + [largest]
     if merit(ended) > merit(best) { best = ended }
@@ -127,15 +143,75 @@ fn best_buy(picks: [Pick]) -> Pick {
 // Drops lots for as long as the others cover as much without one.
 fn Market.trim(self, take picks: Basket) -> Basket {
   loop {
-    shorter = tasks.map_index(picks.size, max_tasks: 4, at => @without(picks, at))
+    shorter = tasks.map_index(picks.size, max_tasks: 4, at => {
+      compute(() => @extended(picks[..at], offers_of(picks[at + 1..])))
+    })
+
     best = shorter.max_by(basket => merit(basket)) else return picks
     if volume(best) < volume(picks) { return picks }
     picks = best
   }
 }
 
-fn Market.without(self, picks: [Pick], at: Size) -> Basket {
-  var kept = copy picks[..at]
-  for later in picks[at + 1..] { kept += @next_picks(kept, [later.offer]) }
-  kept
+// ## Improving
+// A random search with a fixed seed. It changes a lot or two in the basket, fills it up from a
+// shortlist, and keeps the result if that's better. slow/budgets.stet measures how well it does.
+
+// These bound the time, since a clock would give another suggestion each time.
+const most_logs_tried = 50_000
+const most_rounds = 400
+const most_rounds_without_gain = 60
+
+// There are only ten places, so a large budget does better with large lots than with bargains. Each
+// shortlist adds one of these shares of the budget to every price.
+const place_costs = [0.0, 0.02, 0.1, 1.0]
+
+const shortlist_size = 20
+
+fn Market.improve(self, take best: Basket, firsts: [Pick]) -> Basket {
+  lists = place_costs.map(
+    share => offers_of(
+      firsts.sorted_by(
+        pick => (F64(pick.price.units) + share * F64(@budget.units)) / F64(pick.volume)
+      )
+    )
+  )
+
+  var logs_tried = 0, last_gain = 0
+  for round in 0..most_rounds {
+    if logs_tried > most_logs_tried or round > last_gain + most_rounds_without_gain { break }
+
+    tries = tasks.map_index(lists.size, i => compute(() => if round == 0 {
+      @extended([], lists[i].first_items(shortlist_size))
+    } else {
+      @vary(best, lists[i], u64(round * lists.size + i))
+    }))
+
+    for tried in take tries {
+      logs_tried += tried.sum(pick => @offers[pick.offer].logs.size)
+      if volume(tried) > volume(best) { last_gain = round }
+      if merit(tried) > merit(best) { best = tried }
+    }
+  }
+
+  best
+}
+
+// Drops up to two lots, and then moves or adds one. `listed` has the most promising offers first.
+fn Market.vary(self, picks: [Pick], listed: [Size], seed: u64) -> Basket {
+  var rng = random.new(seed), order = offers_of(picks)
+  for _ in 0..min(rng.below(3), order.size) { _ = order.remove(rng.below(order.size)) }
+
+  moved = if not order.is_empty() and rng.chance(0.3) {
+    order.remove(rng.below(order.size))
+  } else {
+    listed[rng.below(min(listed.size, shortlist_size << rng.below(3)))]
+  }
+
+  order.insert(rng.below(order.size + 1), moved)
+  var kept = 0
+  while kept < min(picks.size, order.size) and order[kept] == picks[kept].offer { kept += 1 }
+
+  fillers = listed.first_items(shortlist_size).filter(_ => rng.chance(0.7))
+  @extended(picks[..kept], order[kept..] + fillers)
 }

@@ -40,6 +40,25 @@ test "at most ten lots are suggested, and of equal ones the oldest" {
   expect suggested(offers, beams(12), 1_000_000_000) == [0, 1, 2, 3, 4, 5, 6, 7, 8, 9]
 }
 
+test "a budget isn't wasted on a bargain that leaves too little for the rest" {
+  offers = offers_at([(Price(1), short_logs(1))] + List.filled(6, (Price(50), short_logs(4))))
+  expect suggested(offers, beams(99), 100).map(offer => offers[offer].logs.size) == [4, 4]
+}
+
+test "a large budget doesn't spend its ten places on small bargains" {
+  offers = offers_at(
+    List.filled(30, (Price(1), short_logs(1))) + List.filled(10, (Price(50), short_logs(4)))
+  )
+  expect suggested(offers, beams(99), 500).all(offer => offer >= 30)
+}
+
+test "the same data gives the same suggestion" (seed: u64) {
+  set_time_limit(120s)
+  var rng = random.new(seed)
+  (offers, needs) = (any_offers(edit rng, 7), demand.summed(samples.any_needs(edit rng, 3)))
+  expect suggested(offers, needs, 7) == suggested(offers, needs, 7)
+}
+
 // ## A plain model
 // It buys lots as the mill would, by adding each cut to the beams that are on the way.
 
