@@ -45,6 +45,13 @@ pub fn for_lot(logs: [Sawlog], needs: [Batch], allowance: Allowance) -> Plan {
   Plan { cuts, supplied, volume: total_volume(supplied, needs) }
 }
 
+// What the logs would give if each had all of the needs to itself. No plan for these needs, or for
+// fewer, covers more.
+pub fn ceiling(logs: [Sawlog], needs: [Batch], allowance: Allowance) -> Size {
+  left = needs.map(need => need.quantity)
+  logs.sum(log => one_log.saw(log, needs, left, allowance).sum(cut => needs[cut.need].beam.volume()))
+}
+
 pub spec fn matches_every_way(volume: Int, logs: [Sawlog], needs: [Batch], allowance: Int) -> Bool {
   every rival: List<List<Cut>> {
     if is_way_to_saw(rival, logs, needs, allowance) { volume_cut(rival, needs) <= volume }

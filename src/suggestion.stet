@@ -39,7 +39,13 @@ fn merit(picks: [Pick]) -> (Int, Int) { (volume(picks), -cents(picks)) }
 pub fn Market.suggest(self) -> List<Pick> {
   firsts = @next_picks([], List.filled_by(@offers.size, i => Size(i)))
   if firsts.size <= few_lots { return @best_of_all(firsts) }
-  @trim(@improve(@down_the_ranking(firsts), firsts))
+
+  var best = @down_the_ranking(firsts)
+  for pick in firsts {
+    if merit([pick]) > merit(best) { best = [pick] }
+  }
+
+  @trim(@improve(best, firsts))
 }
 
 // ## Buying one more
@@ -113,31 +119,43 @@ fn Market.best_of_all(self, firsts: [Pick]) -> Basket {
   best
 }
 
-// Keeps adding the top-ranked lot, and planning the rest again. At each turn it also tries ending
-// with the lot that covers most, so it does no worse than any one lot.
+// Keeps buying the top-ranked lot that still fits.
 fn Market.down_the_ranking(self, firsts: [Pick]) -> Basket {
-  var best = Basket(), picks = Basket(), nexts = copy firsts
-  while nexts.max_by(pick => (pick.volume, -pick.price.units)) is some(largest) {
-    ended = picks + [largest]
-    if merit(ended) > merit(best) { best = ended }
+  // Each has its lot's ceiling for a volume. Its plan's wouldn't do, since a lot may be planned
+  // better once less is lacking.
+  var hopes = tasks.map(firsts, max_tasks: 4, pick => Pick {
+    ..pick,
+    volume: compute(() => plan.ceiling(@offers[pick.offer].logs, @needs, @allowance)),
+  })
 
-    picks.push(best_buy(nexts))
-    nexts = @next_picks(picks, offers_of(nexts))
+  hopes.sort_with((a, b) => ranks_above(a, b))
+  var picks = Basket()
+  while @top_ranked(picks, hopes) is some(top) { picks.push(top) }
+  picks
+}
+
+// Plans the lots in order of their hopes, until none that's left could beat the best so far.
+fn Market.top_ranked(self, picks: [Pick], hopes: [Pick]) -> Pick? {
+  var top: Pick? = none, done = 0
+  while done < hopes.size {
+    if top is some(best) and ranks_above(best, hopes[done]) { break }
+
+    // Each batch is larger, so there are few of them even when every lot has to be planned.
+    batch = hopes[done..].first_items(4 + done)
+    for pick in take @next_picks(picks, offers_of(batch)) {
+      if top is some(best) and ranks_above(best, pick) { continue }
+      top = pick
+    }
+
+    done += batch.size
   }
 
-  best
+  top
 }
 
 // As in the ranking, the older wins a tie.
-fn best_buy(picks: [Pick]) -> Pick {
-  var best = 0
-  for i, pick in picks {
-    if i128(pick.volume) * picks[best].price.units > i128(picks[best].volume) * pick.price.units {
-      best = i
-    }
-  }
-
-  picks[best]
+fn ranks_above(a: Pick, b: Pick) -> Bool {
+  (i128(a.volume) * b.price.units, b.offer) > (i128(b.volume) * a.price.units, a.offer)
 }
 
 // Drops lots for as long as the others cover as much without one.

@@ -99,7 +99,7 @@ fn Mill.down_the_ranking(self) -> List<Size> {
       volume: plan.for_lot(@offers[offer].logs, needs, 10).volume,
     })
 
-    if ranking.rank(rated).first() is some(top) { order.push(top.lot.id) }
+    if ranking.rank(rated).first() is some(top) and top.volume > 0 { order.push(top.lot.id) }
   }
 
   order
@@ -180,4 +180,19 @@ test "of many lots, a suggestion does as well as any one or the ranking, and nee
   offers = any_offers(edit rng, rng.between(6, 20))
   mill = Mill { offers, ordered, stock: any_stock(edit rng, ordered), budget: any_budget(edit rng) }
   _ = mill.checked_suggestion()
+}
+
+// The search that follows would often hide a slip here.
+test "ceilings never hide the top-ranked lot, even among ties" (seed: u64) {
+  set_time_limit(120s)
+  var rng = random.new(seed), offers = any_offers(edit rng, rng.between(6, 30))
+  for _ in 0..offers.size / 2 {
+    offers[rng.below(offers.size)].logs = offers[rng.below(offers.size)].logs
+  }
+
+  ordered = samples.any_needs(edit rng, rng.between(1, 25))
+  mill = Mill { offers, ordered, stock: [], budget: any_budget(edit rng) }
+  market = Market { offers, needs: mill.needs_after([]), allowance: 10, budget: mill.budget }
+  firsts = market.next_picks([], mill.affordable_after([]))
+  expect offers_of(market.down_the_ranking(firsts)) == mill.down_the_ranking()
 }
