@@ -85,8 +85,8 @@ def add_seller():
     return call("POST", f"/accounts/{account}/token")["token"]
 
 
-def offer(seller, logs):
-    body = {"name": "Lot", "price": rng.randint(1000, 90000), "logs": logs}
+def offer(seller, logs, price=None):
+    body = {"name": "Lot", "price": price or rng.randint(1000, 90000), "logs": logs}
     return call("POST", "/lots", body, seller)["id"], logs
 
 
