@@ -101,19 +101,18 @@ fn offers_of(picks: [Pick]) -> List<Size> { picks.map(pick => pick.offer) }
 
 // ## Searching
 
+// Goes through the baskets of one lot, then those of two, and so on.
 fn Market.best_of_all(self, firsts: [Pick]) -> Basket {
-  offers = offers_of(firsts)
   var best = Basket(), baskets: List<Basket> = firsts.map(pick => [pick])
   while baskets.max_by(basket => merit(basket)) is some(top) {
     if merit(top) > merit(best) { best = top }
-    nexts = tasks.map(baskets, max_tasks: 4, basket => @next_picks(basket, offers))
 
-    var longer = List<Basket>()
-    for i, basket in baskets {
-      for pick in nexts[i] { longer.push(basket + [pick]) }
-    }
+    size = top.size + 1
+    tries = tasks.map_index(baskets.size * firsts.size, max_tasks: 4, i => {
+      compute(() => @extended(baskets[i / firsts.size], [firsts[i % firsts.size].offer]))
+    })
 
-    baskets = longer
+    baskets = tries.filter(basket => basket.size == size)
   }
 
   best
@@ -176,7 +175,7 @@ fn Market.trim(self, take picks: Basket) -> Basket {
 // shortlist, and keeps the result if that's better. slow/budgets.stet measures how well it does.
 
 // These bound the time, since a clock would give another suggestion each time.
-const most_logs_tried = 50_000
+const most_effort = 3_000_000_000  // about 50,000 ordinary logs, against 200 kinds of beam
 const most_rounds = 400
 const most_rounds_without_gain = 60
 
@@ -195,9 +194,9 @@ fn Market.improve(self, take best: Basket, firsts: [Pick]) -> Basket {
     )
   )
 
-  var logs_tried = 0, last_gain = 0
+  var effort = 0, last_gain = 0
   for round in 0..most_rounds {
-    if logs_tried > most_logs_tried or round > last_gain + most_rounds_without_gain { break }
+    if effort > most_effort or round > last_gain + most_rounds_without_gain { break }
 
     tries = tasks.map_index(lists.size, i => compute(() => if round == 0 {
       @extended([], lists[i].first_items(shortlist_size))
@@ -206,13 +205,19 @@ fn Market.improve(self, take best: Basket, firsts: [Pick]) -> Basket {
     }))
 
     for tried in take tries {
-      logs_tried += tried.sum(pick => @offers[pick.offer].logs.size)
+      effort += tried.sum(pick => @effort_to_plan(pick.offer))
       if volume(tried) > volume(best) { last_gain = round }
       if merit(tried) > merit(best) { best = tried }
     }
   }
 
   best
+}
+
+// A rough fit to measured times. Long logs and many kinds of beam take longer, so get fewer tries.
+fn Market.effort_to_plan(self, offer: Size) -> Int {
+  (800 + @needs.size)
+    * @offers[offer].logs.sum(log => 1 + log.length_mm * log.length_mm / 1_000_000)
 }
 
 // Drops up to two lots, and then moves or adds one. `listed` has the most promising offers first.

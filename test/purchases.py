@@ -106,12 +106,23 @@ def race_slow_purchases():
     assert not listed("/incoming") and supplied + listed("/shortages") == lacking
 
 
+# Several lots are planned at once, and they share one limit on memory.
+def suggest_against_many_kinds():
+    add_orders([line for _ in range(25) for line in lines_of([(150, 200), (100, 200)], 2000, 6000)])
+    seller = add_seller()
+    for count in [4, 2]:
+        for _ in range(count):
+            offer(seller, [tapering_log()], price=1)
+        assert timed_get("/suggestion?budget=4")["price"] == 4
+
+
 def run():
     for name in ["oak", urllib.request.quote(WOOD)]:
         call("PUT", f"/species/{name}", {"bark_mm": BARK})
     suggest_and_buy(25_000, 500, 200, 20)
     buy_the_largest_plan()
     race_slow_purchases()
+    suggest_against_many_kinds()
 
 
 if __name__ == "__main__":
