@@ -5,7 +5,6 @@ import settings { Given }
 import tasks
 import server/db { Tx }
 import server/http { Staff }
-import server/row
 import server/row_ids
 import server/verbs { Verbs }
 import ./access
@@ -55,13 +54,11 @@ fn read_incoming(staff: Staff<Text>, edit tx: Tx) -> List<Batch> {
     """)
 }
 
-// The plan that a lot had when it was bought.
-fn read_purchase(staff: Staff<Text>, edit tx: Tx, lot_id: Int) -> PlanView {
-  row.required(
-    tx.one<json.AsText<PlanView>>(
-      "select plan from {access.purchases(staff)} where lot_id = {lot_id}"
-    )
-  ).value
+// The plan that a lot had when it was bought, if it has been.
+fn read_purchase(staff: Staff<Text>, edit tx: Tx, lot_id: Int) -> PlanView? {
+  tx.one<json.AsText<PlanView>>(
+    "select plan from {access.purchases(staff)} where lot_id = {lot_id}"
+  )?.value
 }
 
 pub fn read_logs(staff: Staff<Text>, edit tx: Tx, lot_id: Int) -> List<Sawlog> {
@@ -86,7 +83,7 @@ fn read_offered_lots(staff: Staff<Text>, edit tx: Tx) -> List<Lot> {
 pub fn read_allowance() -> Allowance { Given<Saw>.get().allowance_mm }
 
 // The needs are the open orders less the stock and the beams on the way, as this request read them.
-spec fn are_shortages(needs: [Batch]) -> Bool {
+pub spec fn are_shortages(needs: [Batch]) -> Bool {
   last read_ordered returned ordered
     and last read_stock returned stock
     and last read_incoming returned incoming
@@ -144,55 +141,57 @@ pub PlanView is row_ids.Searchable {
   skip logs
 }
 
-// What a lot's plan is shown from.
-type Source = fresh(List<Sawlog>, List<Batch>) | saved(PlanView)
-
 fn show_plan(staff: Staff<Text>, request: http.Request, id: Int) -> PlanView {
   claim db.snapshot.calls.size <= 1
   claim if succeeds {
     any read_lot(_, _, asked) returned lot { asked == id and lot == result.lot }
   }
 
-  // An offered lot shows the plan for its own logs, against the shortages.
-  claim if succeeds and result.lot.status is :offered {
-    last read_shortages returned needs
-      and are_shortages(needs)
-      and last read_allowance returned allowance
-      and result.cut_allowance_mm == allowance
-      and any read_logs(_, _, asked) returned logs {
-        asked == id and shows(result, plan.for_lot(logs, needs, allowance), needs)
-      }
+  // Until it's bought, a lot shows the plan for its own logs, against the shortages.
+  claim if succeeds {
+    last read_purchase returned some(_)
+      or (last read_shortages returned needs
+        and are_shortages(needs)
+        and last read_allowance returned allowance
+        and result.cut_allowance_mm == allowance
+        and any read_logs(_, _, asked) returned logs {
+          asked == id and is_plan_of(result, logs, needs)
+        })
   }
 
-  // Any other shows the plan that was saved.
-  claim if succeeds and result.lot.status is not :offered {
-    any read_purchase(_, _, asked) returned saved {
-      asked == id and result == PlanView { ..saved, lot: result.lot }
-    }
+  // From then on, it shows the plan that was saved.
+  claim if succeeds {
+    last read_purchase(_, _, asked) returned found
+      and asked == id
+      and if found is some(saved) { result == PlanView { ..saved, lot: result.lot } }
   }
 
-  (lot, source) = db.snapshot(tx => {
-    found = read_lot(staff, edit tx, id)
-    if found.status is :offered {
-      (found, Source.fresh(read_logs(staff, edit tx, id), read_shortages(staff, edit tx)))
-    } else {
-      (found, Source.saved(read_purchase(staff, edit tx, id)))
-    }
-  })
+  (lot, saved, logs, needs) = db.snapshot(
+    tx => (
+      read_lot(staff, edit tx, id),
+      read_purchase(staff, edit tx, id),
+      read_logs(staff, edit tx, id),
+      read_shortages(staff, edit tx),
+    )
+  )
 
   prove any read_lot(_, _, asked) returned found { asked == id and lot == found }
-  match source {
-    :saved(view) => PlanView { ..view, lot }
-    :fresh(logs, needs) => {
-      prove are_shortages(needs)
-      prove are_logs_of(id, logs)
-      prove last read_shortages returned n and n == needs
-      allowance = read_allowance()
-      view = request.compute(() => view_plan(lot, logs, needs, allowance))
-      prove view.lot == lot
-      view
-    }
-  }
+  prove last read_purchase(_, _, asked) returned found and asked == id and found == saved
+  prove are_shortages(needs)
+  prove are_logs_of(id, logs)
+  prove last read_shortages returned n and n == needs
+  if saved is some(view) { return PlanView { ..view, lot } }
+
+  allowance = read_allowance()
+  view = request.compute(() => view_plan(lot, logs, needs, allowance))
+  prove view.lot == lot and is_plan_of(view, logs, needs)
+  view
+}
+
+pub spec fn is_plan_of(view: PlanView, logs: [Sawlog], needs: [Batch]) -> Bool {
+  opaque
+
+  shows(view, plan.for_lot(logs, needs, view.cut_allowance_mm), needs)
 }
 
 // The view has the plan's volume, each of its cuts in the right log, and just what it supplies.
@@ -225,7 +224,7 @@ spec fn shows_cuts(views: [CutView], cuts: [Cut], needs: [Batch]) -> Bool {
 
 pub fn view_plan(lot: Lot, logs: [Sawlog], needs: [Batch], allowance: Allowance) -> PlanView {
   claim result.lot == lot and result.cut_allowance_mm == allowance
-  claim shows(result, plan.for_lot(logs, needs, allowance), needs)
+  claim is_plan_of(result, logs, needs)
 
   planned = plan.for_lot(logs, needs, allowance)
   var supplies = List<Supply>(), views = List<LogView>()
@@ -379,6 +378,30 @@ data Item { lot: Lot, covered_m3: CubicMeters, price_per_m3: Money? }
 data Suggestion is Json { items: List<Item>, price: Money, covered_m3: CubicMeters }
 
 fn show_suggestion(staff: Staff<Text>, wanted: Wanted) -> Suggestion {
+  claim db.snapshot.calls.size <= 1
+  claim if succeeds {
+    result.items.size <= 10
+      and result.items.sum(item => item.lot.price.units)
+        == result.price.units
+        <= wanted.budget.units
+      and result.items.sum(item => item.covered_m3.units) == result.covered_m3.units
+  }
+
+  // It shows a basket of the offered lots, each with its own logs, bought against the shortages.
+  claim if succeeds {
+    last Market.suggest(market) returned picks
+      and market.is_basket(picks)
+      and last read_offers returned offers
+      and market.offers == offers
+      and are_shortages(market.needs)
+      and last read_allowance returned allowance
+      and market.allowance == allowance
+      and result.items.size == picks.size
+      and every i, item in result.items {
+        item.lot == offers[picks[i].offer].lot and item.covered_m3.units == picks[i].volume
+      }
+  }
+
   (offers, needs) = db.snapshot(tx => (read_offers(staff, edit tx), read_shortages(staff, edit tx)))
   picks = Market { offers, needs, allowance: read_allowance(), budget: wanted.budget }.suggest()
   Suggestion {

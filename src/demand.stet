@@ -70,6 +70,7 @@ pub fn shortages(ordered: [Batch], stock: [Batch]) -> List<Batch> {
 pub fn summed(batches: [Batch]) -> List<Batch> {
   claim every beam: Beam { count(result, beam) == count(batches, beam) }
 
+  prove every beam: Beam { lacking(batches, [], beam) == count(batches, beam) }
   shortages(batches, [])
 }
 
@@ -121,4 +122,28 @@ pub proof fn no_order_is_left_short(
   require every other: Beam { count(short, other) == lacking(ordered, stock, other) }
   claim count_best(stock, beam, grades) + count_best(short, beam, grades)
     >= count_best(ordered, beam, grades)
+}
+
+// Taking more beams off the shortages is the same as taking them off the orders with the stock.
+pub proof fn more_beams_come_off_the_shortages(
+  ordered: [Batch],
+  stock: [Batch],
+  short: [Batch],
+  more: [Batch],
+  beam: Beam,
+) {
+  require every other: Beam { count(short, other) == lacking(ordered, stock, other) }
+  claim lacking(short, more, beam) == lacking(ordered, stock + more, beam)
+}
+
+// Each beam that's bought for a shortage shortens it by one, so the next purchase can't count it.
+pub proof fn a_purchase_is_not_bought_again(
+  ordered: [Batch],
+  stock: [Batch],
+  bought: [Batch],
+  beam: Beam,
+) {
+  require every other: Beam { count(bought, other) <= lacking(ordered, stock, other) }
+  claim lacking(ordered, stock + bought, beam)
+    == lacking(ordered, stock, beam) - count(bought, beam)
 }

@@ -49,7 +49,9 @@ pub fn for_lot(logs: [Sawlog], needs: [Batch], allowance: Allowance) -> Plan {
 // fewer, covers more.
 pub fn ceiling(logs: [Sawlog], needs: [Batch], allowance: Allowance) -> Size {
   left = needs.map(need => need.quantity)
-  logs.sum(log => one_log.saw(log, needs, left, allowance).sum(cut => needs[cut.need].beam.volume()))
+  logs.sum(
+    log => one_log.saw(log, needs, left, allowance).sum(cut => needs[cut.need].beam.volume())
+  )
 }
 
 pub spec fn matches_every_way(volume: Int, logs: [Sawlog], needs: [Batch], allowance: Int) -> Bool {

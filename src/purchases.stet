@@ -31,7 +31,10 @@ data BuyInputs { id: Int, terms: Terms }
 // What a plan is made from.
 data Basis { lot: Lot, logs: List<Sawlog>, needs: List<Batch> }
 
-data Draft { basis: Basis, view: PlanView }
+type Draft { basis: Basis, view: PlanView }
+  claim @view.lot == Lot { ..@basis.lot, status: :bought }
+  claim buying.is_plan_of(@view, @basis.logs, @basis.needs)
+
 data Unplanned { basis: Basis }
 
 // This is a `router.change` that can stop to plan. Planning may take longer than a transaction can
@@ -74,6 +77,27 @@ fn make_draft(request: http.Request, basis: Basis) -> Draft {
 }
 
 fn buy(staff: Staff<Text>, edit tx: Tx, given: BuyInputs, draft: Draft?) -> PlanView {
+  // In this same transaction, the lot was on offer at the buyer's price.
+  claim before save_purchase(_, _, view) {
+    last buying.read_lot(_, _, asked) returned lot
+      and asked == given.id
+      and lot.status is :offered
+      and lot.price == given.terms.price
+      and view.lot == Lot { ..lot, status: :bought }
+      and if given.terms.min_covered_m3 is some(least) { view.covered_m3 >= least }
+  }
+
+  // However old the draft is, what's saved is the plan for what's lacking in this transaction.
+  claim before save_purchase(_, _, view) {
+    last buying.read_logs(_, _, asked) returned logs
+      and asked == view.lot.id
+      and last buying.read_shortages returned needs
+      and buying.are_shortages(needs)
+      and buying.is_plan_of(view, logs, needs)
+  }
+
+  claim if succeeds { last save_purchase(_, _, view) returned _ and view == result }
+
   lot = buying.read_lot(staff, edit tx, given.id)
   if lot.status is not :offered {
     fail error.conflict("that lot isn't on offer", code: "not_offered")

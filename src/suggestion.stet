@@ -36,7 +36,23 @@ pub fn volume(picks: [Pick]) -> Int { picks.sum(pick => pick.volume) }
 // More is better, and then cheaper.
 fn merit(picks: [Pick]) -> (Int, Int) { (volume(picks), -cents(picks)) }
 
+// Each purchase could be made after those before it, and has the plan that it would then get.
+pub spec fn Market.is_basket(self, picks: [Pick]) -> Bool {
+  every at, pick in picks { @is_next(picks[..at], pick) }
+}
+
+pub spec fn Market.is_next(self, earlier: [Pick], pick: Pick) -> Bool {
+  pick.offer < @offers.size
+    and pick.price == @offers[pick.offer].lot.price
+    and earlier.size < 10
+    and earlier.sum(each => each.price.units) + pick.price.units <= @budget.units
+    and (every each in earlier { each.offer != pick.offer })
+    and pick == @pick(pick.offer, @needs_after(earlier))
+}
+
 pub fn Market.suggest(self) -> List<Pick> {
+  claim if succeeds { @is_basket(result) }
+
   firsts = @next_picks([], List.filled_by(@offers.size, i => Size(i)))
   if firsts.size <= few_lots { return @best_of_all(firsts) }
 
@@ -61,6 +77,8 @@ fn Market.needs_after(self, picks: [Pick]) -> List<Batch> {
 }
 
 fn Market.pick(self, offer: Size, needs: [Batch]) -> Pick {
+  claim offer < @offers.size and result.offer == offer and result.price == @offers[offer].lot.price
+
   planned = plan.for_lot(@offers[offer].logs, needs, @allowance)
   Pick {
     offer,
@@ -73,16 +91,39 @@ fn Market.pick(self, offer: Size, needs: [Batch]) -> Pick {
 // Plans each of these offers as the next purchase. It leaves out any that doesn't fit or covers
 // nothing, and no further purchase could change that.
 fn Market.next_picks(self, picks: [Pick], offers: [Size]) -> List<Pick> {
+  claim if succeeds {
+    every pick in result { @is_next(picks, pick) }
+  }
+
   needs = @needs_after(picks)
   fitting = offers.filter(offer => @can_add(picks, offer))
-  planned = tasks.map(fitting, max_tasks: 4, offer => compute(() => @pick(offer, needs)))
+  planned = tasks.map(fitting, max_tasks: 4, offer => @next_pick(picks, offer, needs))
   planned.filter(pick => pick.volume > 0)
 }
 
+fn Market.next_pick(self, picks: [Pick], offer: Size, needs: [Batch]) -> Pick {
+  claim if succeeds and @can_add(picks, offer) and needs == @needs_after(picks) {
+    @is_next(picks, result)
+  }
+
+  compute(() => @pick(offer, needs))
+}
+
 // Goes on to buy each of these offers in turn, if it still fits and covers something.
-fn Market.extended(self, take picks: Basket, offers: [Size]) -> Basket {
+fn Market.extended(self, picks: [Pick], offers: [Size]) -> Basket {
+  claim if succeeds and @is_basket(picks) { @is_basket(result) }
+
+  compute(() => @add_in_turn(picks, offers))
+}
+
+fn Market.add_in_turn(self, take picks: Basket, offers: [Size]) -> Basket {
+  claim if @is_basket(old picks) { @is_basket(result) }
+
   var needs = @needs_after(picks)
   for offer in offers {
+    invariant needs == @needs_after(picks)
+    invariant if @is_basket(old picks) { @is_basket(picks) }
+
     if not @can_add(picks, offer) { continue }
     pick = @pick(offer, needs)
     if pick.volume == 0 { continue }
@@ -93,6 +134,7 @@ fn Market.extended(self, take picks: Basket, offers: [Size]) -> Basket {
   picks
 }
 
+// Other requests keep running meanwhile.
 fn compute<R: Copy + Owned>(f: pure fn() -> R) -> R {
   cores.compute(f) else fail error.unavailable("planning was cut short")
 }
@@ -103,23 +145,45 @@ fn offers_of(picks: [Pick]) -> List<Size> { picks.map(pick => pick.offer) }
 
 // Goes through the baskets of one lot, then those of two, and so on.
 fn Market.best_of_all(self, firsts: [Pick]) -> Basket {
+  proved require every pick in firsts { @is_next([], pick) }
+  claim if succeeds { @is_basket(result) }
+
   var best = Basket(), baskets: List<Basket> = firsts.map(pick => [pick])
   while baskets.max_by(basket => merit(basket)) is some(top) {
+    invariant @is_basket(best) and every basket in baskets { @is_basket(basket) }
+
     if merit(top) > merit(best) { best = top }
 
-    size = top.size + 1
-    tries = tasks.map_index(baskets.size * firsts.size, max_tasks: 4, i => {
-      compute(() => @extended(baskets[i / firsts.size], [firsts[i % firsts.size].offer]))
-    })
+    longer = tasks.map(baskets, max_tasks: 4, basket => @one_longer(basket, firsts))
+    prove every some_baskets in longer {
+      every basket in some_baskets { @is_basket(basket) }
+    }
 
-    baskets = tries.filter(basket => basket.size == size)
+    baskets.clear()
+    for more in longer { baskets += more }
   }
 
   best
 }
 
+fn Market.one_longer(self, picks: [Pick], firsts: [Pick]) -> List<Basket> {
+  claim if succeeds and @is_basket(picks) {
+    every basket in result { @is_basket(basket) }
+  }
+
+  var baskets = List<Basket>()
+  for first in firsts {
+    basket = @extended(picks, [first.offer])
+    if basket.size > picks.size { baskets.push(basket) }
+  }
+
+  baskets
+}
+
 // Keeps buying the top-ranked lot that still fits.
 fn Market.down_the_ranking(self, firsts: [Pick]) -> Basket {
+  claim if succeeds { @is_basket(result) }
+
   // Each has its lot's ceiling for a volume. Its plan's wouldn't do, since a lot may be planned
   // better once less is lacking.
   var hopes = tasks.map(firsts, max_tasks: 4, pick => Pick {
@@ -135,6 +199,8 @@ fn Market.down_the_ranking(self, firsts: [Pick]) -> Basket {
 
 // Plans the lots in order of their hopes, until none that's left could beat the best so far.
 fn Market.top_ranked(self, picks: [Pick], hopes: [Pick]) -> Pick? {
+  claim if succeeds and result is some(pick) { @is_next(picks, pick) }
+
   var top: Pick? = none, done = 0
   while done < hopes.size {
     if top is some(best) and ranks_above(best, hopes[done]) { break }
@@ -159,11 +225,17 @@ fn ranks_above(a: Pick, b: Pick) -> Bool {
 
 // Drops lots for as long as the others cover as much without one.
 fn Market.trim(self, take picks: Basket) -> Basket {
+  proved require @is_basket(picks)
+  claim if succeeds { @is_basket(result) }
+
   loop {
+    invariant @is_basket(picks)
+
     shorter = tasks.map_index(picks.size, max_tasks: 4, at => {
-      compute(() => @extended(picks[..at], offers_of(picks[at + 1..])))
+      @extended(picks[..at], offers_of(picks[at + 1..]))
     })
 
+    prove every tried in shorter { @is_basket(tried) }
     best = shorter.max_by(basket => merit(basket)) else return picks
     if volume(best) < volume(picks) { return picks }
     picks = best
@@ -186,6 +258,9 @@ const place_costs = [0.0, 0.02, 0.1, 1.0]
 const shortlist_size = 20
 
 fn Market.improve(self, take best: Basket, firsts: [Pick]) -> Basket {
+  proved require @is_basket(best)
+  claim if succeeds { @is_basket(result) }
+
   lists = place_costs.map(
     share => offers_of(
       firsts.sorted_by(
@@ -196,15 +271,20 @@ fn Market.improve(self, take best: Basket, firsts: [Pick]) -> Basket {
 
   var effort = 0, last_gain = 0
   for round in 0..most_rounds {
+    invariant @is_basket(best)
+
     if effort > most_effort or round > last_gain + most_rounds_without_gain { break }
 
-    tries = tasks.map_index(lists.size, i => compute(() => if round == 0 {
+    tries = tasks.map_index(lists.size, i => if round == 0 {
       @extended([], lists[i].first_items(shortlist_size))
     } else {
       @vary(best, lists[i], u64(round * lists.size + i))
-    }))
+    })
 
-    for tried in take tries {
+    prove every tried in tries { @is_basket(tried) }
+    for tried in tries {
+      invariant @is_basket(best)
+
       effort += tried.sum(pick => @effort_to_plan(pick.offer))
       if volume(tried) > volume(best) { last_gain = round }
       if merit(tried) > merit(best) { best = tried }
@@ -222,6 +302,8 @@ fn Market.effort_to_plan(self, offer: Size) -> Int {
 
 // Drops up to two lots, and then moves or adds one. `listed` has the most promising offers first.
 fn Market.vary(self, picks: [Pick], listed: [Size], seed: u64) -> Basket {
+  claim if succeeds and @is_basket(picks) { @is_basket(result) }
+
   var rng = random.new(seed), order = offers_of(picks)
   for _ in 0..min(rng.below(3), order.size) { _ = order.remove(rng.below(order.size)) }
 
