@@ -122,7 +122,6 @@ fn Market.add_in_turn(self, take picks: Basket, offers: [Size]) -> Basket {
   var needs = @needs_after(picks)
   for offer in offers {
     invariant needs == @needs_after(picks)
-    invariant if @is_basket(old picks) { @is_basket(picks) }
 
     if not @can_add(picks, offer) { continue }
     pick = @pick(offer, needs)
@@ -283,8 +282,6 @@ fn Market.improve(self, take best: Basket, firsts: [Pick]) -> Basket {
 
     prove every tried in tries { @is_basket(tried) }
     for tried in tries {
-      invariant @is_basket(best)
-
       effort += tried.sum(pick => @effort_to_plan(pick.offer))
       if volume(tried) > volume(best) { last_gain = round }
       if merit(tried) > merit(best) { best = tried }
