@@ -94,6 +94,11 @@ fn set_price(seller: Seller, edit tx: Tx, id: Int, new: NewPrice) {
 
 // Staff may too, as when its seller has gone.
 fn withdraw_lot(user: MaybeStaff<Text>, edit tx: Tx, id: Int) {
+  // The database would refuse this too, but only as a link to the purchase.
+  if error.found(tx.find<Lot>(access.visible_lots(user), id)).status is not :offered {
+    fail error.conflict("that lot isn't on offer", code: "not_offered")
+  }
+
   if user.staff is some(staff) {
     tx.must_change("delete from {access.all_lots(staff)} where id = {id}")
   } else {

@@ -691,7 +691,8 @@ test "a bought lot's beams are on the way, and count against the orders" {
 
     expect mill.seller.get("/lots/{mill.r}").text_at("status") == "bought"
     expect mill.seller.put("/lots/{mill.r}/price", `{"price":120}`).status() == 409
-    expect mill.seller.delete("/lots/{mill.r}").status() == 409
+    withdrawn = mill.seller.delete("/lots/{mill.r}")
+    expect withdrawn.status() == 409 and withdrawn.text_at("code") == "not_offered"
     expect mill.seller.get("/lots/{mill.r}/plan").status() == 403
     expect buy(mill.buyer, mill.r, 110).status() == 409
   })
