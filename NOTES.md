@@ -22,7 +22,7 @@ Once a lot is bought its plan is fixed, so rules 1 to 5, 8 and 9 are about the m
 
 ## Other rules
 - A section of a log gives one beam, so a thick log gets no credit for its side boards.
-- Stock counts only at the ordered species and size, though it may be of a better grade.
+- Stock, like beams on the way, counts only at the ordered species and size, though it may be of a better grade.
 - Demand is measured by the volume of the beams.
 - The mill sets one thickness of bark for each species. Sellers measure over the bark.
 - Grades are A (the best) to D, for logs and beams alike. A beam has the grade of its log.
@@ -34,9 +34,10 @@ Once a lot is bought its plan is fixed, so rules 1 to 5, 8 and 9 are about the m
 - The poorest log is the one of the worst grade, and then the thinnest at its small end, the shortest, and the thinnest at its large end.
 - Of plans that cover the same volume, any may be shown, but the same data always gives the same one.
 - The order in which a seller lists their logs doesn't change what the lot supplies.
-- Closing an order doesn't change the stock, and nor does removing a lot. The sales office sets the new count.
+- Closing an order doesn't change the stock, and nor does withdrawing or canceling a lot. The sales office sets the new count.
 - A lot goes from `offered` to `bought`, and then to `sawn` or `canceled`, and never back. Only an offered lot is ranked, suggested, repriced or withdrawn. Any change that a lot's status doesn't allow gets a 409.
 - Buying gets a 409 if the lot's price isn't the one given, or it covers less than `min_covered_m3`. A lot that covers nothing can be bought.
+- A purchase that's repeated under its `Idempotency-Key` gets its first reply, unless that was over 1 MiB. It then gets a 409 with the code `already_done`.
 - A lot that has been bought shows the plan that it had then, even once it's sawn or canceled. Only the lot's status in it changes.
 - A bought lot's supplies are on the way, at the grades that its plan shows, until it's sawn or canceled. They count against any open order as stock would.
 - Sawing adds the plan's supplies to stock, or the `lines` that are sent, and gets a 409 if a count would pass its limit. `"lines": []` adds nothing, and `"lines": null` gets a 400.

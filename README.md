@@ -1,6 +1,6 @@
 # Logs That Fill Orders
 
-A sawmill's HTTP service. Sellers list their logs, the sales office enters orders and yard stock, and the service ranks the lots by the volume of lacking beams that each would supply for its price. For any lot, it shows where each beam would lie along each log. The data is in Postgres 14 or later.
+A sawmill's HTTP service. Sellers list their logs, the sales office enters orders and yard stock, and the service ranks the lots by the volume of lacking beams that each would supply for its price. For any lot, it shows where each beam would lie along each log. It suggests what a budget should buy, and counts a bought lot's beams against the orders until they're sawn into stock. The data is in Postgres 14 or later.
 
 ## Running it
 
@@ -28,7 +28,15 @@ That serves http://127.0.0.1:8080 on a development database. In production, buil
 
 The log could give two beams, but the yard lacks only one, so the ranking is:
 
-    {"items":[{"rank":1,"lot":{"id":90417722356081,"seller_id":2,"name":"North wood","price":90.00},"covered_m3":0.090000000,"price_per_m3":1000.00}]}
+    {"items":[{"rank":1,"lot":{"id":90417722356081,"seller_id":2,"name":"North wood","price":90.00,"status":"offered"},"covered_m3":0.090000000,"price_per_m3":1000.00}]}
+
+To buy it, and later put its beam in stock:
+
+    api GET '/suggestion?budget=100'
+    api POST /lots/$lot/buy '{"price": 90, "min_covered_m3": 0.09}'
+    api POST /lots/$lot/sawn '{}'
+
+When you upgrade from a build without purchases, stop it before anything is bought. It would go on ranking the bought lots, and it won't start again on the new database.
 
 ## Routes
 
@@ -36,11 +44,16 @@ An account's role is `seller`, or one of the staff's: `buyer`, `sales` and `admi
 
 | Route | Who | What |
 |-|-|-|
-| `GET /ranking` | buyer | Every lot, the best buy first |
-| `GET /lots/:id/plan` | buyer | What a lot supplies, and its cuts, measured from each log's large end |
-| `GET /shortages` | buyer | Open orders, less the stock that covers them |
-| `POST /lots`, `PUT /lots/:id/price` | seller | Offer a lot, or change its `price` |
-| `GET /lots`, `GET /lots/:id`, `DELETE /lots/:id` | its seller, or buyer | See or withdraw lots |
+| `GET /ranking` | buyer | Every offered lot, the best buy first |
+| `GET /suggestion?budget=240` | buyer | Up to ten lots that fit the budget, in the order to buy them |
+| `GET /lots/:id/plan` | buyer | What a lot supplies, and its cuts, measured from each log's large end. Buying the lot fixes these |
+| `GET /shortages` | buyer | Open orders, less the stock and the beams on the way that cover them |
+| `POST /lots/:id/buy` | buyer | Buy an offered lot, if it still has this `price` and covers any `min_covered_m3`. The reply is its plan |
+| `GET /incoming` | buyer | The beams on the way, which are the supplies of the bought lots |
+| `POST /lots/:id/cancel` | buyer | Cancel a bought lot for good |
+| `POST /lots/:id/sawn` | sales | Add a bought lot's supplies to stock, or else the `lines` that came off the saw |
+| `POST /lots`, `PUT /lots/:id/price` | seller | Offer a lot, or change an offered lot's `price` |
+| `GET /lots?status=offered`, `GET /lots/:id`, `DELETE /lots/:id` | its seller, or buyer | See lots, or withdraw an offered one. `status` is optional, and may also be `bought`, `sawn` or `canceled` |
 | `POST /orders`, `PUT /orders/:id`, `POST /orders/:id/close` | sales | Enter, replace or close an order |
 | `PUT /stock` | sales | Set the count of one beam |
 | `GET /orders?status=open`, `GET /orders/:id`, `GET /stock`, `GET /accounts` | buyer | See those. `status` is optional |
@@ -48,7 +61,7 @@ An account's role is `seller`, or one of the staff's: `buyer`, `sales` and `admi
 | `PUT /species/:name`, `POST /accounts`, `POST /accounts/:id/token` | admin | Set a species' bark, add an account, or replace its token |
 | `GET /healthz` | anyone | Whether the server is up |
 
-The ranking and the shortages come whole. Other lists come 100 at a time, so pass a reply's `next` as `?after=`. A write that's repeated with the same `Idempotency-Key` header is done once, except that a token is always replaced. NOTES.md has the limits and the finer rules.
+The ranking, the shortages and the beams on the way come whole. Other lists come 100 at a time, so pass a reply's `next` as `?after=`. A write that's repeated with the same `Idempotency-Key` header is done once, except that a token is always replaced. NOTES.md has the limits and the finer rules.
 
 ## How near a plan comes to the most
 
@@ -79,6 +92,25 @@ A ranking is worked out afresh for each request, and gets a 504 after two minute
 
 Finding a log's very most is slowest where it's long and many lengths nearly tie. `test/slowest.py` tries logs and orders of many such shapes, of which the worst took about 50 times as long as an ordinary log. More kinds of beam take longer too, and rankings that are asked for at once share the cores.
 
+## How near a suggestion comes to the best
+
+With at most five lots that cover something and fit the budget, every choice and order is tried. With more, it starts from the better of the largest lot and going down the ranking, and a bounded search keeps what covers more, or as much for less. These random markets were compared with trying every choice and order. `slow/budgets.stet` makes the table.
+
+| Markets | Lots in each | Logs in a lot | Beams on order | Budget, in average logs | Got the most | Short on average | At worst |
+|-|-|-|-|-|-|-|-|
+| 100 | 8 | 1 to 4 | 1 to 4 of 6 kinds | 10 | 98 | 0.09% | 5.37% |
+| 100 | 12 | 1 to 4 | 1 to 4 of 10 kinds | 6 | 96 | 0.08% | 3.48% |
+| 40 | 30 | 1 to 6 | 1 to 4 of 10 kinds | 4.5 | 37 | 0.17% | 3.08% |
+| 40 | 8 | 1 to 25 | 1 to 10 of 20 kinds | 40 | 34 | 0.06% | 0.94% |
+| 40 | 16 | 1 to 10 | Plenty of 10 kinds | 30 | 38 | 0.04% | 1.18% |
+| 40 | 16 | 1 to 10 | Plenty of 10 kinds | 60 | 37 | 0.07% | 2.33% |
+
+The best isn't known for larger markets. Lots of hundreds of logs get only a few tries, so they may fall further short.
+
+`slow/suggestion.py` timed 25,000 ordinary logs, in lots of 6 to 500, on four cores. A suggestion took 2 to 12 s against 200 kinds of beam, and 5 to 18 s against 1,000. As many strongly tapered logs of 30 m took 82 s. Like a ranking, it gets a 504 after two minutes.
+
+A purchase takes as long as its lot's plan. If the shortages change meanwhile, it's planned again, for up to two minutes.
+
 ## How far to trust it
 
 The numbers are those of the rules in NOTES.md.
@@ -86,18 +118,21 @@ The numbers are those of the rules in NOTES.md.
 **Proved,** for the calculations, whatever they're given:
 - The test of whether a beam fits at a point in a log is exact, with nothing rounded. A beam that fits at its narrow end fits along all of its length (1).
 - The shortages are exactly what must go unfilled however the stock is shared out, with the best grades served first. They include no beam that the stock covers, and no beam in stock is counted twice or for a better grade (4).
+- Adding beams that are lacking to the stock, or to those on the way, shortens the shortages by just those beams (4, 11).
 - A plan's volume is that of the beams that it cuts.
 - When at most 12 lacking beams are of a lot's species, no way of sawing the lot gives a greater volume of them than its plan does. Beams that none of its logs could give don't count toward the 12 (8).
 - Any other lot gets the most that there is, or at least what its logs give one at a time, poorest first, each for the very most that it can give. Where a log could give its most in several ways, that's for one of them (9).
 
 **Proved,** for the routes that show those, starting from the rows that were read:
-- `/shortages` shows the open orders less the stock. A plan shows the planner's volume, cuts and supplies for those shortages and the logs that were read for that lot (4, 5).
-- The ranking has each lot once, with the volume that its plan would show for the same rows (10). No lot is below one that covers less for its price (6).
-- A proof can't see which rows a statement returns. So it's only tested that those are the lot's logs with their own species' bark, the open orders and the stock, all at one moment.
+- `/shortages` shows the open orders less the stock and the beams on the way. Until a lot is bought, its plan shows the planner's volume, cuts and supplies for those shortages and the logs that were read for that lot (4, 5). After that, it shows the plan that was saved.
+- A purchase is only saved if, in that transaction, the lot was offered at the buyer's price and covers the least that they asked for. It's given the planner's answer for the shortages in that transaction (11, 12). That it's stored as given, and that racing transactions behave as if they took turns, is only tested.
+- A suggestion has at most ten of the offered lots, none twice, and their prices add up to no more than the budget. Each has the planner's volume for the shortages less the supplies of the lots before it (13). That buying them takes just those supplies off the shortages is only tested.
+- The ranking has each offered lot once, with the volume that its plan would show for the same rows (10). No lot is below one that covers less for its price (6).
+- A proof can't see which rows a statement returns. So it's only tested that those are the lot's logs with their own species' bark, the offered lots, the open orders, the stock and the bought lots' supplies, all at one moment.
 
 **Proved,** for every route, including any that's added later (7):
 - Only staff are let in, except to `/healthz`, `GET /species` and the five routes for a seller's lots.
-- Only a request from staff reaches the orders, the stock or everyone's lots, and so the ranking. Any other request reaches lots and logs only as those of whoever sent it.
+- Only a request from staff reaches the orders, the stock, the purchases or everyone's lots, and so the ranking and suggestions. Any other request reaches lots and logs only as those of whoever sent it.
 - That trusts the sign-in to say who's calling, and the server library to keep a statement to its owner's rows. It doesn't cover what a reply might hint at, as by an id or a refusal. Those are only tested.
 
 **Checked on every call.** A search chooses the beams, and it's proved that no plan is returned unless these hold. If the search ever broke one, the request would get a 500.
@@ -105,11 +140,15 @@ The numbers are those of the rules in NOTES.md.
 - A log's beams don't overlap, and with their allowances they're no longer than the log (2).
 - A lot supplies no more of any beam than the shortages have (5).
 
+**Checked by the database,** at each commit. A lot's status only goes from offered to bought, and then to sawn or canceled, and only an offered lot is repriced or withdrawn. So a lot is bought once and sawn once (12).
+
 The proofs are about the answers that are given. That a request gets one, and in time, is only tested.
 
 **Only tested:**
 - How near a lot past the limit comes to the most. The search that improves its first plan may merge near ties.
-- That the same data gives the same plan, and that the order of a lot's logs doesn't change what it supplies.
+- That a suggestion is the best of five lots or fewer, does as well as any one lot and as going down the ranking, and needs each of its lots. Random markets are compared with a plain model.
+- That sawing takes a lot's beams off the way and into stock in one step (12).
+- That the same data gives the same plan and the same suggestion, and that the order of a lot's logs doesn't change what it supplies.
 - That what's sent is saved and read back, and that the replies' JSON has what was worked out. Random changes to a mill with two species are compared with a plain model.
 - That a seller is sent the same bytes whether or not another has offered a lot, or the mill has an order or stock. How long a reply takes isn't compared.
 - What each of the staff's roles may change, the price of a cubic meter, the order of tied lots, and requests that race or are repeated.
