@@ -1,7 +1,8 @@
 # Notes
 
 ## Open questions
-- "Leaving out any one of its lots covers less" is taken to mean that the others are bought in the same order. Is that enough? Trying each of their orders would take far longer than half a minute.
+- What should delivering do when the stock can't fill the whole order? It's taken to be refused with a 409, so that the sales office first corrects the count or marks a lot sawn. Taking only what's there would close the order for good, and beams that had gone out could then be sawn into stock.
+- May a delivery take a better grade than was ordered? It's taken that it may, once the ordered grade runs out, since the shortages count that stock as covering the order. It does so even if another open order needs those beams, which then show as lacking.
 
 ## Rules that must always hold
 1. A planned beam is really in the log: its diagonal fits under the bark at the narrow end of its section.
@@ -17,6 +18,8 @@
 11. No purchase is credited with a beam that stock or an earlier purchase already covers, even when requests race.
 12. A lot is bought at most once, at the price that the buyer gave, and its beams are never both on the way and in stock.
 13. A suggestion never exceeds its budget, and buying its lots in order, with nothing else changing, covers exactly what it said.
+14. An order is delivered at most once, even when requests race.
+15. A delivery lowers the stock by exactly what its reply lists, and no count goes below zero. A refused one changes nothing.
 
 Once a lot is bought its plan is fixed, so rules 1 to 5, 8 and 9 are about the moment of buying.
 
@@ -34,7 +37,9 @@ Once a lot is bought its plan is fixed, so rules 1 to 5, 8 and 9 are about the m
 - The poorest log is the one of the worst grade, and then the thinnest at its small end, the shortest, and the thinnest at its large end.
 - Of plans that cover the same volume, any may be shown, but the same data always gives the same one.
 - The order in which a seller lists their logs doesn't change what the lot supplies.
-- Closing an order doesn't change the stock, and nor does withdrawing or canceling a lot. The sales office sets the new count.
+- Delivering an open order takes all of its beams out of stock, and closes it. It gets a 409 with the code `order_closed` if the order is closed, or `not_in_stock` if the stock can't fill it. Beams on the way can't be delivered.
+- A delivery takes the worst grade in stock that will do, and its reply shows the grades that were taken. No stock is held back for other orders.
+- Closing an order doesn't change the stock, and nor does withdrawing or canceling a lot.
 - A lot goes from `offered` to `bought`, and then to `sawn` or `canceled`, and never back. Only an offered lot is ranked, suggested, repriced or withdrawn. Any change that a lot's status doesn't allow gets a 409.
 - Buying gets a 409 if the lot's price isn't the one given, or it covers less than `min_covered_m3`. A lot that covers nothing can be bought.
 - A purchase that's repeated under its `Idempotency-Key` gets its first reply, unless that was over 1 MiB. It then gets a 409 with the code `already_done`.
@@ -42,7 +47,7 @@ Once a lot is bought its plan is fixed, so rules 1 to 5, 8 and 9 are about the m
 - A bought lot's supplies are on the way, at the grades that its plan shows, until it's sawn or canceled. They count against any open order as stock would.
 - Sawing adds the plan's supplies to stock, or the `lines` that are sent, and gets a 409 if a count would pass its limit. `"lines": []` adds nothing, and `"lines": null` gets a 400.
 - A suggestion has at most ten lots. When at most five offered lots both cover something and fit the budget, no choice and order of them covers more, or as much for less.
-- Any suggestion covers at least as much as any one lot within the budget, and as much as buying the top-ranked lot that still fits, up to ten times, ranking afresh each time. Leaving out any one of its lots covers less.
+- Any suggestion covers at least as much as any one lot within the budget, and as much as buying the top-ranked lot that still fits, up to ten times, ranking afresh each time. Leaving out any one of its lots, with the others in the same order, covers less.
 - The same data gives the same suggestion. For 25,000 ordinary logs it takes under half a minute. Very long logs may be slow, there and in the ranking.
 - Sellers have no rate limit, and account ids run in sequence.
 - A lot's id is a random number of up to 15 digits, so that it says nothing of other lots. Lots that were offered while ids ran in sequence keep theirs. Lots are listed oldest first.
