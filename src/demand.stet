@@ -1,4 +1,5 @@
-// What the yard lacks: the beams on order, less those that its stock covers.
+// What the yard lacks, which is the beams on order less those that its stock covers, and which
+// beams in stock go out for an order.
 import json { Json }
 import sql { Row }
 import ./timber { Beam, Grade }
@@ -146,4 +147,28 @@ pub proof fn a_purchase_is_not_bought_again(
   require every other: Beam { count(bought, other) <= lacking(ordered, stock, other) }
   claim lacking(ordered, stock + bought, beam)
     == lacking(ordered, stock, beam) - count(bought, beam)
+}
+
+// ## Filling an order from stock
+
+// Returns the beams in stock that go out for the order, in the form and order of the shortages, or
+// none if the stock can't fill it. Each is of the worst grade that will do.
+pub fn pick(ordered: [Batch], stock: [Batch]) -> List<Batch>? {
+  if not shortages(ordered, stock).is_empty() { return none }
+
+  (wanted, held) = (totals(ordered), totals(stock))
+  var picked = List<Batch>()
+  for beam, quantity in held {
+    picked.push(Batch { beam, quantity: min(quantity, asked_of(wanted, held, beam)) })
+  }
+
+  summed(picked)
+}
+
+// A grade is asked for its own orders, and for those that the worse grades couldn't fill.
+fn asked_of(wanted: Totals, held: Totals, beam: Beam) -> Size {
+  past_d = max(0, -surplus(wanted, held, Beam { ..beam, grade: :d }))
+  past_c = max(0, past_d - surplus(wanted, held, Beam { ..beam, grade: :c }))
+  past_b = max(0, past_c - surplus(wanted, held, Beam { ..beam, grade: :b }))
+  (wanted.get(beam) else 0) + [past_b, past_c, past_d, 0][Int(beam.grade)]
 }

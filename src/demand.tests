@@ -52,3 +52,46 @@ test "shortages agree with handing out the stock by hand" (
   expect shortages(ordered.map(grade => posts(1, grade)), stock.map(grade => posts(1, grade)))
     == expected
 }
+
+test "an order's beams are picked from stock, summed and upright" {
+  flat = Batch { beam: oak_beam(200, 100, 3_000), quantity: 3 }
+  expect pick([flat, posts(1)], [posts(9)]) == some([posts(4)])
+  expect pick([posts(3)], [flat]) == some([posts(3)])
+}
+
+test "nothing is picked unless the whole order can be" {
+  short = Batch { beam: oak_beam(100, 200, 2_999), quantity: 1 }
+  ash = Batch { beam: Beam { ..posts(1).beam, species: "ash" }, quantity: 9 }
+  expect pick([posts(1)], []) is none
+  expect pick([posts(2), posts(2)], [posts(3)]) is none
+  expect pick([posts(1), short], [posts(9)]) is none
+  expect pick([posts(1)], [posts(9, :c), short, ash]) is none
+  expect pick([posts(1), posts(1, :c)], [posts(1, :a)]) is none
+}
+
+test "a better grade is picked only once the worse ones that would do have run out" {
+  stock = [posts(2, :a), posts(2, :b), posts(2, :c), posts(2, :d)]
+  expect pick([posts(2, :c)], stock) == some([posts(2, :c)])
+  expect pick([posts(3, :c)], stock) == some([posts(1, :b), posts(2, :c)])
+  expect pick([posts(3, :c), posts(2, :b)], stock)
+    == some([posts(1, :a), posts(2, :b), posts(2, :c)])
+}
+
+// The model loads the order a beam at a time, as it's listed, and takes the worst that will do.
+test "picking agrees with loading the order by hand" (ordered: List<Grade>, stock: List<Grade>) {
+  picked = pick(ordered.map(grade => posts(1, grade)), stock.map(grade => posts(1, grade)))
+  var yard = stock.sorted_by(grade => -Int(grade)), loaded = List<Grade>()
+  for wanted in ordered {
+    at = yard.find_where(grade => Int(grade) <= Int(wanted)) else {
+      expect picked is none
+      return
+    }
+
+    loaded.push(yard.remove(at))
+  }
+
+  expected = Grade.all
+    .filter(grade => loaded.has(grade))
+    .map(grade => posts(loaded.count(each => each == grade), grade))
+  expect picked == some(expected)
+}
