@@ -929,6 +929,142 @@ test "when sawing and canceling race, just one of them happens" {
   })
 }
 
+// ## Deliveries
+
+fn deliver(id: Int, client: TestClient = admin()) -> Reply {
+  client.post("/orders/{id}/deliver", "")
+}
+
+fn has_items(reply: Reply, lines: [Text]) -> Bool {
+  reply.status() == 200 and reply.json_at("items") == "[{lines.join(",")}]"
+}
+
+fn is_conflict(reply: Reply, code: Str) -> Bool {
+  reply.status() == 409 and reply.text_at("code") == code
+}
+
+fn order_status(id: Int) -> Text { admin().get("/orders/{id}").text_at("status") }
+
+fn small_line(quantity: Int) -> Text { line_json(quantity, 100, 100, 2_400) }
+
+test "delivering an order takes its beams out of stock, and closes it" {
+  with_mill(() => {
+    set_stock(line_json(7))
+    id = add_order([line_json(5)])
+    reply = deliver(id, add_account("sal", :sales))
+    expect reply.status() == 200 and reply.body == "\{\"items\":[{line_json(5)}]}"
+    expect lists("/stock", 2) and order_status(id) == "closed"
+    expect admin().get("/orders/{id}").json_at("lines") == "[{line_json(5)}]"
+
+    _ = add_order([line_json(5)])
+    expect lists("/shortages", 3)
+  })
+}
+
+test "a delivery sums its lines by beam, and a count that reaches zero isn't listed" {
+  with_mill(() => {
+    for line in [line_json(5), small_line(4)] { set_stock(line) }
+    lines = [line_json(2), small_line(1), line_json(3, 200, 150)]
+    id = add_order(lines)
+    expect has_items(deliver(id), [small_line(1), line_json(5)])
+    expect has_items(admin().get("/stock"), [small_line(3)])
+    expect admin().get("/orders/{id}").json_at("lines") == "[{lines.join(",")}]"
+  })
+}
+
+test "of ten requests that race to deliver an order, one does" {
+  set_time_limit(120s)
+  with_mill(() => {
+    set_stock(line_json(10))
+    id = add_order([line_json(4)])
+    statuses = simulate(only: [], () => tasks.map_index(10, _ => deliver(id).status()))
+    expect statuses.sorted() == [200] + List.filled(9, 409)
+    expect lists("/stock", 6)
+  })
+}
+
+test "a repeated delivery gets its first reply, even if that was lost" {
+  with_mill(() => {
+    set_stock(line_json(10))
+    (id, other) = (add_order([line_json(4)]), add_order([line_json(1)]))
+    sales = add_account("sal", :sales).with_header("idempotency-key", "k")
+    _ = simulate(only: [:lost_reply], () => deliver(id, sales))
+    for _ in 0..2 { expect has_items(deliver(id, sales), [line_json(4)]) }
+    expect is_conflict(deliver(other, sales), "key_reused")
+    expect lists("/stock", 6) and order_status(other) == "open"
+  })
+}
+
+test "only the sales office delivers, and only an open order" {
+  with_mill(() => {
+    set_stock(line_json(7))
+    id = add_order([line_json(5)])
+    for role in [Role.buyer, Role.seller] {
+      expect deliver(id, add_account(role.name, role)).status() == 403
+    }
+
+    expect deliver(id, anonymous()).status() == 401 and deliver(99).status() == 404
+    expect order_status(id) == "open"
+    expect admin().post("/orders/{id}/close", "").status() == 204
+    expect is_conflict(deliver(id), "order_closed") and lists("/stock", 7)
+  })
+}
+
+test "a lot's beams can be delivered once they're sawn, and are then gone" {
+  with_mill(() => {
+    id = add_order([line_json(2)])
+    lot = offer(add_account("ann", :seller), "110", [log_json(6_100, 360, 280)]).int_at("id")
+    expect buy(admin(), lot, 110).status() == 200
+    expect is_conflict(deliver(id), "not_in_stock") and lists("/incoming", 2)
+
+    expect mark_sawn(lot) == 204
+    expect has_items(deliver(id), [line_json(2)])
+    expect lists("/stock", 0) and lists("/incoming", 0) and lists("/shortages", 0)
+
+    _ = add_order([line_json(2)])
+    expect lists("/shortages", 2)
+  })
+}
+
+test "an order that the stock can't fill is refused whole, until the count is corrected" {
+  with_mill(() => {
+    counts = [small_line(4), line_json(4), line_json(9, grade: "C")]
+    for line in counts { set_stock(line) }
+    id = add_order([small_line(1), line_json(2), line_json(3, 200, 150)])
+    sales = add_account("sal", :sales).with_header("idempotency-key", "k")
+    expect is_conflict(deliver(id, sales), "not_in_stock")
+    expect has_items(admin().get("/stock"), counts) and order_status(id) == "open"
+
+    set_stock(line_json(5))
+    expect has_items(deliver(id, sales), [small_line(1), line_json(5)])
+  })
+}
+
+test "a delivery takes a better grade once its own runs out, and leaves every other count alone" {
+  with_mill(() => {
+    expect admin().put("/species/ash", `{"bark_mm":10}`).status() == 204
+    before: List<Text> = [line_json(2, wood: "ash"), line_json(2, 149), line_json(2, 150, 199)]
+    after = [line_json(2, grade: "C"), line_json(2, length_mm: 3_001)]
+    for line in before + after + [line_json(4, grade: "A"), line_json(2)] { set_stock(line) }
+    expect has_items(deliver(add_order([line_json(3, 200, 150)])), [
+      line_json(1, grade: "A"),
+      line_json(2),
+    ])
+
+    expect has_items(admin().get("/stock"), before + [line_json(3, grade: "A")] + after)
+  })
+}
+
+test "a delivery may take beams that another order needs, which are then lacking" {
+  with_mill(() => {
+    set_stock(line_json(1, grade: "A"))
+    (first, second) = (add_order([line_json(1, grade: "A")]), add_order([line_json(1)]))
+    expect has_items(deliver(second), [line_json(1, grade: "A")])
+    expect has_items(admin().get("/shortages"), [line_json(1, grade: "A")])
+    expect is_conflict(deliver(first), "not_in_stock")
+  })
+}
+
 // ## Suggestions
 
 // The names of the lots, sorted, and then the totals.
@@ -1171,7 +1307,8 @@ fn set_up_seller(name: Str) -> Customer {
   for _ in 0..2 { _ = offer(seller, "900", [log_json()], name) }
   _ = seller.get("/lots?after={seller.get("/lots?limit=1").text_at("next")}")
   _ = add_order([line_json(5)])
-  set_stock(line_json(2))
+  set_stock(line_json(3))
+  _ = deliver(add_order([line_json(1)]))
   bought = List.filled_by(3, _ => offer(seller, "900", [log_json()], name).int_at("id"))
   for id in bought {
     _ = admin().post("/lots/{id}/buy", `{"price":900,"min_covered_m3":0}`)
@@ -1240,5 +1377,6 @@ test "a seller can't tell what the mill has on order or in stock" {
     })
 
     _ = offer(bo, "800", [log_json()])
+    for outsider in [bo, anonymous()] { _ = deliver(1, outsider) }
   })
 }

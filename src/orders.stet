@@ -7,9 +7,12 @@ import server/db { Page, Tx }
 import server/http { Created, Staff }
 import server/owned
 import server/row
+import server/row_ids
 import server/verbs { Verbs }
 import ./access { Sales }
+import ./demand { Batch }
 import ./species
+import ./stock
 import ./timber { Beam }
 
 pub fn add_routes(edit router: http.Router<Text>) {
@@ -18,6 +21,7 @@ pub fn add_routes(edit router: http.Router<Text>) {
   router.query("GET /orders/:id", show_order)
   router.change("PUT /orders/:id", amend_order)
   router.change("POST /orders/:id/close", close_order)
+  router.change("POST /orders/:id/deliver", deliver_order)
 }
 
 type Status = open | closed
@@ -71,20 +75,43 @@ fn show_order(staff: Staff<Text>, edit tx: Tx, id: Int) -> OrderWithLines {
   OrderWithLines { order: format.Flat(order), lines }
 }
 
-// Replaces the whole order, as when part of it has been delivered.
-fn amend_order(sales: Sales, edit tx: Tx, id: Int, new: NewOrder) {
-  orders = access.orders_to_edit(sales)
-  order = error.found(tx.find_for_update<Order>(orders, id))
+fn lock_open_order(sales: Sales, edit tx: Tx, id: Int) {
+  order = error.found(tx.find_for_update<Order>(access.orders_to_edit(sales), id))
   if order.status is :closed {
     fail error.conflict("that order is closed", code: "order_closed")
   }
+}
 
-  tx.execute("update {orders} set customer = {new.customer} where id = {id}")
+// Replaces the whole order, as when part of it has been delivered.
+fn amend_order(sales: Sales, edit tx: Tx, id: Int, new: NewOrder) {
+  lock_open_order(sales, edit tx, id)
+  tx.execute("update {access.orders_to_edit(sales)} set customer = {new.customer} where id = {id}")
   tx.execute("delete from {access.order_lines_to_edit(sales)} where order_id = {id}")
   add_lines(sales, edit tx, id, new.lines)
 }
 
-// For an order that has been delivered or canceled.
+// This leaves the stock alone, as suits an order that's called off.
 fn close_order(sales: Sales, edit tx: Tx, id: Int) {
   tx.must_change("update {access.orders_to_edit(sales)} set status = 'closed' where id = {id}")
+}
+
+data Delivery is Json { items: List<Batch> }
+
+// Its only text is the names of species, which are never deleted.
+Delivery is row_ids.Searchable { skip items }
+
+fn deliver_order(sales: Sales, edit tx: Tx, id: Int) -> Delivery {
+  lock_open_order(sales, edit tx, id)
+  ordered = read_beams(sales.staff, edit tx, id)
+  held = stock.read_like(sales.staff, edit tx, ordered)
+  items = demand.pick(ordered, held)
+    else fail error.conflict("the stock can't fill the whole order", code: "not_in_stock")
+
+  stock.remove(sales, edit tx, items)
+  close_order(sales, edit tx, id)
+  Delivery { items }
+}
+
+fn read_beams(staff: Staff<Text>, edit tx: Tx, order_id: Int) -> List<Batch> {
+  tx.all<Batch>("select * from {access.order_lines(staff)} where order_id = {order_id}")
 }

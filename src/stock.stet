@@ -22,13 +22,16 @@ data Count is Json, Row { beam: Beam, quantity: Quantity }
 fn set_count(sales: Sales, edit tx: Tx, count: Count) {
   species.check_known(edit tx, [count.beam.species])
   (stock, beam) = (access.stock_to_edit(sales), count.beam.upright())
-  tx.execute("""
-    delete from {stock} where species = {beam.species} and grade = {beam.grade}
-      and width_mm = {beam.width_mm} and height_mm = {beam.height_mm}
-      and length_mm = {beam.length_mm}
-    """)
-
+  tx.execute("delete from {stock} where {is_count_of(beam)}")
   if count.quantity > 0 { tx.insert(stock, Count { beam, quantity: count.quantity }) }
+}
+
+// The beam has to be upright, as all stock is.
+fn is_count_of(beam: Beam) -> sql.Fragment<Count> {
+  """
+    species = {beam.species} and grade = {beam.grade} and width_mm = {beam.width_mm}
+      and height_mm = {beam.height_mm} and length_mm = {beam.length_mm}
+    """
 }
 
 // A rule in database.stet refuses the whole change if a count would pass its limit.
@@ -37,6 +40,28 @@ pub fn add(sales: Sales, edit tx: Tx, batches: [Batch]) {
     (species, width_mm, height_mm, length_mm, grade)
     do update set quantity = stock.quantity + excluded.quantity
     """)
+}
+
+// The stock of these batches' species and sizes, in every grade.
+pub fn read_like(staff: Staff<Text>, edit tx: Tx, batches: [Batch]) -> List<Batch> {
+  beams = batches.map(batch => batch.beam.upright())
+  tx.all<Batch>("""
+    select * from {access.stock(staff)}
+    where (species, width_mm, height_mm, length_mm) in (select * from unnest(
+      {beams.map(beam => beam.species)}::text[], {beams.map(beam => beam.width_mm)}::int[],
+      {beams.map(beam => beam.height_mm)}::int[], {beams.map(beam => beam.length_mm)}::int[]))
+    """)
+}
+
+// A stored count is above zero, so one that's used up is deleted. The table's check refuses the
+// whole change if one would go below zero.
+pub fn remove(sales: Sales, edit tx: Tx, batches: [Batch]) {
+  stock = access.stock_to_edit(sales)
+  for batch in demand.summed(batches) {
+    (is_its_count, taken) = (is_count_of(batch.beam), batch.quantity)
+    tx.execute("delete from {stock} where {is_its_count} and quantity = {taken}")
+    tx.execute("update {stock} set quantity = quantity - {taken} where {is_its_count}")
+  }
 }
 
 fn list_stock(staff: Staff<Text>, paging: owned.Wanted<100>) -> Page<Count> {
