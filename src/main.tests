@@ -1065,6 +1065,80 @@ test "a delivery may take beams that another order needs, which are then lacking
   })
 }
 
+test "when orders race for the last beams, no beam goes out twice" {
+  set_time_limit(120s)
+  with_mill(() => {
+    set_stock(line_json(10))
+    ids = List.filled_by(3, _ => add_order([line_json(4)]))
+    statuses = simulate(only: [], () => tasks.map_index(3, i => deliver(ids[i]).status()))
+    expect statuses.sorted() == [200, 200, 409]
+    expect lists("/stock", 2) and lists("/shortages", 2)
+    for i, id in ids {
+      expect order_status(id) == if statuses[i] == 200 { "closed" } else { "open" }
+    }
+  })
+}
+
+test "a delivery that races an amendment takes the lines that the order is left with" {
+  set_time_limit(120s)
+  with_mill(() => {
+    set_stock(line_json(10))
+    id = add_order([line_json(4)])
+    (delivered, amended) = simulate(
+      only: [],
+      () => tasks.all(
+        () => deliver(id),
+        () => admin().put("/orders/{id}", order_json([line_json(7)])),
+      ),
+    )
+
+    taken = if is_conflict(amended, "order_closed") { 4 } else { 7 }
+    expect has_items(delivered, [line_json(taken)]) and lists("/stock", 10 - taken)
+    expect admin().get("/orders/{id}").json_at("lines") == "[{line_json(taken)}]"
+  })
+}
+
+// The delivery uses up the count that the sawing adds to.
+test "a delivery that races a sawing loses no beam, and the shortages never see half of it" {
+  set_time_limit(120s)
+  with_three_lots(mill => {
+    _ = buy(mill.buyer, mill.r, 110)
+    id = add_order([line_json(1)])
+    replies = simulate(only: [], () => tasks.map_index(3, i => match i {
+      0 => deliver(id)
+      1 => admin().post("/lots/{mill.r}/sawn", `{}`)
+      else => mill.buyer.get("/shortages")
+    }))
+
+    expect has_items(replies[0], [line_json(1)]) and replies[1].status() == 204
+    expect has_items(replies[2], [line_json(3)])
+    expect lists("/stock", 2) and lists("/incoming", 0)
+  })
+}
+
+test "whatever fails, an order is closed just when its beams have left the stock" {
+  set_time_limit(120s)
+  with_mill(() => {
+    for line in [small_line(1), line_json(10)] { set_stock(line) }
+    id = add_order([small_line(1), line_json(4)])
+    reply = simulate(() => deliver(id))
+    kill()
+    start([])
+
+    is_delivered = order_status(id) == "closed"
+    expect if is_delivered {
+      reply.end is not :status(400..=499)
+    } else {
+      reply.end is not :status(200)
+    }
+
+    expect has_items(
+      admin().get("/stock"),
+      if is_delivered { [line_json(6)] } else { [small_line(1), line_json(10)] },
+    )
+  })
+}
+
 // ## Suggestions
 
 // The names of the lots, sorted, and then the totals.
