@@ -1225,7 +1225,7 @@ fn Model.act(edit self, seller: TestClient, edit rng: random.Rng) {
   listed = lines.map(line => json.encode(line))
   (lot, order) = (rng.below(max(@lots.size, 1)), rng.below(max(@open_orders.size, 1)))
   purchase = rng.below(max(@purchases.size, 1))
-  match rng.below(17) {
+  match rng.below(20) {
     0 if lot < @lots.size => expect seller.delete("/lots/{@lots.remove(lot).id}").status() == 204
     1 if lot < @lots.size => {
       @lots[lot].price += 1
@@ -1249,12 +1249,44 @@ fn Model.act(edit self, seller: TestClient, edit rng: random.Rng) {
     }
     9..=11 if purchase < @purchases.size => @end_purchase(purchase, lines, edit rng)
     9..=13 => if lot < @lots.size { @buy(lot) } else { @offer_lot(seller, edit rng) }
-    else => {
-      count = Batch { ..lines[0], quantity: rng.below(4) }
-      @stock[count.beam.upright()] = count.quantity
-      set_stock(json.encode(count))
+    14..=16 if order < @open_orders.size => @deliver(order, edit rng)
+    else => @set_count(Batch { ..lines[0], quantity: rng.below(4) })
+  }
+}
+
+fn Model.set_count(edit self, count: Batch) {
+  @stock[count.beam.upright()] = count.quantity
+  set_stock(json.encode(count))
+}
+
+// Loads the order a beam at a time, each of the worst grade that will do. Most of its lines are
+// stocked first, in that grade or a better one, since few orders could be filled otherwise.
+fn Model.deliver(edit self, at: Size, edit rng: random.Rng) {
+  order = copy @open_orders[at]
+  for line in order.lines {
+    beam = Beam { ..line.beam, grade: Grade.all[rng.below(Int(line.beam.grade) + 1)] }
+    if rng.chance(0.8) { @set_count(Batch { beam, quantity: 1 + rng.below(6) }) }
+  }
+
+  reply = deliver(order.id)
+  var left = copy @stock, loaded = List<Batch>()
+  for line in order.lines {
+    choices =
+      Grade.all[..Int(line.beam.grade) + 1].map(grade => Beam { ..line.beam.upright(), grade })
+    for _ in 0..line.quantity {
+      beam = choices.last_where(choice => (left.get(choice) else 0) > 0) else {
+        expect is_conflict(reply, "not_in_stock")
+        return
+      }
+
+      left[beam] -= 1
+      loaded.push(Batch { beam, quantity: 1 })
     }
   }
+
+  expect reply.json_at("items") == json.encode(demand.summed(loaded))
+  @stock = left
+  _ = @open_orders.remove(at)
 }
 
 fn Model.buy(edit self, at: Size) {
@@ -1299,7 +1331,7 @@ fn Model.expect_same_replies(self) {
   needs = @needs()
   expect admin().get("/shortages").json_at("items") == json.encode(needs)
   expect admin().get("/incoming").json_at("items") == json.encode(demand.summed(@incoming()))
-  expect admin().get("/stock").int_at("items.size") == demand.summed(@yard()).size
+  expect admin().get("/stock").json_at("items") == json.encode(demand.summed(@yard()))
   for purchase in @purchases {
     expect_plan(admin().get("/lots/{purchase.id}/plan"), purchase.planned, purchase.needs)
   }
@@ -1365,7 +1397,7 @@ test "after any changes, what the buyer is shown follows from the mill's data" (
     seller = add_account("ann", :seller)
     var rng = random.new(seed), model = Model {}
     for _ in 0..3 {
-      for _ in 0..9 { model.act(seller, edit rng) }
+      for _ in 0..11 { model.act(seller, edit rng) }
       model.expect_same_replies()
     }
 
