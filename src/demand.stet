@@ -151,15 +151,76 @@ pub proof fn a_purchase_is_not_bought_again(
 
 // ## Filling an order from stock
 
+// The beams are enough for the order, at its grades or better.
+spec fn fills(beams: [Batch], ordered: [Batch]) -> Bool {
+  every beam: Beam { lacking(ordered, beams, beam) == 0 }
+}
+
+// The customer gets the whole order and no more, and no count goes below zero. Better grades stand
+// in for this one, or for worse ones, only once its stock has run out.
+spec fn is_picked_well(picked: [Batch], ordered: [Batch], stock: [Batch], beam: Beam) -> Bool {
+  better = Int(beam.grade)
+  lacking(ordered, picked, beam) == 0
+    and count_best(picked, beam, 4) == count_best(ordered, beam, 4)
+    and count(picked, beam) <= count(stock, beam)
+    and (count_best(picked, beam, better) == count_best(ordered, beam, better)
+      or count(picked, beam) == count(stock, beam))
+}
+
 // Returns the beams in stock that go out for the order, in the form and order of the shortages, or
 // none if the stock can't fill it. Each is of the worst grade that will do.
 pub fn pick(ordered: [Batch], stock: [Batch]) -> List<Batch>? {
+  claim (result is not none) == fills(stock, ordered)
+  claim if result is some(picked) {
+    every beam: Beam { is_picked_well(picked, ordered, stock, beam) }
+  }
+
   if not shortages(ordered, stock).is_empty() { return none }
+
+  picked = worst_first(ordered, stock)
+  prove every beam: Beam { is_picked_well(picked, ordered, stock, beam) } by {
+    shares_fill_the_order(picked, ordered, stock, beam)
+  }
+
+  picked
+}
+
+// How many of this beam go out: its own orders and those that the worse grades can't fill, as far
+// as its stock goes.
+spec fn share(ordered: [Batch], stock: [Batch], beam: Beam) -> Int {
+  grades = Int(beam.grade) + 1
+  own = count_best(ordered, beam, grades) - count_best(stock, beam, grades)
+  b = count_best(ordered, beam, grades + 1) - count_best(stock, beam, grades + 1)
+  c = count_best(ordered, beam, grades + 2) - count_best(stock, beam, grades + 2)
+  d = count_best(ordered, beam, grades + 3) - count_best(stock, beam, grades + 3)
+  min(count(stock, beam), count(ordered, beam) + max(max(own, b), max(c, d)) - own)
+}
+
+proof fn shares_fill_the_order(picked: [Batch], ordered: [Batch], stock: [Batch], beam: Beam) {
+  require fills(stock, ordered)
+  require every other: Beam { count(picked, other) == share(ordered, stock, other) }
+  claim is_picked_well(picked, ordered, stock, beam)
+
+  prove lacking(ordered, stock, Beam { ..beam, grade: :a }) == 0
+  prove lacking(ordered, stock, Beam { ..beam, grade: :b }) == 0
+  prove lacking(ordered, stock, Beam { ..beam, grade: :c }) == 0
+  prove lacking(ordered, stock, Beam { ..beam, grade: :d }) == 0
+}
+
+fn worst_first(ordered: [Batch], stock: [Batch]) -> List<Batch> {
+  claim every beam: Beam { count(result, beam) == share(ordered, stock, beam) }
 
   (wanted, held) = (totals(ordered), totals(stock))
   var picked = List<Batch>()
-  for beam, quantity in held {
-    picked.push(Batch { beam, quantity: min(quantity, asked_of(wanted, held, beam)) })
+  for beam, in_stock in held {
+    invariant every other: Beam {
+      count(picked, other)
+        == if _rest.has(other.upright()) { 0 } else { share(ordered, stock, other) }
+    }
+
+    quantity = min(in_stock, asked_of(wanted, held, beam))
+    prove quantity == share(ordered, stock, beam)
+    picked.push(Batch { beam, quantity })
   }
 
   summed(picked)

@@ -75,16 +75,18 @@ fn show_order(staff: Staff<Text>, edit tx: Tx, id: Int) -> OrderWithLines {
   OrderWithLines { order: format.Flat(order), lines }
 }
 
-fn lock_open_order(sales: Sales, edit tx: Tx, id: Int) {
+fn lock_open_order(sales: Sales, edit tx: Tx, id: Int) -> Order {
   order = error.found(tx.find_for_update<Order>(access.orders_to_edit(sales), id))
   if order.status is :closed {
     fail error.conflict("that order is closed", code: "order_closed")
   }
+
+  order
 }
 
 // Replaces the whole order, as when part of it has been delivered.
 fn amend_order(sales: Sales, edit tx: Tx, id: Int, new: NewOrder) {
-  lock_open_order(sales, edit tx, id)
+  _ = lock_open_order(sales, edit tx, id)
   tx.execute("update {access.orders_to_edit(sales)} set customer = {new.customer} where id = {id}")
   tx.execute("delete from {access.order_lines_to_edit(sales)} where order_id = {id}")
   add_lines(sales, edit tx, id, new.lines)
@@ -101,7 +103,28 @@ data Delivery is Json { items: List<Batch> }
 Delivery is row_ids.Searchable { skip items }
 
 fn deliver_order(sales: Sales, edit tx: Tx, id: Int) -> Delivery {
-  lock_open_order(sales, edit tx, id)
+  // Beams only leave the stock for this order, and only if it was open in this transaction.
+  claim before stock.remove(_, _, taken) {
+    last lock_open_order(_, _, locked) returned order
+      and locked == id
+      and order.status is :open
+      and last read_beams(_, _, asked) returned ordered
+      and asked == id
+      and last stock.read_like(_, _, like) returned held
+      and like == ordered
+      and demand.pick(ordered, held) == some(taken)
+  }
+
+  // They leave once, the reply lists just those, and the order is closed.
+  claim stock.remove.calls.size <= 1
+  claim if succeeds {
+    last stock.remove(_, _, taken) returned _
+      and taken == result.items
+      and last close_order(_, _, closed) returned _
+      and closed == id
+  }
+
+  _ = lock_open_order(sales, edit tx, id)
   ordered = read_beams(sales.staff, edit tx, id)
   held = stock.read_like(sales.staff, edit tx, ordered)
   items = demand.pick(ordered, held)
