@@ -1,6 +1,6 @@
 # Logs That Fill Orders
 
-A sawmill's HTTP service. Sellers list their logs, the sales office enters orders and yard stock, and the service ranks the lots by the volume of lacking beams that each would supply for its price. For any lot, it shows where each beam would lie along each log. It suggests what a budget should buy, and counts a bought lot's beams against the orders until they're sawn into stock. The data is in Postgres 14 or later.
+A sawmill's HTTP service. Sellers list their logs, the sales office enters orders and yard stock, and the service ranks the lots by the volume of lacking beams that each would supply for its price. For any lot, it shows where each beam would lie along each log. It suggests what a budget should buy, and counts a bought lot's beams against the orders until they're sawn into stock. Delivering an order takes its beams out again. The data is in Postgres 14 or later.
 
 ## Running it
 
@@ -36,6 +36,10 @@ To buy it, and later put its beam in stock:
     api POST /lots/$lot/buy '{"price": 90, "min_covered_m3": 0.09}'
     api POST /lots/$lot/sawn '{}'
 
+The yard now has all five, so the order can go out:
+
+    api POST /orders/1/deliver
+
 When you upgrade from a build without purchases, stop it before anything is bought. It would go on ranking the bought lots, and it won't start again on the new database.
 
 ## Routes
@@ -54,7 +58,9 @@ An account's role is `seller`, or one of the staff's: `buyer`, `sales` and `admi
 | `POST /lots/:id/sawn` | sales | Add a bought lot's supplies to stock, or else the `lines` that came off the saw |
 | `POST /lots`, `PUT /lots/:id/price` | seller | Offer a lot, or change an offered lot's `price` |
 | `GET /lots?status=offered`, `GET /lots/:id`, `DELETE /lots/:id` | its seller, or buyer | See lots, or withdraw an offered one. `status` is optional, and may also be `bought`, `sawn` or `canceled` |
-| `POST /orders`, `PUT /orders/:id`, `POST /orders/:id/close` | sales | Enter, replace or close an order |
+| `POST /orders`, `PUT /orders/:id` | sales | Enter or replace an order |
+| `POST /orders/:id/deliver` | sales | Take an open order's beams out of stock, and close it. The reply lists the beams that were taken |
+| `POST /orders/:id/close` | sales | Close an order, and leave the stock alone |
 | `PUT /stock` | sales | Set the count of one beam |
 | `GET /orders?status=open`, `GET /orders/:id`, `GET /stock`, `GET /accounts` | buyer | See those. `status` is optional |
 | `GET /species` | anyone signed in | The species, and their bark |
@@ -62,6 +68,12 @@ An account's role is `seller`, or one of the staff's: `buyer`, `sales` and `admi
 | `GET /healthz` | anyone | Whether the server is up |
 
 The ranking, the shortages and the beams on the way come whole. Other lists come 100 at a time, so pass a reply's `next` as `?after=`. A write that's repeated with the same `Idempotency-Key` header is done once, except that a token is always replaced. NOTES.md has the limits and the finer rules.
+
+## Delivering or closing an order
+
+- **When an order goes out whole, deliver it.** That takes the ordered grade from stock, and the next better one if that runs out. If the stock can't fill the order, it gets a 409 and nothing changes, so correct the count or mark the lot sawn, and try again.
+- **When an order is called off, close it.** Its beams stay in stock for other orders. A closed order can't be delivered afterward.
+- When only part goes out, replace the order with what's left, and set the new counts with `PUT /stock`.
 
 ## How near a plan comes to the most
 
@@ -119,6 +131,7 @@ The numbers are those of the rules in NOTES.md.
 - The test of whether a beam fits at a point in a log is exact, with nothing rounded. A beam that fits at its narrow end fits along all of its length (1).
 - The shortages are exactly what must go unfilled however the stock is shared out, with the best grades served first. They include no beam that the stock covers, and no beam in stock is counted twice or for a better grade (4).
 - Adding beams that are lacking to the stock, or to those on the way, shortens the shortages by just those beams (4, 11).
+- Beams are picked for a delivery just when the stock can fill the whole order. They're as many as were ordered of each species and size, at the ordered grades or better, and no more of any beam than is in stock (15). A better grade stands in only once the worse ones that would do have run out.
 - A plan's volume is that of the beams that it cuts.
 - When at most 12 lacking beams are of a lot's species, no way of sawing the lot gives a greater volume of them than its plan does. Beams that none of its logs could give don't count toward the 12 (8).
 - Any other lot gets the most that there is, or at least what its logs give one at a time, poorest first, each for the very most that it can give. Where a log could give its most in several ways, that's for one of them (9).
@@ -128,7 +141,8 @@ The numbers are those of the rules in NOTES.md.
 - A purchase is only saved if, in that transaction, the lot was offered at the buyer's price and covers the least that they asked for. It's given the planner's answer for the shortages in that transaction (11, 12). That it's stored as given, and that racing transactions behave as if they took turns, is only tested.
 - A suggestion has at most ten of the offered lots, none twice, and their prices add up to no more than the budget. Each has the planner's volume for the shortages less the supplies of the lots before it (13). That buying them takes just those supplies off the shortages is only tested.
 - The ranking has each offered lot once, with the volume that its plan would show for the same rows (10). No lot is below one that covers less for its price (6).
-- A proof can't see which rows a statement returns. So it's only tested that those are the lot's logs with their own species' bark, the offered lots, the open orders, the stock and the bought lots' supplies, all at one moment.
+- A delivery only takes beams if the order was open in that transaction. It asks once for the picked beams to be removed, replies with just those, and asks for that order to be closed (14, 15). That the counts and the status then change, together or not at all, and that racing deliveries take turns, is only tested.
+- A proof can't see which rows a statement returns. So it's only tested that those are the lot's logs with their own species' bark, the offered lots, the open orders, a delivered order's lines, the stock and the bought lots' supplies, all at one moment.
 
 **Proved,** for every route, including any that's added later (7):
 - Only staff are let in, except to `/healthz`, `GET /species` and the five routes for a seller's lots.
@@ -140,7 +154,7 @@ The numbers are those of the rules in NOTES.md.
 - A log's beams don't overlap, and with their allowances they're no longer than the log (2).
 - A lot supplies no more of any beam than the shortages have (5).
 
-**Checked by the database,** at each commit. A lot's status only goes from offered to bought, and then to sawn or canceled, and only an offered lot is repriced or withdrawn. So a lot is bought once and sawn once (12).
+**Checked by the database,** at each commit. A lot's status only goes from offered to bought, and then to sawn or canceled, and only an offered lot is repriced or withdrawn. So a lot is bought once and sawn once (12). No count in stock goes below zero (15).
 
 The proofs are about the answers that are given. That a request gets one, and in time, is only tested.
 
