@@ -129,34 +129,37 @@ The numbers are those of the rules in NOTES.md.
 
 **Proved,** for the calculations, whatever they're given:
 - The test of whether a beam fits at a point in a log is exact, with nothing rounded. A beam that fits at its narrow end fits along all of its length (1).
-- The shortages are exactly what must go unfilled however the stock is shared out, with the best grades served first. They include no beam that the stock covers, and no beam in stock is counted twice or for a better grade (4).
-- Adding beams that are lacking to the stock, or to those on the way, shortens the shortages by just those beams (4, 11).
-- Beams are picked for a delivery just when the stock can fill the whole order. They're as many as were ordered of each species and size, at the ordered grades or better, and no more of any beam than is in stock (15). A better grade stands in only once the worse ones that would do have run out.
+- The shortages are exactly the ordered beams that the stock can't fill, with the best grades served first. No beam in stock is counted twice, or for a better grade than its own (4).
+- Adding lacking beams to the stock, or to those on the way, takes just those beams off the shortages (4, 11).
+- Beams are picked for a delivery if the stock can fill the whole order, and otherwise none are. They're as many as were ordered of each species and size, at the ordered grades or better, and never more than are in stock (15). A better grade stands in only once the worse ones that would do have run out.
 - A plan's volume is that of the beams that it cuts.
 - When at most 12 lacking beams are of a lot's species, no way of sawing the lot gives a greater volume of them than its plan does. Beams that none of its logs could give don't count toward the 12 (8).
-- Any other lot gets the most that there is, or at least what its logs give one at a time, poorest first, each for the very most that it can give. Where a log could give its most in several ways, that's for one of them (9).
+- Any other lot gets at least what its logs would give if they were sawn one at a time, poorest first, each for its very most. If a log could give its most in several ways, that holds for one of them (9).
 
-**Proved,** for the routes that show those, starting from the rows that were read:
-- `/shortages` shows the open orders less the stock and the beams on the way. Until a lot is bought, its plan shows the planner's volume, cuts and supplies for those shortages and the logs that were read for that lot (4, 5). After that, it shows the plan that was saved.
-- A purchase is only saved if, in that transaction, the lot was offered at the buyer's price and covers the least that they asked for. It's given the planner's answer for the shortages in that transaction (11, 12). That it's stored as given, and that racing transactions behave as if they took turns, is only tested.
-- A suggestion has at most ten of the offered lots, none twice, and their prices add up to no more than the budget. Each has the planner's volume for the shortages less the supplies of the lots before it (13). That buying them takes just those supplies off the shortages is only tested.
-- The ranking has each offered lot once, with the volume that its plan would show for the same rows (10). No lot is below one that covers less for its price (6).
-- A delivery only takes beams if the order was open in that transaction. It asks once for the picked beams to be removed, replies with just those, and asks for that order to be closed (14, 15). That the counts and the status then change, together or not at all, and that racing deliveries take turns, is only tested.
-- A proof can't see which rows a statement returns. So it's only tested that those are the lot's logs with their own species' bark, the offered lots, the open orders, a delivered order's lines, the stock and the bought lots' supplies, all at one moment.
+**Proved,** for the routes:
+- `/shortages` shows the open orders less the stock and the beams on the way.
+- Until a lot is bought, its plan is the one that's calculated for its logs and those shortages (4, 5). After that, it's the plan that was saved.
+- The ranking has each offered lot once, with the volume that its plan would show (10). No lot is below one that covers less for its price (6).
+- A lot is only bought if it's on offer at the buyer's price, and covers the least that they asked for. Its plan is the one for what's lacking at that moment (11, 12). That this plan uses the mill's cutting allowance is only tested.
+- A suggestion has at most ten of the offered lots, none twice, and their prices add up to no more than the budget (13). That its volumes are what buying those lots would cover, with no beam counted twice, is only tested.
+- Only an open order is delivered, and the reply lists just the beams that were picked for it. The database is told once to take those from stock, and to close the order (14, 15). That the counts then fall by just that much is only tested.
+
+Those proofs stop at the database. It's only tested that the right orders, stock, lots, logs, bark and purchases are read, all at one moment. It's also only tested that a change is stored as given, whole or not at all, and that racing requests take turns.
 
 **Proved,** for every route, including any that's added later (7):
 - Only staff are let in, except to `/healthz`, `GET /species` and the five routes for a seller's lots.
 - Only a request from staff reaches the orders, the stock, the purchases or everyone's lots, and so the ranking and suggestions. Any other request reaches lots and logs only as those of whoever sent it.
-- That trusts the sign-in to say who's calling, and the server library to keep a statement to its owner's rows. It doesn't cover what a reply might hint at, as by an id or a refusal. Those are only tested.
 
-**Checked on every call.** A search chooses the beams, and it's proved that no plan is returned unless these hold. If the search ever broke one, the request would get a 500.
+Those proofs trust the sign-in to say who's calling, and the server library to keep each seller to their own rows. They don't cover what a reply might hint at, as by an id or a refusal. All of that is only tested.
+
+**Checked on every call.** A search chooses the beams, and it's proved that no plan is made unless these hold. If the search ever broke one, the request would get a 500.
 - Each beam's diagonal is under the bark at its narrow end, and its log is of its species and of its grade or better (1, 3).
 - A log's beams don't overlap, and with their allowances they're no longer than the log (2).
 - A lot supplies no more of any beam than the shortages have (5).
 
 **Checked by the database,** at each commit. A lot's status only goes from offered to bought, and then to sawn or canceled, and only an offered lot is repriced or withdrawn. So a lot is bought once and sawn once (12). No count in stock goes below zero (15).
 
-The proofs are about the answers that are given. That a request gets one, and in time, is only tested.
+The proofs are about the answers that are given. That a good request gets one in time, and isn't refused, is only tested.
 
 **Only tested:**
 - How near a lot past the limit comes to the most. The search that improves its first plan may merge near ties.
