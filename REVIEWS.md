@@ -53,3 +53,57 @@ Three slips were made in a scratch copy, and all 153 claims were still proved. R
 - A suggestion halved each lot's volume.
 - A suggestion ignored what its earlier lots supply, and so counted the same beams twice.
 - A purchase was planned with half the mill's cutting allowance.
+
+## 2027-01-07, a second review, of 76670b5
+
+This looked where the first didn't: large markets of several species, a database that's distant or failing, upgrades, and years of history. Two bugs were found. No lost data or panic was seen. The program is unchanged, so the first review's bug is still open.
+
+### Bug 1: among many lots, a suggestion can leave a whole order unfilled, or pay far too much
+
+**Input.** Oak and ash have 10 mm of bark, and the allowance is 10 mm. Everything is of grade B. One order is for 40 oak and 30 ash beams, all 150 × 200 × 3,000 mm. Offer these lots in this order, from two sellers or more, and send `GET /suggestion?budget=10000`.
+
+| Lots | Price of each | Logs in each (length, large end, small end) | Each covers |
+|-|-|-|-|
+| 10 | 40 | one oak of 3,100, 320, 300 | 0.09 m³ |
+| 80 | 2,000 | 20 oak of 6,100, 360, 280 | 3.6 m³, which is all the oak |
+| 1 | 1,800 | 15 ash of 6,100, 360, 280 | 2.7 m³, which is all the ash |
+
+**The right answer** is one large oak lot and the ash lot, which cover 6.3 m³ for 3,800. Buying those two leaves no shortages, and it's what's suggested when there are only 10 large oak lots. The suggestion does meet the minimums in NOTES.md. But the ticket's complaint was that going down the ranking lost 22%, and this loses 43%. README.md's worst case is 5.37%, in markets of up to 30 lots. Of larger ones it says that the best isn't known, and only warns of lots of hundreds of logs.
+
+**What it did.** It suggested one oak lot alone, 3.6 m³ for 2,000. That leaves 8,000 and nine places unused, and no ash is bought. A buyer would take it that nothing else on offer helps. Budgets of 3,800 and 1,000,000,000 get the same.
+- **It can pay 9,999 for what 3,800 buys.** Offer one more lot, of 20 such oak logs and 15 such ash, at 9,999. That lot alone is then suggested.
+- **It can lose 75%.** Add elm, fir and yew, each ordered and offered as the ash is. It still suggests 3.6 m³, where 9,200 buys 14.4.
+- **One seller's 50 lots can shut out another's.** The ash lot is also left out with 40 large oak lots in place of 80, though not with 30 or 50.
+
+It happens in random markets too. These had 100 to 400 lots of 1 to 40 ordinary logs, at 80 to 160 for a cubic meter of log. Each lot was of one of two to four species, most often oak, and each species had 5 to 20 lines on order.
+- In 13 of 100, the suggestion left both a place and the money for a lot that would have covered more. The worst covered 9.21 m³ for 6,981 of a budget of 10,000, and adding three lots to it gave 12.64 m³ for 9,950.
+- In 17 of 40, a larger budget got less than a smaller one. The worst got 30.24 m³ from a budget of 50,000, and 27.94 m³ from 100,000, at a higher price.
+
+### Bug 2: with the database a millisecond away, many small lots miss the promised times
+
+**Input.** 25,000 ordinary logs are on offer, against 200 mixed lines (`any_log` and `any_line` in test/largest.py). `DATABASE_URL` names a proxy that holds each message to Postgres for 1 ms, to stand for a database on another machine. Send `GET /ranking`, and then `GET /suggestion?budget=30000`.
+
+**The right answer** is a suggestion in under 30 s (NOTES.md), and a ranking in "a few seconds at most" (the ticket in dd94ef7). Neither depends on the size of the lots.
+
+**What it did.** The times in parentheses are through the same proxy with no delay. Only a market of very many lots is hit, so this is the lesser bug.
+
+| Lots | Logs in each | Ranking | Suggestion |
+|-|-|-|-|
+| 1,000 | 25 | 2.2 s (0.9) | 3.8 s (2.5) |
+| 4,166 | 6 | 6.4 s (1.1) | 8.1 s (2.6) |
+| 25,000 | 1 | **34 s** (3.4) | **36 s** (4.1) |
+
+### For the owner to decide
+
+1. **Sawing takes any `lines`, whatever the lot's logs were.** A lot of one 6 m oak log of grade B was marked sawn as 1,000 ash beams of grade A and 30 m, and got a 204. So a mistyped lot id ends the wrong lot for good, and stocks beams that it couldn't have given.
+2. **`/healthz` says `ok` while the database can't be reached,** and the ranking gets a 503. A monitor that goes by it wouldn't notice.
+
+### What else was tried
+
+All of it was on the built server, and nothing was wrong.
+- **A failing database.** Connections were cut at random, often at a commit, during 1,090 purchases, sawings, deliveries and new orders. Retried under their keys, each happened once, and the stock added up. Of 600 more deliveries with no key, each that was told "it can't be done now" was still open. The server came back by itself after an outage.
+- **Upgrades** from the builds of af193de and 0985dc8, with 250 lots, and with the old server still running. Lots and their order, orders, stock, tokens, used keys and each seller's 50 carried over. The old builds then refused to start, as README.md says.
+- **Many callers:** 16 suggestions or 32 rankings at once, and 60 purchases or 60 deliveries of 200 lines. All succeeded, and small requests stayed quick during the suggestions. A suggestion stops when its caller hangs up, and a server on one core gives the same one.
+- **Years of history:** 100,000 closed orders, 20,000 sawn lots and 20,000 counts, put in by SQL. With 25,000 logs on offer, a ranking took 1 s and a suggestion 4 s.
+- **Small lots past the limit of 12 beams.** Of 22,460 lots of 2 to 4 logs, all but 12 matched trying every way. The worst was 2.7% short.
+- **Odd requests:** a `next` from another caller or list, a field or a parameter sent twice, `HEAD` from a seller, and paging with the database in another time zone and style of date.
