@@ -1170,6 +1170,65 @@ test "a suggestion covers the most that its budget can, for the least" {
   })
 }
 
+// Each of these logs gives two of the mill's beam.
+fn long_logs(count: Size, wood: Str = "oak") -> List<Text> {
+  List.filled(count, log_json(6_100, 360, 280, wood: wood))
+}
+
+// 40 oak beams are on order. Ten lots give one of them for 40, and each large lot gives them all.
+fn offer_oak(large_lots: Size) {
+  _ = add_order([line_json(40)])
+  sellers = [add_account("ann", :seller), add_account("bo", :seller)]
+  for i in 0..10 + large_lots {
+    reply = if i < 10 {
+      offer(sellers[i % 2], "40", [log_json(3_100, 320, 300)], "small")
+    } else {
+      offer(sellers[i % 2], "2000", long_logs(20), "Oak")
+    }
+
+    expect reply.status() == 201
+  }
+}
+
+// 30 beams of it are on order, and one lot gives them all.
+fn offer_other(wood: Str) {
+  expect admin().put("/species/{wood}", `{"bark_mm":10}`).status() == 204
+  _ = add_order([line_json(30, wood: wood)])
+  expect offer(add_account(wood, :seller), "1800", long_logs(15, wood), wood).status() == 201
+}
+
+test "many lots of oak don't crowd out the one of ash" {
+  set_time_limit(5m)
+  with_mill(() => {
+    offer_oak(large_lots: each(40, 80))
+    offer_other("ash")
+    for budget in ["3800", "10000", "1000000000"] {
+      expect suggestion_for(budget) == "Oakash 3800.00 6.300000000"
+    }
+  })
+}
+
+test "among many lots, a dear one isn't suggested for what two cheap ones cover" {
+  set_time_limit(5m)
+  with_mill(() => {
+    offer_oak(large_lots: 80)
+    offer_other("ash")
+    _ = offer(add_account("cy", :seller), "9999", long_logs(20) + long_logs(15, "ash"), "Both")
+    for budget in ["10000", "1000000000"] {
+      expect suggestion_for(budget) == "Oakash 3800.00 6.300000000"
+    }
+  })
+}
+
+test "among many lots of oak, each of four other species gets its lot" {
+  set_time_limit(5m)
+  with_mill(() => {
+    offer_oak(large_lots: 80)
+    for wood in ["ash", "elm", "fir", "yew"] { offer_other(wood) }
+    expect suggestion_for("10000") == "Oakashelmfiryew 9200.00 14.400000000"
+  })
+}
+
 // ## The whole mill
 // The model keeps the mill's data in plain lists. It calls the same calculations as the server,
 // which have their own proofs and tests, so this tests what's saved, read back and shown.
