@@ -50,8 +50,17 @@ pub spec fn Market.is_next(self, earlier: [Pick], pick: Pick) -> Bool {
     and pick == @pick(pick.offer, @needs_after(earlier))
 }
 
+// No lot that could still be bought would cover anything.
+pub spec fn Market.leaves_nothing(self, picks: [Pick]) -> Bool {
+  picks.size >= 10 or every offer, each in @offers {
+    picks.sum(pick => pick.price.units) + each.lot.price.units > @budget.units
+      or (any pick in picks { pick.offer == offer })
+      or @pick(offer, @needs_after(picks)).volume == 0
+  }
+}
+
 pub fn Market.suggest(self) -> List<Pick> {
-  claim if succeeds { @is_basket(result) }
+  claim if succeeds { @is_basket(result) and @leaves_nothing(result) }
 
   firsts = @next_picks([], List.filled_by(@offers.size, i => Size(i)))
   if firsts.size <= few_lots { return @best_of_all(firsts) }

@@ -1,7 +1,8 @@
 import random
+import ./lots { Money }
 import ./ranking { Rated }
 import ./samples { oak_beam, oak_log }
-import ./timber { Beam, Grade }
+import ./timber { Beam, Grade, Species }
 
 fn offers_at(lots: [(Price, List<Sawlog>)]) -> List<Offer> {
   List.filled_by(lots.size, id => Offer {
@@ -124,6 +125,13 @@ fn Mill.checked_suggestion(self) -> List<Size> {
 
   for offer in @affordable_after([]) { expect @covered([offer]) <= covered }
   expect @covered(@down_the_ranking()) <= covered
+  if order.size < 10 {
+    needs = @needs_after(order)
+    for offer in @affordable_after(order) {
+      expect plan.for_lot(@offers[offer].logs, needs, 10).volume == 0
+    }
+  }
+
   order
 }
 
@@ -180,6 +188,67 @@ test "of many lots, a suggestion does as well as any one or the ranking, and nee
   offers = any_offers(edit rng, rng.between(6, 20))
   mill = Mill { offers, ordered, stock: any_stock(edit rng, ordered), budget: any_budget(edit rng) }
   _ = mill.checked_suggestion()
+}
+
+const other_species: List<Species> = ["ash", "elm", "fir"]
+
+fn logs_of(species: Species, logs: [Sawlog]) -> List<Sawlog> {
+  logs.map(log => Sawlog { ..log, species })
+}
+
+fn beams_of(species: Species, batches: [Batch]) -> List<Batch> {
+  batches.map(batch => Batch { ..batch, beam: Beam { ..batch.beam, species } })
+}
+
+// Small lots are the bargains, so going down the ranking soon uses up its ten places.
+fn any_bargains(edit rng: random.Rng) -> List<(Price, List<Sawlog>)> {
+  List.filled_by(rng.between(10, 15), _ => (Price(Money.units(rng.between(1, 5))), short_logs(1)))
+}
+
+test "among a hundred lots of several species, none that would help is passed over" (seed: u64) {
+  set_time_limit(120s)
+  var rng = random.new(seed), lots = any_bargains(edit rng)
+  for _ in 0..rng.between(80, 120) {
+    lots.push((Price(Money.units(rng.between(100, 300))), short_logs(rng.between(14, 20))))
+  }
+
+  var ordered = beams(rng.between(13, 20))
+  for species in other_species {
+    ordered += beams_of(species, samples.any_needs(edit rng, 2))
+    for offer in any_offers(edit rng, rng.below(3)) {
+      lots.push((offer.lot.price, logs_of(species, offer.logs)))
+    }
+  }
+
+  rng.shuffle(edit lots)
+  offers = offers_at(lots)
+  _ = Mill { offers, ordered, stock: [], budget: any_budget(edit rng) }.checked_suggestion()
+}
+
+// Each large oak lot is a better buy than the others, and has a thin log that's always of some use.
+// So oak could take all ten places, though after a lot or two it adds little.
+test "however many lots one species has, a better use of a place isn't missed" (seed: u64) {
+  set_time_limit(120s)
+  var rng = random.new(seed), lots = any_bargains(edit rng)
+  for _ in 0..rng.between(50, 120) {
+    logs = short_logs(rng.between(15, 20)) + [oak_log(1_100, 100, 100)]
+    lots.push((Price(Money.units(rng.between(100, 200))), logs))
+  }
+
+  var ordered = beams(rng.between(15, 30)) + [Batch { beam: oak_beam(50, 50, 1_000), quantity: 99 }]
+  others = other_species[..rng.between(1, 3)]
+  for species in others {
+    lots.push((Price(Money.units(rng.between(300, 900))), logs_of(species, short_logs(2))))
+    ordered += beams_of(species, beams(2))
+  }
+
+  rng.shuffle(edit lots)
+  budgets: List<Price> = [35, 50, 1_000_000_000]
+  offers = offers_at(lots)
+  order = suggested(offers, demand.summed(ordered), budgets[rng.below(budgets.size)])
+  for species in others {
+    expect order.any(offer => offers[offer].logs[0].species == species)
+  }
 }
 
 // The search that follows would often hide a slip here.
