@@ -20,6 +20,7 @@
 13. A suggestion never exceeds its budget, and buying its lots in order, with nothing else changing, covers exactly what it said.
 14. An order is delivered at most once, even when requests race.
 15. A delivery lowers the stock by exactly what its reply lists, and no count goes below zero. A refused one changes nothing.
+16. A suggestion of fewer than ten lots leaves no offered lot that fits the rest of the budget and would cover something if bought next.
 
 Once a lot is bought its plan is fixed, so rules 1 to 5, 8 and 9 are about the moment of buying.
 
@@ -48,6 +49,7 @@ Once a lot is bought its plan is fixed, so rules 1 to 5, 8 and 9 are about the m
 - Sawing adds the plan's supplies to stock, or the `lines` that are sent, and gets a 409 if a count would pass its limit. `"lines": []` adds nothing, and `"lines": null` gets a 400.
 - A suggestion has at most ten lots. When at most five offered lots both cover something and fit the budget, no choice and order of them covers more, or as much for less.
 - Any suggestion covers at least as much as any one lot within the budget, and as much as buying the top-ranked lot that still fits, up to ten times, ranking afresh each time. Leaving out any one of its lots, with the others in the same order, covers less.
+- Many lots of one species don't crowd another's out of a suggestion.
 - The same data gives the same suggestion. For 25,000 ordinary logs it takes under half a minute. Very long logs may be slow, there and in the ranking.
 - Sellers have no rate limit, and account ids run in sequence.
 - A lot's id is a random number of up to 15 digits, so that it says nothing of other lots. Lots that were offered while ids ran in sequence keep theirs. Lots are listed oldest first.

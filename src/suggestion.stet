@@ -52,25 +52,38 @@ pub spec fn Market.is_next(self, earlier: [Pick], pick: Pick) -> Bool {
 
 // No lot that could still be bought would cover anything.
 pub spec fn Market.leaves_nothing(self, picks: [Pick]) -> Bool {
-  picks.size >= 10 or every offer, each in @offers {
-    picks.sum(pick => pick.price.units) + each.lot.price.units > @budget.units
-      or (any pick in picks { pick.offer == offer })
-      or @pick(offer, @needs_after(picks)).volume == 0
-  }
+  every offer in 0..@offers.size { @is_no_use(offer, picks) }
+}
+
+spec fn Market.are_no_use(self, offers: [Size], picks: [Pick]) -> Bool {
+  every offer in offers { @is_no_use(offer, picks) }
+}
+
+spec fn Market.is_no_use(self, offer: Size, picks: [Pick]) -> Bool {
+  offer >= @offers.size
+    or picks.size >= 10
+    or picks.sum(pick => pick.price.units) + @offers[offer].lot.price.units > @budget.units
+    or (any pick in picks { pick.offer == offer })
+    or @pick(offer, @needs_after(picks)).volume == 0
 }
 
 pub fn Market.suggest(self) -> List<Pick> {
   claim if succeeds { @is_basket(result) and @leaves_nothing(result) }
 
-  firsts = @next_picks([], List.filled_by(@offers.size, i => Size(i)))
-  if firsts.size <= few_lots { return @best_of_all(firsts) }
+  all = List.filled_by(@offers.size, i => Size(i))
+  firsts = @next_picks([], all)
+  var picks = if firsts.size <= few_lots { @best_of_all(firsts) } else { @best_found(firsts) }
 
-  var best = @down_the_ranking(firsts)
-  for pick in firsts {
-    if merit([pick]) > merit(best) { best = [pick] }
+  // Dropping a lot frees a place and some money, and adding one may leave another with no use. Each
+  // turn covers more, so this ends.
+  taste = Taste { place_cost: F64(@budget.units) / most_lots, trust: trusts[0] }
+  loop {
+    invariant @is_basket(picks)
+
+    fuller = @extended(picks, @shortlist(picks, firsts, taste) + copy all)
+    if fuller.size == picks.size { return picks }
+    picks = @trim(fuller)
   }
-
-  @trim(@improve(best, firsts))
 }
 
 // ## Buying one more
@@ -121,16 +134,20 @@ fn Market.next_pick(self, picks: [Pick], offer: Size, needs: [Batch]) -> Pick {
 // Goes on to buy each of these offers in turn, if it still fits and covers something.
 fn Market.extended(self, picks: [Pick], offers: [Size]) -> Basket {
   claim if succeeds and @is_basket(picks) { @is_basket(result) }
+  claim if succeeds and result.size == picks.size { @are_no_use(offers, picks) }
 
   compute(() => @add_in_turn(picks, offers))
 }
 
 fn Market.add_in_turn(self, take picks: Basket, offers: [Size]) -> Basket {
   claim if @is_basket(old picks) { @is_basket(result) }
+  claim if result.size == old picks.size { @are_no_use(offers, old picks) }
 
   var needs = @needs_after(picks)
-  for offer in offers {
+  for done, offer in offers {
     invariant needs == @needs_after(picks)
+    invariant picks.size > old picks.size
+      or (picks == old picks and @are_no_use(offers[..done], old picks))
 
     if not @can_add(picks, offer) { continue }
     pick = @pick(offer, needs)
@@ -186,6 +203,18 @@ fn Market.one_longer(self, picks: [Pick], firsts: [Pick]) -> List<Basket> {
   }
 
   baskets
+}
+
+fn Market.best_found(self, firsts: [Pick]) -> Basket {
+  proved require every pick in firsts { @is_next([], pick) }
+  claim if succeeds { @is_basket(result) }
+
+  var best = @down_the_ranking(firsts)
+  for pick in firsts {
+    if merit([pick]) > merit(best) { best = [pick] }
+  }
+
+  @trim(@improve(best, firsts))
 }
 
 // Keeps buying the top-ranked lot that still fits.
@@ -251,17 +280,32 @@ fn Market.trim(self, take picks: Basket) -> Basket {
 }
 
 // ## Improving
-// A random search with a fixed seed. It changes a lot or two in the basket, fills it up from a
-// shortlist, and keeps the result if that's better. slow/budgets.stet measures how well it does.
+// A random search with a fixed seed. It changes a lot or two in the basket, fills it up with the
+// lots that promise most for what's then lacking, and keeps the result if that's better.
+// slow/budgets.stet measures how well it does.
 
 // These bound the time, since a clock would give another suggestion each time.
 const most_effort = 3_000_000_000  // about 50,000 ordinary logs, against 200 kinds of beam
 const most_rounds = 400
 const most_rounds_without_gain = 60
 
-// There are only ten places, so a large budget does better with large lots than with bargains. Each
-// shortlist adds one of these shares of the budget to every price.
-const place_costs = [0.0, 0.02, 0.1, 1.0]
+// How a try judges a lot without planning it again.
+type Taste {
+  // There are only ten places, so a large budget does better with large lots than with bargains.
+  // This is added to every price.
+  place_cost: F64,
+
+  // Where other lots have taken the beams that it would supply by itself, a lot may find others or
+  // none. This much of that volume is still counted.
+  trust: F64,
+}
+
+// Each round tries each of these shares of the budget as a place's cost, or else of what the best
+// basket costs, which may be far less.
+const place_shares = [0.0, 0.02, 0.1, 1.0]
+
+// The least comes first, since large lots get few rounds, and it lets no species crowd out another.
+const trusts = [0.02, 0.3, 1.0]
 
 const shortlist_size = 20
 
@@ -269,29 +313,26 @@ fn Market.improve(self, take best: Basket, firsts: [Pick]) -> Basket {
   proved require @is_basket(best)
   claim if succeeds { @is_basket(result) }
 
-  lists = place_costs.map(
-    share => offers_of(
-      firsts.sorted_by(
-        pick => (F64(pick.price.units) + share * F64(@budget.units)) / F64(pick.volume)
-      )
-    )
-  )
-
+  effort_to_list = 50 * firsts.sum(pick => 1 + pick.supplies.size)
   var effort = 0, last_gain = 0
   for round in 0..most_rounds {
     invariant @is_basket(best)
 
     if effort > most_effort or round > last_gain + most_rounds_without_gain { break }
 
-    tries = tasks.map_index(lists.size, i => if round == 0 {
-      @extended([], lists[i].first_items(shortlist_size))
-    } else {
-      @vary(best, lists[i], u64(round * lists.size + i))
+    whole = if round % 2 == 0 { @budget.units } else { cents(best) }
+    tries = tasks.map_index(place_shares.size, i => {
+      taste = Taste { place_cost: place_shares[i] * F64(whole), trust: trusts[round % trusts.size] }
+      compute(() => if round == 0 {
+        @filled([], firsts, taste, () => true)
+      } else {
+        @vary(best, firsts, taste, u64(round * place_shares.size + i))
+      })
     })
 
     prove every tried in tries { @is_basket(tried) }
     for tried in tries {
-      effort += tried.sum(pick => @effort_to_plan(pick.offer))
+      effort += tried.sum(pick => effort_to_list + @effort_to_plan(pick.offer))
       if volume(tried) > volume(best) { last_gain = round }
       if merit(tried) > merit(best) { best = tried }
     }
@@ -306,23 +347,63 @@ fn Market.effort_to_plan(self, offer: Size) -> Int {
     * @offers[offer].logs.sum(log => 1 + log.length_mm * log.length_mm / 1_000_000)
 }
 
-// Drops up to two lots, and then moves or adds one. `listed` has the most promising offers first.
-fn Market.vary(self, picks: [Pick], listed: [Size], seed: u64) -> Basket {
-  claim if succeeds and @is_basket(picks) { @is_basket(result) }
+// The offers that could be added to these picks, with the most promising first. A lot whose beams
+// they've taken sinks, so however many there are like it, they don't hide the others.
+fn Market.shortlist(self, picks: [Pick], firsts: [Pick], taste: Taste) -> List<Size> {
+  left = Map.of(@needs_after(picks), need => (need.beam, need.quantity))
+  var costs = List<(F64, Size)>()
+  for first in firsts {
+    if not @can_add(picks, first.offer) { continue }
+    sure = first.supplies.sum(
+      batch => min(batch.quantity, left.get(batch.beam) else 0) * batch.beam.volume()
+    )
 
-  var rng = random.new(seed), order = offers_of(picks)
-  for _ in 0..min(rng.below(3), order.size) { _ = order.remove(rng.below(order.size)) }
-
-  moved = if not order.is_empty() and rng.chance(0.3) {
-    order.remove(rng.below(order.size))
-  } else {
-    listed[rng.below(min(listed.size, shortlist_size << rng.below(3)))]
+    promised = F64(sure) + taste.trust * F64(first.volume - sure)
+    costs.push(((F64(first.price.units) + taste.place_cost) / promised, first.offer))
   }
 
-  order.insert(rng.below(order.size + 1), moved)
+  costs.sort_by(each => each.0)
+  costs.first_items(shortlist_size).map(each => each.1)
+}
+
+// Keeps buying the first lot on the shortlist that's tried, and covers something.
+fn Market.filled(
+  self,
+  take picks: Basket,
+  firsts: [Pick],
+  taste: Taste,
+  is_tried: fn() -> Bool,
+) -> Basket {
+  claim if @is_basket(old picks) { @is_basket(result) }
+
+  loop {
+    size = picks.size
+    for offer in @shortlist(picks, firsts, taste) {
+      if is_tried() { picks = @add_in_turn(picks, [offer]) }
+      if picks.size > size { break }
+    }
+
+    if picks.size == size { return picks }
+  }
+}
+
+// Drops up to two lots, moves or adds one, and fills up.
+fn Market.vary(self, picks: [Pick], firsts: [Pick], taste: Taste, seed: u64) -> Basket {
+  claim if @is_basket(picks) { @is_basket(result) }
+
+  var rng = random.new(seed), others = copy picks
+  for _ in 0..min(rng.below(3), others.size) { _ = others.remove(rng.below(others.size)) }
+
+  var order = offers_of(others)
+  moved = if not order.is_empty() and rng.chance(0.3) {
+    some(order.remove(rng.below(order.size)))
+  } else {
+    rng.choice(@shortlist(others, firsts, taste).first_items(shortlist_size >> rng.below(3)))
+  }
+
+  if moved is some(offer) { order.insert(rng.below(order.size + 1), offer) }
   var kept = 0
   while kept < min(picks.size, order.size) and order[kept] == picks[kept].offer { kept += 1 }
 
-  fillers = listed.first_items(shortlist_size).filter(_ => rng.chance(0.7))
-  @extended(picks[..kept], order[kept..] + fillers)
+  @filled(@add_in_turn(picks[..kept], order[kept..]), firsts, taste, () => rng.chance(0.7))
 }
