@@ -1055,12 +1055,62 @@ test "a delivery takes a better grade once its own runs out, and leaves every ot
   })
 }
 
-test "a delivery may take beams that another order needs, which are then lacking" {
+fn grade_a(quantity: Int) -> Text { line_json(quantity, grade: "A") }
+
+// Returns the id of a lot that has been bought for two of the B beams that are lacking.
+fn buy_long_log() -> Int {
+  lot = offer(add_account("ann", :seller), "110", [log_json(6_100, 360, 280)]).int_at("id")
+  expect beams_supplied(buy(admin(), lot, 110)) == 2
+  lot
+}
+
+data TwoOrders { for_a: Int, for_b: Int, lot: Int }
+
+// One order is for 2 A and another for 2 B. The stock is of A, and 2 B are on the way.
+fn with_two_orders(in_stock: Int, scene: fn(TwoOrders)) {
   with_mill(() => {
-    set_stock(line_json(1, grade: "A"))
-    (first, second) = (add_order([line_json(1, grade: "A")]), add_order([line_json(1)]))
-    expect has_items(deliver(second), [line_json(1, grade: "A")])
-    expect has_items(admin().get("/shortages"), [line_json(1, grade: "A")])
+    (for_a, for_b) = (add_order([grade_a(2)]), add_order([line_json(2)]))
+    lot = buy_long_log()
+    set_stock(grade_a(in_stock))
+    scene(TwoOrders { for_a, for_b, lot })
+  })
+}
+
+test "a delivery doesn't take another order's beams while its own are on the way" {
+  in_stock = each(2, 3)
+  with_two_orders(in_stock, mill => {
+    expect is_conflict(deliver(mill.for_b), "needed_by_another_order")
+    expect order_status(mill.for_b) == "open" and lists("/shortages", 0)
+    expect has_items(admin().get("/stock"), [grade_a(in_stock)])
+
+    expect mark_sawn(mill.lot) == 204
+    expect has_items(deliver(mill.for_b), [line_json(2)])
+    expect has_items(deliver(mill.for_a), [grade_a(2)])
+  })
+}
+
+test "a better grade still stands in when no other order needs it" {
+  in_stock = each(2, 4)
+  with_two_orders(in_stock, mill => {
+    if in_stock == 2 {
+      expect admin().post("/orders/{mill.for_a}/close", "").status() == 204
+    }
+
+    expect has_items(deliver(mill.for_b), [grade_a(2)]) and lists("/shortages", 0)
+  })
+}
+
+test "an order that the stock can't fill is told so, even if another needs that stock" {
+  with_two_orders(1, mill => expect is_conflict(deliver(mill.for_b), "not_in_stock"))
+}
+
+test "a delivery may take beams that another order needs, if no more are then lacking" {
+  with_mill(() => {
+    set_stock(grade_a(2))
+    (first, second) = (add_order([grade_a(2)]), add_order([line_json(2)]))
+    expect lists("/shortages", 2)
+    expect has_items(deliver(second), [grade_a(2)])
+    expect has_items(admin().get("/shortages"), [grade_a(2)])
     expect is_conflict(deliver(first), "not_in_stock")
   })
 }
