@@ -1115,6 +1115,102 @@ test "a delivery may take beams that another order needs, if no more are then la
   })
 }
 
+fn batches_at(path: Str) -> List<Batch> {
+  json.decode<List<Batch>>(admin().get(path).json_at("items"))
+}
+
+fn beams_lacking() -> Int { batches_at("/shortages").sum(batch => batch.quantity) }
+
+// The worse grades on order are on the way, and the stock has about enough for the better ones.
+// Returns the orders' ids.
+fn draw_rival_orders(edit rng: random.Rng) -> List<Int> {
+  grades: List<Text> = ["A", "B", "C", "D"]
+  sections = [(150, 200), (200, 150), (200, 150), (100, 200)]
+  var orders = List<Int>()
+  for _ in 0..rng.between(3, 6) {
+    lines = List.filled_by(rng.between(1, 2), _ => {
+      (width_mm, height_mm) = sections[rng.below(4)]
+      line_json(rng.between(1, 2), width_mm, height_mm, grade: grades[rng.below(4)])
+    })
+
+    orders.push(add_order(lines))
+  }
+
+  log = log_json(9_100, 360, 280, grades[rng.between(1, 3)])
+  lot = offer(add_account("ann", :seller), "1", List.filled(rng.between(1, 4), log)).int_at("id")
+  expect buy(admin(), lot, 1).status() == 200
+  for need in batches_at("/shortages") {
+    set_stock(json.encode(Batch { ..need, quantity: need.quantity + rng.between(-1, 1) }))
+  }
+
+  if rng.chance(0.2) { expect cancel(lot) == 204 }
+  orders
+}
+
+// Does what delivering would, by closing the order and correcting the counts.
+fn ship_by_hand(id: Int, stock: [Batch]) {
+  lines = json.decode<List<Batch>>(admin().get("/orders/{id}").json_at("lines"))
+  for taken in demand.pick(lines, stock) else panic("the stock fills the order") {
+    held = stock.sum(batch => if batch.beam == taken.beam { batch.quantity } else { 0 })
+    set_stock(json.encode(Batch { ..taken, quantity: held - taken.quantity }))
+  }
+
+  expect admin().post("/orders/{id}/close", "").status() == 204
+}
+
+test "a delivery is held back for another order just when it would leave more lacking" (seed: u64) {
+  set_time_limit(5m)
+  with_mill(() => {
+    var rng = random.new(seed)
+    for id in draw_rival_orders(edit rng) {
+      (lacking, stock) = (beams_lacking(), batches_at("/stock"))
+      reply = deliver(id)
+      expect beams_lacking() <= lacking
+      if reply.status() == 200 { continue }
+
+      expect batches_at("/stock") == stock and order_status(id) == "open"
+      if is_conflict(reply, "not_in_stock") { continue }
+
+      expect is_conflict(reply, "needed_by_another_order")
+      ship_by_hand(id, stock)
+      expect beams_lacking() > lacking
+    }
+  })
+}
+
+// One A beam is spare, so either B order may have it, but not both.
+test "deliveries that race leave no more beams lacking" {
+  set_time_limit(120s)
+  with_mill(() => {
+    ids = [add_order([line_json(1)]), add_order([line_json(1, 200, 150)])]
+    _ = add_order([grade_a(2)])
+    _ = buy_long_log()
+    set_stock(grade_a(3))
+    replies = simulate(only: [], () => tasks.map_index(2, i => deliver(ids[i])))
+    expect replies.count(reply => has_items(reply, [grade_a(1)])) == 1
+    expect replies.count(reply => is_conflict(reply, "needed_by_another_order")) == 1
+    expect lists("/shortages", 0)
+  })
+}
+
+// Each is harmless by itself. The purchase only finds a B beam lacking if it comes first, and then
+// that beam is on the way for the order that's being delivered.
+test "a delivery and a purchase that race don't leave a beam bought for nobody" {
+  set_time_limit(120s)
+  with_mill(() => {
+    set_stock(grade_a(2))
+    (_, id) = (add_order([grade_a(2)]), add_order([line_json(2)]))
+    lot = offer(add_account("ann", :seller), "110", [log_json(6_100, 360, 280)]).int_at("id")
+    (delivered, bought) =
+      simulate(only: [], () => tasks.all(() => deliver(id), () => buy(admin(), lot, 110)))
+    expect if beams_supplied(bought) == 2 {
+      is_conflict(delivered, "needed_by_another_order")
+    } else {
+      has_items(delivered, [grade_a(2)])
+    }
+  })
+}
+
 test "when orders race for the last beams, no beam goes out twice" {
   set_time_limit(120s)
   with_mill(() => {
@@ -1393,9 +1489,15 @@ fn Model.deliver(edit self, at: Size, edit rng: random.Rng) {
     }
   }
 
+  var after = Model { ..self, stock: left }
+  _ = after.open_orders.remove(at)
+  if after.needs().sum(need => need.quantity) > @needs().sum(need => need.quantity) {
+    expect is_conflict(reply, "needed_by_another_order")
+    return
+  }
+
   expect reply.json_at("items") == json.encode(demand.summed(loaded))
-  @stock = left
-  _ = @open_orders.remove(at)
+  self = after
 }
 
 fn Model.buy(edit self, at: Size) {
