@@ -1,8 +1,7 @@
 # Notes
 
 ## Open questions
-- What should delivering do when the stock can't fill the whole order? It's taken to be refused with a 409, so that the sales office first corrects the count or marks a lot sawn. Taking only what's there would close the order for good, and beams that had gone out could then be sawn into stock.
-- May a delivery take a better grade than was ordered? It's taken that it may, once the ordered grade runs out, since the shortages count that stock as covering the order. It does so even if another open order needs those beams, which then show as lacking.
+None.
 
 ## Rules that must always hold
 1. A planned beam is really in the log: its diagonal fits under the bark at the narrow end of its section.
@@ -21,6 +20,7 @@
 14. An order is delivered at most once, even when requests race.
 15. A delivery lowers the stock by exactly what its reply lists, and no count goes below zero. A refused one changes nothing.
 16. A suggestion of fewer than ten lots leaves no offered lot that fits the rest of the budget and would cover something if bought next.
+17. A delivery never leaves more beams lacking than before, even when requests race. That counts the beams in the shortages, whatever their grades.
 
 Once a lot is bought its plan is fixed, so rules 1 to 5, 8 and 9 are about the moment of buying.
 
@@ -38,8 +38,8 @@ Once a lot is bought its plan is fixed, so rules 1 to 5, 8 and 9 are about the m
 - The poorest log is the one of the worst grade, and then the thinnest at its small end, the shortest, and the thinnest at its large end.
 - Of plans that cover the same volume, any may be shown, but the same data always gives the same one.
 - The order in which a seller lists their logs doesn't change what the lot supplies.
-- Delivering an open order takes all of its beams out of stock, and closes it. It gets a 409 with the code `order_closed` if the order is closed, or `not_in_stock` if the stock can't fill it. Beams on the way can't be delivered.
-- A delivery takes the worst grade in stock that will do, and its reply shows the grades that were taken. No stock is held back for other orders.
+- Delivering an open order takes all of its beams out of stock, and closes it. It gets a 409 with the code `order_closed` if the order is closed, `not_in_stock` if the stock can't fill it, or else `needed_by_another_order` if it would leave more beams lacking. Beams on the way can't be delivered.
+- A delivery takes the worst grade in stock that will do, and its reply shows the grades that were taken. It may take beams that another order needs, if no more are then lacking.
 - Closing an order doesn't change the stock, and nor does withdrawing or canceling a lot.
 - A lot goes from `offered` to `bought`, and then to `sawn` or `canceled`, and never back. Only an offered lot is ranked, suggested, repriced or withdrawn. Any change that a lot's status doesn't allow gets a 409.
 - Buying gets a 409 if the lot's price isn't the one given, or it covers less than `min_covered_m3`. A lot that covers nothing can be bought.

@@ -72,6 +72,7 @@ The ranking, the shortages and the beams on the way come whole. Other lists come
 ## Delivering or closing an order
 
 - **When an order goes out whole, deliver it.** That takes the ordered grade from stock, and the next better one if that runs out. If the stock can't fill the order, it gets a 409 and nothing changes, so correct the count or mark the lot sawn, and try again.
+- **If it gets a 409 with the code `needed_by_another_order`,** the better beams in stock are wanted elsewhere, and some that would do for it are on the way. Deliver it once those are sawn.
 - **When an order is called off, close it.** Its beams stay in stock for other orders. A closed order can't be delivered afterward.
 - When only part goes out, replace the order with what's left, and set the new counts with `PUT /stock`.
 

@@ -233,3 +233,34 @@ fn asked_of(wanted: Totals, held: Totals, beam: Beam) -> Size {
   past_b = max(0, past_c - surplus(wanted, held, Beam { ..beam, grade: :b }))
   (wanted.get(beam) else 0) + [past_b, past_c, past_d, 0][Int(beam.grade)]
 }
+
+// ## Sparing the other orders
+
+// Whether more beams would be lacking once `taken` has gone out for the order. `held` is the stock
+// and the beams on the way, before that.
+pub fn adds_to_shortages(
+  ordered: [Batch],
+  taken: [Batch],
+  other_orders: [Batch],
+  held: [Batch],
+) -> Bool {
+  before = shortages(other_orders + ordered, held)
+  after = shortages(other_orders + taken, held)
+  after.sum(batch => batch.quantity) > before.sum(batch => batch.quantity)
+}
+
+// So `after` is what's lacking once the order is closed and its beams have left the stock. If it
+// takes just the grades that it ordered, that's what was lacking before.
+pub proof fn taking_is_like_ordering(
+  taken: [Batch],
+  other_orders: [Batch],
+  held: [Batch],
+  left: [Batch],
+  beam: Beam,
+) {
+  require every other: Beam {
+    count(left, other) == count(held, other) - count(taken, other)
+  }
+
+  claim lacking(other_orders, left, beam) == lacking(other_orders + taken, held, beam)
+}

@@ -115,6 +115,19 @@ fn deliver_order(sales: Sales, edit tx: Tx, id: Int) -> Delivery {
       and demand.pick(ordered, held) == some(taken)
   }
 
+  // A better grade only stands in if that leaves no more beams lacking.
+  claim before stock.remove(_, _, taken) {
+    last read_beams returned ordered
+      and (taken == demand.summed(ordered)
+        or (last stock.read_like returned held
+          and last read_rivals(_, _, asked, rivals_like) returned rivals
+          and asked == id
+          and rivals_like == ordered
+          and last read_incoming_like(_, _, like) returned incoming
+          and like == ordered
+          and not demand.adds_to_shortages(ordered, taken, rivals, held + incoming)))
+  }
+
   // They leave once, the reply lists just those, and the order is closed.
   claim stock.remove.calls.size <= 1
   claim if succeeds {
@@ -130,6 +143,16 @@ fn deliver_order(sales: Sales, edit tx: Tx, id: Int) -> Delivery {
   items = demand.pick(ordered, held)
     else fail error.conflict("the stock can't fill the whole order", code: "not_in_stock")
 
+  // Most deliveries get the grades that were ordered, and so needn't wait on changes to other
+  // orders.
+  if items != demand.summed(ordered) {
+    rivals = read_rivals(sales.staff, edit tx, id, ordered)
+    incoming = read_incoming_like(sales.staff, edit tx, ordered)
+    if demand.adds_to_shortages(ordered, items, rivals, held + incoming) {
+      fail error.conflict("another order needs those beams", code: "needed_by_another_order")
+    }
+  }
+
   stock.remove(sales, edit tx, items)
   close_order(sales, edit tx, id)
   Delivery { items }
@@ -137,4 +160,26 @@ fn deliver_order(sales: Sales, edit tx: Tx, id: Int) -> Delivery {
 
 fn read_beams(staff: Staff<Text>, edit tx: Tx, order_id: Int) -> List<Batch> {
   tx.all<Batch>("select * from {access.order_lines(staff)} where order_id = {order_id}")
+}
+
+// What the other open orders want of these batches' species and sizes, in every grade.
+fn read_rivals(staff: Staff<Text>, edit tx: Tx, order_id: Int, batches: [Batch]) -> List<Batch> {
+  tx.all<Batch>("""
+    select species, grade, width_mm, height_mm, length_mm, sum(quantity) as quantity
+    from {access.order_lines(staff)}
+    where order_id in (select id from {access.orders(staff)} where status = 'open')
+      and order_id <> {order_id}
+      and (species, least(width_mm, height_mm), greatest(width_mm, height_mm), length_mm)
+        in ({stock.sizes_of(batches)})
+    group by species, grade, width_mm, height_mm, length_mm
+    """)
+}
+
+// The same, for the beams on the way.
+fn read_incoming_like(staff: Staff<Text>, edit tx: Tx, batches: [Batch]) -> List<Batch> {
+  tx.all<Batch>("""
+    select * from {access.supplies(staff)}
+    where lot_id in (select id from {access.all_lots(staff)} where status = 'bought')
+      and (species, width_mm, height_mm, length_mm) in ({stock.sizes_of(batches)})
+    """)
 }

@@ -42,14 +42,23 @@ pub fn add(sales: Sales, edit tx: Tx, batches: [Batch]) {
     """)
 }
 
+pub type Sizes {}
+
+// A subquery for the species, width, height and length of each of these batches, upright.
+pub fn sizes_of(batches: [Batch]) -> sql.Fragment<Sizes> {
+  beams = batches.map(batch => batch.beam.upright())
+  """
+    select * from unnest(
+      {beams.map(beam => beam.species)}::text[], {beams.map(beam => beam.width_mm)}::int[],
+      {beams.map(beam => beam.height_mm)}::int[], {beams.map(beam => beam.length_mm)}::int[])
+    """
+}
+
 // The stock of these batches' species and sizes, in every grade.
 pub fn read_like(staff: Staff<Text>, edit tx: Tx, batches: [Batch]) -> List<Batch> {
-  beams = batches.map(batch => batch.beam.upright())
   tx.all<Batch>("""
     select * from {access.stock(staff)}
-    where (species, width_mm, height_mm, length_mm) in (select * from unnest(
-      {beams.map(beam => beam.species)}::text[], {beams.map(beam => beam.width_mm)}::int[],
-      {beams.map(beam => beam.height_mm)}::int[], {beams.map(beam => beam.length_mm)}::int[]))
+    where (species, width_mm, height_mm, length_mm) in ({sizes_of(batches)})
     """)
 }
 
