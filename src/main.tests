@@ -1285,6 +1285,25 @@ test "whatever fails, an order is closed just when its beams have left the stock
   })
 }
 
+test "delivering, closing and canceling refuse lines, and change nothing" {
+  with_mill(() => {
+    set_stock(line_json(7))
+    (id, two) = (add_order([line_json(5)]), lines_json([line_json(2)]))
+    expect admin().post("/orders/{id}/deliver", two).status() == 400
+    expect admin().post("/orders/{id}/deliver", "two, please").status() == 400
+    expect admin().post("/orders/{id}/close", two).status() == 400
+    expect order_status(id) == "open" and lists("/stock", 7)
+    expect has_items(admin().post("/orders/{id}/deliver", `{}`), [line_json(5)])
+    expect lists("/stock", 2)
+
+    _ = add_order([line_json(4)])
+    lot = buy_long_log()
+    expect admin().post("/lots/{lot}/cancel", lines_json([line_json(1)])).status() == 400
+    expect lists("/incoming", 2)
+    expect cancel(lot) == 204 and lists("/incoming", 0)
+  })
+}
+
 // ## Suggestions
 
 // The names of the lots, sorted, and then the totals.
