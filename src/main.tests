@@ -1636,6 +1636,41 @@ test "after any changes, what the buyer is shown follows from the mill's data" (
   })
 }
 
+// This finds each route by itself, so it covers any that's added later. Order 1 could be delivered,
+// lot 1 withdrawn and lot 2 canceled, and account 2 given a new token.
+test "no route that changes anything ignores its body" {
+  set_time_limit(120s)
+  inserts: List<Sql> = [
+    "insert into account (name, role) values ('bea', 'buyer'), ('ann', 'seller')",
+    "insert into species values ('oak', 10)",
+    "insert into customer_order (customer) values ('Barn Builders')",
+    "insert into order_line values (1, 1, 'oak', 'b', 150, 200, 3000, 5)",
+    "insert into stock values ('oak', 'b', 150, 200, 3000, 7)",
+    "insert into lot (id, seller_id, name, price) values (1, 3, 'Lot', 9), (2, 3, 'Lot', 9)",
+  ]
+  test_db.run(main, database.Migrations.steps, inserts: inserts, () => {
+    seller = with_token("ann", admin().post("/accounts/3/token", "").text_at("token"))
+    expect buy(admin(), 2, 9).status() == 200
+
+    before = test_db.read_rows()
+    var ignoring = Set<Text>()
+    for (method, pattern) in scenarios.served_routes() {
+      if method == "GET" { continue }
+      for path in scenarios.fill_in_path(pattern, ["1", "2"]) {
+        for body in [`{"unheard_of":1}`, `{}{}`, `{`, `[]`, `null`, `""`, " ", "a=1"] {
+          statuses = [admin(), seller].map(client => client.call(method, path, body).status())
+          if not (statuses.has(400) and statuses.all(status => status is 400 | 403)) {
+            ignoring.add("{method} {pattern}")
+          }
+        }
+      }
+    }
+
+    expect ignoring.keys() == []
+    expect test_db.read_rows() == before
+  })
+}
+
 // ## Access
 
 fn set_up_seller(name: Str) -> Customer {
