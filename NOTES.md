@@ -21,6 +21,7 @@ None.
 15. A delivery lowers the stock by exactly what its reply lists, and no count goes below zero. A refused one changes nothing.
 16. A suggestion of fewer than ten lots leaves no offered lot that fits the rest of the budget and would cover something if bought next.
 17. A delivery never leaves more beams lacking than before, even when requests race. That counts the beams in the shortages, whatever their grades.
+18. No request that changes anything has its body ignored. A refused delivery, closing or canceling changes nothing.
 
 Once a lot is bought its plan is fixed, so rules 1 to 5, 8 and 9 are about the moment of buying.
 
@@ -40,6 +41,7 @@ Once a lot is bought its plan is fixed, so rules 1 to 5, 8 and 9 are about the m
 - The order in which a seller lists their logs doesn't change what the lot supplies.
 - Delivering an open order takes all of its beams out of stock, and closes it. It gets a 409 with the code `order_closed` if the order is closed, `not_in_stock` if the stock can't fill it, or else `needed_by_another_order` if it would leave more beams lacking. Beams on the way can't be delivered.
 - A delivery takes the worst grade in stock that will do, and its reply shows the grades that were taken. It may take beams that another order needs, if no more are then lacking.
+- Delivering or closing an order, withdrawing or canceling a lot, and replacing a token take no body or `{}`. Any other gets a 400.
 - Closing an order doesn't change the stock, and nor does withdrawing or canceling a lot.
 - A lot goes from `offered` to `bought`, and then to `sawn` or `canceled`, and never back. Only an offered lot is ranked, suggested, repriced or withdrawn. Any change that a lot's status doesn't allow gets a 409.
 - Buying gets a 409 if the lot's price isn't the one given, or it covers less than `min_covered_m3`. A lot that covers nothing can be bought.

@@ -9,6 +9,7 @@ import server/owned
 import server/row
 import server/verbs { Verbs }
 import ./access { Seller }
+import ./no_body { NoBody }
 import ./species
 import ./timber { Diameter, Grade, Length, Species }
 
@@ -93,7 +94,7 @@ fn set_price(seller: Seller, edit tx: Tx, id: Int, new: NewPrice) {
 }
 
 // Staff may too, as when its seller has gone.
-fn withdraw_lot(user: MaybeStaff<Text>, edit tx: Tx, id: Int) {
+fn withdraw_lot(user: MaybeStaff<Text>, edit tx: Tx, id: Int, _body: NoBody) {
   // The database would refuse this too, but only as a link to the purchase.
   if error.found(tx.find<Lot>(access.visible_lots(user), id)).status is not :offered {
     fail error.conflict("that lot isn't on offer", code: "not_offered")

@@ -8,7 +8,7 @@ import server/access_test { Customer }
 import server/db { Schema }
 import server/request_search
 import server/scenarios {
-  Reply, TestClient, anonymous, as_user, becomes_true, day, kill, start, wait,
+  BodyType, Reply, TestClient, anonymous, as_user, becomes_true, day, kill, start, wait,
 }
 import server/test_db
 import server/two_worlds
@@ -1301,6 +1301,22 @@ test "delivering, closing and canceling refuse lines, and change nothing" {
     expect admin().post("/lots/{lot}/cancel", lines_json([line_json(1)])).status() == 400
     expect lists("/incoming", 2)
     expect cancel(lot) == 204 and lists("/incoming", 0)
+  })
+}
+
+test "an empty object is as good as no body, however it's spaced or labeled" {
+  with_mill(() => {
+    set_stock(line_json(9))
+    for body in ["", `{}`, "\{ }\n"] {
+      for kind in [BodyType.json, BodyType.form] {
+        expect admin().post("/orders/{add_order([line_json(1)])}/deliver", body, kind).status()
+          == 200
+        expect admin().post("/orders/{add_order([line_json(1)])}/close", body, kind).status() == 204
+      }
+    }
+
+    _ = add_order([line_json(5)])
+    expect admin().post("/lots/{buy_long_log()}/cancel", `{}`).status() == 204
   })
 }
 

@@ -11,6 +11,7 @@ import server/row_ids
 import server/verbs { Verbs }
 import ./access { Sales }
 import ./demand { Batch }
+import ./no_body { NoBody }
 import ./species
 import ./stock
 import ./timber { Beam }
@@ -93,7 +94,7 @@ fn amend_order(sales: Sales, edit tx: Tx, id: Int, new: NewOrder) {
 }
 
 // This leaves the stock alone, as suits an order that's called off.
-fn close_order(sales: Sales, edit tx: Tx, id: Int) {
+fn close_order(sales: Sales, edit tx: Tx, id: Int, _body: NoBody) {
   tx.must_change("update {access.orders_to_edit(sales)} set status = 'closed' where id = {id}")
 }
 
@@ -102,7 +103,7 @@ data Delivery is Json { items: List<Batch> }
 // Its only text is the names of species, which are never deleted.
 Delivery is row_ids.Searchable { skip items }
 
-fn deliver_order(sales: Sales, edit tx: Tx, id: Int) -> Delivery {
+fn deliver_order(sales: Sales, edit tx: Tx, id: Int, body: NoBody) -> Delivery {
   // Beams only leave the stock for this order, and only if it was open in this transaction.
   claim before stock.remove(_, _, taken) {
     last lock_open_order(_, _, locked) returned order
@@ -133,7 +134,7 @@ fn deliver_order(sales: Sales, edit tx: Tx, id: Int) -> Delivery {
   claim if succeeds {
     last stock.remove(_, _, taken) returned _
       and taken == result.items
-      and last close_order(_, _, closed) returned _
+      and last close_order(_, _, closed, _) returned _
       and closed == id
   }
 
@@ -154,7 +155,7 @@ fn deliver_order(sales: Sales, edit tx: Tx, id: Int) -> Delivery {
   }
 
   stock.remove(sales, edit tx, items)
-  close_order(sales, edit tx, id)
+  close_order(sales, edit tx, id, body)
   Delivery { items }
 }
 

@@ -11,6 +11,7 @@ import ./access { Sales }
 import ./buying { CubicMeters, PlanView }
 import ./demand { Batch }
 import ./lots { Lot, Price }
+import ./no_body { NoBody }
 import ./orders { Line }
 import ./species
 import ./stock
@@ -162,6 +163,6 @@ fn mark_sawn(sales: Sales, edit tx: Tx, id: Int, sawn: Sawn) {
   stock.add(sales, edit tx, beams)
 }
 
-fn cancel(staff: Staff<Text>, edit tx: Tx, id: Int) {
+fn cancel(staff: Staff<Text>, edit tx: Tx, id: Int, _body: NoBody) {
   tx.must_change("update {access.all_lots(staff)} set status = 'canceled' where id = {id}")
 }
