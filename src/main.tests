@@ -8,7 +8,7 @@ import server/access_test { Customer }
 import server/db { Schema }
 import server/request_search
 import server/scenarios {
-  BodyType, Reply, TestClient, anonymous, as_user, becomes_true, day, kill, start, wait,
+  BodyType, Reply, TestClient, anonymous, as_user, becomes_true, day, kill, set_peer, start, wait,
 }
 import server/test_db
 import server/two_worlds
@@ -1407,6 +1407,40 @@ test "among many lots of oak, each of four other species gets its lot" {
     offer_oak(large_lots: 80)
     for wood in ["ash", "elm", "fir", "yew"] { offer_other(wood) }
     expect suggestion_for("10000") == "Oakashelmfiryew 9200.00 14.400000000"
+  })
+}
+
+// ## A distant database
+
+// The test's clock only moves while something waits, so this is the time that the delay adds.
+fn ms_with_delay(send: fn() -> Reply) -> (Int, Reply) {
+  set_peer("sql", :slow(1ms))
+  since = scenarios.checkpoint()
+  reply = send()
+  ms = scenarios.checkpoint().at - since.at
+  set_peer("sql", :ok)
+  (ms, reply)
+}
+
+test "a millisecond to the database adds little to a ranking or a suggestion of 2,000 lots" {
+  set_time_limit(5m)
+  inserts: List<Sql> = [
+    "insert into species values ('oak', 10)",
+    "insert into account (name, role) select 'ann', 'seller' from generate_series(1, 40)",
+    """
+      insert into lot (id, seller_id, name, price)
+      select id, 2 + id % 40, 'Lot', 100 + id % 7 from generate_series(1, 2000) id
+      """,
+    "insert into log select id, 1, 'oak', 'b', 3000 + id * 2, 360, 280 from lot",
+  ]
+  test_db.run(main, database.Migrations.steps, inserts: inserts, () => {
+    _ = add_order([line_json(3)])
+    for path in ["/ranking", "/suggestion?budget=100"] {
+      near = admin().get(path)
+      (ms, far) = ms_with_delay(() => admin().get(path))
+      expect near.status() == 200 and far.body == near.body
+      expect 0 < ms < 1_000
+    }
   })
 }
 
