@@ -1444,6 +1444,49 @@ test "a millisecond to the database adds little to a ranking or a suggestion of 
   })
 }
 
+// Each request has 200 lots, logs, lines or counts to deal with, or a page of 100, so one that sent
+// the database a statement for each would take far longer. It finds the routes that read by itself.
+test "no request sends the database more as the mill or the request grows" {
+  set_time_limit(5m)
+  inserts: List<Sql> = [
+    "insert into species values ('oak', 10)",
+    "insert into account (name, role) select 'ann', 'seller' from generate_series(1, 200)",
+    "insert into lot (id, seller_id, name, price) select id - 1, id, 'Lot', 9 from account where id > 1",
+    "insert into log select id, 1, 'oak', 'b', 3100, 360, 280 from lot",
+    "insert into customer_order (customer) select 'Barn Builders' from lot",
+    "insert into order_line select id, 1, 'oak', 'b', 150, 200, 2800 + id, 2 from customer_order",
+    "insert into stock select 'oak', 'b', 150, 200, 2800 + id, 1 from customer_order",
+  ]
+  test_db.run(main, database.Migrations.steps, inserts: inserts, () => {
+    var slow = List<Text>()
+    for (method, pattern) in scenarios.served_routes() {
+      if method != "GET" { continue }
+      path = "{pattern.replace(":id", "1")}?budget=9"
+      _ = noting_if_slow(edit slow, pattern, () => admin().get(path))
+    }
+
+    seller = add_account("bo", :seller)
+    lines = List.filled_by(200, i => line_json(1, 100, 100, 2_801 + i))
+    sawn = List.filled_by(200, i => line_json(1 + i % 2, 100, 100, 2_801 + i, "A"))
+    order = noting_if_slow(edit slow, "order", () => admin().post("/orders", order_json(lines)))
+      .int_at("id")
+    _ = noting_if_slow(edit slow, "amend", () => admin().put("/orders/{order}", order_json(lines)))
+    logs = List.filled(200, log_json(3_100, 170, 170))
+    lot = noting_if_slow(edit slow, "offer", () => offer(seller, "9", logs)).int_at("id")
+    _ = noting_if_slow(edit slow, "buy", () => buy(admin(), lot, 9))
+    _ = noting_if_slow(edit slow, "saw", () => admin().post("/lots/{lot}/sawn", lines_json(sawn)))
+    _ = noting_if_slow(edit slow, "deliver", () => deliver(order))
+    expect slow == []
+  })
+}
+
+fn noting_if_slow(edit slow: List<Text>, name: Str, send: fn() -> Reply) -> Reply {
+  (ms, reply) = ms_with_delay(send)
+  expect reply.status() < 300
+  if ms >= 400 { slow.push("{name}: {ms} ms") }
+  reply
+}
+
 // ## The whole mill
 // The model keeps the mill's data in plain lists. It calls the same calculations as the server,
 // which have their own proofs and tests, so this tests what's saved, read back and shown.
