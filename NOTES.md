@@ -53,6 +53,7 @@ Once a lot is bought its plan is fixed, so rules 1 to 5, 8 and 9 are about the m
 - Any suggestion covers at least as much as any one lot within the budget, and as much as buying the top-ranked lot that still fits, up to ten times, ranking afresh each time. Leaving out any one of its lots, with the others in the same order, covers less.
 - Many lots of one species don't crowd another's out of a suggestion.
 - The same data gives the same suggestion. For 25,000 ordinary logs it takes under half a minute. Very long logs may be slow, there and in the ranking.
+- A millisecond on each message to the database adds no more than about a second to a ranking or a suggestion, however many lots there are.
 - Sellers have no rate limit, and account ids run in sequence.
 - A lot's id is a random number of up to 15 digits, so that it says nothing of other lots. Lots that were offered while ids ran in sequence keep theirs. Lots are listed oldest first.
 - A closed order can't be changed or reopened. A lot's logs can't be changed, so its seller withdraws it and offers another.

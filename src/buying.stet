@@ -2,6 +2,7 @@
 import error
 import json { Json }
 import settings { Given }
+import sql { Row }
 import tasks
 import server/db { Tx }
 import server/http { Staff }
@@ -80,6 +81,18 @@ fn read_offered_lots(staff: Staff<Text>, edit tx: Tx) -> List<Lot> {
   )
 }
 
+data OfferedLog is Row { lot_id: Int, log: Sawlog }
+
+// These come in one statement, since the database may be far away and the lots many.
+fn read_offered_logs(staff: Staff<Text>, edit tx: Tx) -> List<OfferedLog> {
+  tx.all<OfferedLog>("""
+    select log.*, species.bark_mm
+    from {access.all_logs(staff)} join {access.species()} on species.name = log.species
+    where log.lot_id in (select id from {access.all_lots(staff)} where status = 'offered')
+    order by log.lot_id, log.number
+    """)
+}
+
 pub fn read_allowance() -> Allowance { Given<Saw>.get().allowance_mm }
 
 // The needs are the open orders less the stock and the beams on the way, as this request read them.
@@ -92,6 +105,10 @@ pub spec fn are_shortages(needs: [Batch]) -> Bool {
 
 spec fn are_logs_of(lot_id: Int, logs: [Sawlog]) -> Bool {
   any read_logs(_, _, asked) returned found { asked == lot_id and found == logs }
+}
+
+spec fn logs_in(rows: [OfferedLog], lot_id: Int) -> [Sawlog] {
+  rows.filter(row => row.lot_id == lot_id).map(row => row.log)
 }
 
 // ## Shortages
@@ -282,9 +299,10 @@ fn show_ranking(staff: Staff<Text>, request: http.Request) -> Ranking {
     last read_shortages returned needs
       and are_shortages(needs)
       and last read_allowance returned allowance
+      and last read_offered_logs returned rows
       and every place in result.items {
-        any read_logs(_, _, asked) returned logs {
-          asked == place.lot.id
+        any logs: List<Sawlog> {
+          logs == logs_in(rows, place.lot.id)
             and place.covered_m3.units == plan.for_lot(logs, needs, allowance).volume
         }
       }
@@ -300,7 +318,7 @@ fn show_ranking(staff: Staff<Text>, request: http.Request) -> Ranking {
   (offers, needs) = db.snapshot(tx => (read_offers(staff, edit tx), read_shortages(staff, edit tx)))
   allowance = read_allowance()
   prove are_shortages(needs) and last read_shortages returned found and found == needs
-  prove every offer in offers { are_logs_of(offer.lot.id, offer.logs) }
+  prove have_own_logs(offers)
   prove last read_offered_lots returned offered and offers.map(offer => offer.lot) == offered
   rated = rate(request, offers, needs, allowance)
   items = places(rated)
@@ -353,21 +371,28 @@ fn places(rated: [Rated]) -> List<Place> {
   })
 }
 
-fn read_offers(staff: Staff<Text>, edit tx: Tx) -> List<Offer> {
-  claim if succeeds {
-    every offer in result { are_logs_of(offer.lot.id, offer.logs) }
-  }
+spec fn have_own_logs(offers: [Offer]) -> Bool {
+  last read_offered_logs returned rows
+    and every offer in offers { offer.logs == logs_in(rows, offer.lot.id) }
+}
 
+fn read_offers(staff: Staff<Text>, edit tx: Tx) -> List<Offer> {
+  claim if succeeds { have_own_logs(result) }
   claim if succeeds {
     last read_offered_lots returned offered and result.map(offer => offer.lot) == offered
   }
 
-  var offers = List<Offer>()
-  for lot in read_offered_lots(staff, edit tx) {
-    offers.push(Offer { lot, logs: read_logs(staff, edit tx, lot.id) })
-  }
+  lots = read_offered_lots(staff, edit tx)
+  logs = by_lot(read_offered_logs(staff, edit tx))
+  lots.map(lot => Offer { lot, logs: logs.get(lot.id) else [] })
+}
 
-  offers
+fn by_lot(rows: [OfferedLog]) -> Map<Int, List<Sawlog>> {
+  claim every lot_id: Int { (result.get(lot_id) else []) == logs_in(rows, lot_id) }
+
+  var logs = Map<Int, List<Sawlog>>()
+  for row in rows { logs.get_or_insert(row.lot_id, []).push(row.log) }
+  logs
 }
 
 // ## The suggestion
@@ -391,6 +416,8 @@ fn show_suggestion(staff: Staff<Text>, wanted: Wanted) -> Suggestion {
   claim if succeeds {
     last Market.suggest(market) returned picks
       and market.is_basket(picks)
+      and market.leaves_nothing(picks)
+      and market.budget == wanted.budget
       and last read_offers returned offers
       and market.offers == offers
       and are_shortages(market.needs)

@@ -1414,7 +1414,7 @@ test "among many lots of oak, each of four other species gets its lot" {
 
 // The test's clock only moves while something waits, so this is the time that the delay adds.
 fn ms_with_delay(send: fn() -> Reply) -> (Int, Reply) {
-  set_peer("sql", :slow(1ms))
+  set_peer("sql", :slow(1ms), optional: true)  // The health check asks it nothing.
   since = scenarios.checkpoint()
   reply = send()
   ms = scenarios.checkpoint().at - since.at
