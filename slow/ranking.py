@@ -10,7 +10,7 @@ from pathlib import Path
 top = Path(__file__).resolve().parent.parent
 sys.path.insert(0, str(top / "test"))
 from largest import BARK, add_seller, any_line, any_log, call, check_plan, key, offer, timed_get
-from largest import rng, with_server
+from largest import rng, short_line, with_server
 from slowest import lines_of, tapering_log
 
 os.environ.setdefault("PROGRAM", str(top / "tmp" / "main"))
@@ -20,16 +20,6 @@ os.environ.setdefault("URL", f"http://127.0.0.1:{os.environ.get('PORT', 8080)}")
 def offer_all(lots):
     seller = add_seller()
     return [offer(seller, logs) for logs in lots]
-
-
-SECTIONS = [(50, 150), (75, 200), (100, 100), (100, 250), (150, 150)]
-
-
-# Many short lengths of a few sections, in very long logs, give the most near ties to tell apart.
-def short_line(species):
-    line, (width, height) = any_line(species), rng.choice(SECTIONS)
-    line["beam"].update(width_mm=width, height_mm=height, length_mm=rng.randint(300, 2000))
-    return {**line, "quantity": rng.randint(1, 200)}
 
 
 def long_log(species):

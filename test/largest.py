@@ -54,6 +54,16 @@ def any_line(species):
     return {"beam": beam, "quantity": rng.randint(1, 20)}
 
 
+SECTIONS = [(50, 150), (75, 200), (100, 100), (100, 250), (150, 150)]
+
+
+# Many short lengths of a few sections give the most near ties to tell apart.
+def short_line(species):
+    line, (width, height) = any_line(species), rng.choice(SECTIONS)
+    line["beam"].update(width_mm=width, height_mm=height, length_mm=rng.randint(300, 2000))
+    return {**line, "quantity": rng.randint(1, 200)}
+
+
 def key(beam):
     return tuple(sorted(beam.items()))
 

@@ -24,10 +24,11 @@ def buy(lot):
 
 # The largest budget is the slowest, since every lot still fits it after each purchase. Lots of
 # one price are slower too, since few can be passed over as too dear.
-def suggest_and_buy(log_count, lot_size, kinds, most_of_each, price=None, budget=1_000_000_000):
+def suggest_and_buy(log_count, lot_size, kinds, most_of_each, price=None, budget=1_000_000_000,
+                    make_line=any_line, most_seconds=30):
     print(f"{log_count} logs in lots of {lot_size}, against up to {most_of_each} of {kinds} kinds")
     orders = add_orders(
-        [{**any_line("oak"), "quantity": rng.randint(1, most_of_each)} for _ in range(kinds)])
+        [{**make_line("oak"), "quantity": rng.randint(1, most_of_each)} for _ in range(kinds)])
     lots = set()
     for i in range(log_count // lot_size):
         seller = add_seller() if i % 50 == 0 else seller
@@ -36,7 +37,7 @@ def suggest_and_buy(log_count, lot_size, kinds, most_of_each, price=None, budget
     timed_get("/ranking")
     started = time.monotonic()
     suggestion = timed_get(f"/suggestion?budget={budget}")
-    assert time.monotonic() - started < 30
+    assert time.monotonic() - started < most_seconds
 
     items = suggestion["items"]
     assert 1 <= len(items) <= 10
