@@ -5,19 +5,44 @@
 """
 import os
 import sys
+from itertools import product
 from pathlib import Path
 
 top = Path(__file__).resolve().parent.parent
 sys.path.insert(0, str(top / "test"))
-from largest import BARK, call, with_server
+from largest import BARK, any_line, call, rng, short_line, with_server
 from purchases import suggest_and_buy
 
 os.environ.setdefault("PROGRAM", str(top / "tmp" / "main"))
 os.environ.setdefault("URL", f"http://127.0.0.1:{os.environ.get('PORT', 8080)}")
 
 
+def drawn_lines(section_count, shortest, longest):
+    sections = [(rng.randint(50, 150), rng.randint(100, 300)) for _ in range(section_count)]
+
+    def make_line(species):
+        line, (width, height) = any_line(species), rng.choice(sections)
+        line["beam"].update(width_mm=width, height_mm=height, length_mm=rng.randint(shortest, longest))
+        return line
+    return make_line
+
+
+# Five lots are tried in every order, and fifty at one price are nearly all planned at each step.
+def try_drawn_order_books():
+    for section_count, span in product([1, 5, 1000], [(300, 600), (300, 2000), (1000, 8000)]):
+        print(f"{section_count} sections, in lengths of {span}:")
+        make_line = drawn_lines(section_count, *span)
+        for log_count in [2_500, 25_000]:
+            suggest_and_buy(log_count, 500, 1000, rng.choice([50, 200, 500]), 50_000, make_line=make_line)
+
+
 def run():
     call("PUT", "/species/oak", {"bark_mm": BARK})
+    try_drawn_order_books()
+    print("Short lengths of five sections:")
+    for log_count, lot_size in [(2_500, 500), (25_000, 500), (25_000, 25), (25_000, 6)]:
+        suggest_and_buy(log_count, lot_size, 1000, 200, 50_000, make_line=short_line)
+    print("Mixed sections:")
     for kinds, most_of_each in [(200, 20), (200, 200), (1000, 20)]:
         for lot_size in [500, 25, 6]:
             suggest_and_buy(25_000, lot_size, kinds, most_of_each)
