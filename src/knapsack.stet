@@ -5,6 +5,7 @@
 // no longer and worth no less, or if it couldn't beat the best so far even at its ceiling. That
 // usually leaves few. But where many lengths nearly tie it may leave one for each unit of length,
 // and then a table is far quicker.
+import masks
 
 part knapsack_table, proofs/knapsack, proofs/knapsack_table
 
@@ -50,17 +51,35 @@ pub fn best_row(items: [Item]) -> List<Item> {
   // A high bar makes most rows hopeless, so a search that fails costs little. Start near the
   // ceiling, and lower the bar until a row clears it.
   top = ceilings[0].gain(items[0], 0) / fineness
-  var gap = 1 + top / 1_024, effort_left = table_effort(items)
+  var gap = 1 + top / 512
   loop {
     bar = max(top - gap, 0)
-    match best_above(bar, items, ceilings, edit effort_left) {
-      :found(row) => return row
-      :too_many_rows => return best_by_table(items, ceilings)
-      :under_bar => if bar == 0 { return [] }
-    }
-
+    hopeful = hopeful_items(bar, items, ceilings)
+    var outcome = best_above(bar, hopeful, ceilings, rows_worth_a_table(items[items.size - 1]))
+    if outcome is :too_many_rows { outcome = best_by_table(bar, hopeful, ceilings) }
+    if outcome is :found(row) { return row }
+    if bar == 0 { return [] }
     gap *= 4
   }
+}
+
+// An item that earns less than its ceiling's rate holds any row that has it under the top ceiling,
+// by that much. This takes away the count of each that would hold it to the bar.
+fn hopeful_items(bar: Size, items: [Item], ceilings: [Ceiling]) -> List<Item> {
+  proved require are_ceilings(ceilings, items), not items.is_empty()
+  claim result.size == items.size and are_ceilings(ceilings, result)
+  claim every item in result { item.count == 0 or items.has(item) }
+  claim most_gain(items, 0, 0, 0) <= max(bar, most_gain(result, 0, 0, 0))
+
+  slack = ceilings[0].gain(items[0], 0) - fineness * bar
+  hopeful = List.filled_by(items.size, at => {
+    item = items[at]
+    loss = ceilings[at].rate * item.length - fineness * item.worth
+    if loss < slack { item } else { Item { ..item, count: 0 } }
+  })
+
+  proof lossy_items_gain_little(items, hopeful, ceilings, slack, 0, 0, 0)
+  hopeful
 }
 
 // Rates and ceilings count in this fraction of a unit of worth, so rounding hardly loosens them.
@@ -108,14 +127,24 @@ type Step { item: Size, previous: Size, worth: Size }
 
 type Outcome = found(List<Item>) | under_bar | too_many_rows
 
-// Finds the best row, if that's worth more than `bar`. Each row that it visits costs one effort.
-fn best_above(bar: Size, items: [Item], ceilings: [Ceiling], edit effort_left: Int) -> Outcome {
-  proved require are_ceilings(ceilings, items)
-  claim if result is :found(row) {
-    worth_of(row) >= most_gain(items, 0, 0, 0) and every item in row { items.has(item) }
-  } else if result is :under_bar {
+spec fn is_right(outcome: Outcome, bar: Int, items: [Item]) -> Bool {
+  if outcome is :found(row) {
+    worth_of(row) >= max(bar, most_gain(items, 0, 0, 0)) and are_among(row, items)
+  } else if outcome is :under_bar {
     bar >= most_gain(items, 0, 0, 0)
+  } else {
+    true
   }
+}
+
+spec fn are_among(row: [Item], items: [Item]) -> Bool {
+  every item in row { item.count > 0 and items.has(item) }
+}
+
+// Finds the best row, if that's worth more than `bar`. It gives up past `most_rows` at once.
+fn best_above(bar: Size, items: [Item], ceilings: [Ceiling], most_rows: Size) -> Outcome {
+  proved require are_ceilings(ceilings, items)
+  claim is_right(result, bar, items)
 
   spec most = most_gain(items, 0, 0, 0)
   var rows: List<Row> = [Row { length: 0, worth: 0, step: 0 }], merged = List<Row>()
@@ -127,13 +156,12 @@ fn best_above(bar: Size, items: [Item], ceilings: [Ceiling], edit effort_left: I
     for offered in 0..item.count {
       invariant most <= max(bar, steps[best].worth) or can_reach(rows, most, items, at, offered)
 
-      effort_left -= rows.size
-      if effort_left < 0 { return :too_many_rows }
-
       to_beat = max(bar, steps[best].worth)
       proof gains_are_under_ceiling(rows, ceilings, items, at, offered)
       rows.retain(row => row.worth + ceilings[at].gain(item, row.length) / fineness > to_beat)
       prove most <= to_beat or can_reach(rows, most, items, at, offered)
+
+      if rows.size > most_rows { return :too_many_rows }
 
       steps_before = steps.size
       offer(rows, items, at, edit merged, edit steps, edit best)
@@ -161,7 +189,7 @@ fn offer(
   edit steps: List<Step>,
   edit best: Size,
 ) {
-  proved require at < items.size, is_recorded(rows, steps, best, items)
+  proved require at < items.size, items[at].count > 0, is_recorded(rows, steps, best, items)
   claim is_recorded(rows, steps, best, items) and is_recorded(merged, steps, best, items)
   claim steps[best].worth >= (old steps)[old best].worth
   claim every row in rows { is_matched(merged, row.length, row.worth) }
@@ -227,7 +255,7 @@ fn keep_if_better(edit rows: List<Row>, row: Row) -> Bool {
 
 fn read_back(last: Size, steps: [Step], items: [Item]) -> List<Item> {
   proved require last < steps.size, add_up(steps, items)
-  claim worth_of(result) == steps[last].worth and every item in result { items.has(item) }
+  claim worth_of(result) == steps[last].worth and are_among(result, items)
 
   var row = List<Item>(), step = last
   while step > 0 {

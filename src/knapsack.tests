@@ -24,6 +24,18 @@ fn checked_worth(row: [Item]) -> Int {
   row.sum(item => item.worth)
 }
 
+fn expect_table_finds(most: Int, items: [Item], any_bar: Size) {
+  ceilings = ceilings_of(items)
+  for bar in [0, max(most - 1, 0), most, any_bar] {
+    outcome = best_by_table(bar, hopeful_items(bar, items, ceilings), ceilings)
+    expect if most > bar {
+      outcome is :found(row) and checked_worth(row) == most
+    } else {
+      outcome is :under_bar
+    }
+  }
+}
+
 test "the best row is in reach, and as good as trying every sequence" (seed: u64) {
   var rng = random.new(seed)
   for _ in 0..20 {
@@ -38,13 +50,13 @@ test "the best row is in reach, and as good as trying every sequence" (seed: u64
     items.sort_by_int(item => item.reach)
     most = most_worth(edit items, 0)
     expect checked_worth(best_row(items)) == most
-    expect items.is_empty() or checked_worth(best_by_table(items, ceilings_of(items))) == most
+    if not items.is_empty() { expect_table_finds(most, items, rng.below(2 * most + 1)) }
   }
 }
 
 test "the table agrees with the search, on long rows of items that nearly tie" (seed: u64) {
   set_time_limit(120s)
-  var rng = random.new(seed), effort = Int.max_value()
+  var rng = random.new(seed)
   var items = List.filled_by(rng.between(1, 8), name => {
     length = rng.between(5, 60)
     worth = rng.between(20, 21) * (length - 1)
@@ -52,7 +64,8 @@ test "the table agrees with the search, on long rows of items that nearly tie" (
   })
 
   items.sort_by_int(item => item.reach)
-  most = checked_worth(best_by_table(items, ceilings_of(items)))
-  outcome = best_above(0, items, ceilings_of(items), edit effort)
-  expect outcome is :found(row) and checked_worth(row) == most
+  :found(row) =
+    best_above(0, items, ceilings_of(items), Size.max_items()) else panic("each item fits")
+  most = checked_worth(row)
+  expect_table_finds(most, items, rng.below(most))
 }

@@ -2,139 +2,165 @@
 // rules out few rows, so it's slower than most searches, but near ties cost it little.
 part of knapsack
 
-// How many rows a search may visit before the table takes over. That's a small part of the table's
-// time, and enough for nearly any ordinary log.
-fn table_effort(items: [Item]) -> Int { 2_000 + items.sum(item => item.reach) / 256 }
+// Offering an item to this many rows takes about as long as offering it to the table.
+fn rows_worth_a_table(last: Item) -> Size { 16 + last.reach / 64 }
 
 // No row has that length.
 const unreached = -1
 
 type Worth = Int where unreached <= it <= Size.max_items()
 
-fn best_by_table(items: [Item], ceilings: [Ceiling]) -> List<Item> {
+// One more of an item, put on the end of some rows. `made` has the lengths of those that it
+// bettered.
+type Pass { item: Item, made: List<u16> }
+
+// Finds the best row, if that's worth more than `bar`.
+fn best_by_table(bar: Size, items: [Item], ceilings: [Ceiling]) -> Outcome {
   proved require are_ceilings(ceilings, items), not items.is_empty()
-  claim worth_of(result) >= most_gain(items, 0, 0, 0)
-  claim every item in result { items.has(item) }
+  claim is_right(result, bar, items) and result is not :too_many_rows
 
   spec most = most_gain(items, 0, 0, 0)
   var worths = List.filled(items[items.size - 1].reach + 1, Worth(unreached))
-  var counts = List<List<u8>>(), best: Size = 0
+  var passes = List<Pass>(), best: Size = 0
   worths[0] = 0
 
-  // No row that's shorter than this could beat the best, even at its ceiling.
+  // No row that's shorter than this could beat the bar and the best, even at its ceiling.
   var from: Size = 0
   for at, item in items {
-    invariant counts.size == at and can_be_read_back(worths, counts, items)
+    invariant can_be_read_back(worths, passes) and are_passes_of(passes, items)
     invariant is_best(worths, best)
 
-    // So once every item has been offered, the best is worth the most.
-    invariant most <= worths[best] or can_be_completed(worths, from, items, at, 0)
+    // So once every item has been offered, the best is worth the most, or nothing clears the bar.
+    invariant most <= max(bar, worths[best]) or can_be_completed(worths, from, items, at, 0)
+
+    if item.count == 0 { continue }
 
     while from < worths.size {
-      invariant most <= worths[best] or can_be_completed(worths, from, items, at, 0)
+      invariant most <= max(bar, worths[best]) or can_be_completed(worths, from, items, at, 0)
 
       proof gain_is_under_ceiling(ceilings, items, at, 0, from)
       is_hopeful = worths[from] != unreached
-        and worths[from] + ceilings[at].gain(item, from) / fineness > worths[best]
+        and worths[from] + ceilings[at].gain(item, from) / fineness > max(bar, worths[best])
       if is_hopeful { break }
       from += 1
     }
 
-    counts.push(add_to_table(edit worths, edit best, from, items, at))
+    add_to_table(edit worths, edit best, edit passes, from, items, at)
   }
 
-  row_of_length(best, counts, items)
+  if worths[best] > bar { :found(row_of_length(best, passes)) } else { :under_bar }
 }
 
-// Offers `items[at]` to the rows that are at least `from` long. Returns how many of it the row of
-// each length now ends with. Past the end of that list, it's zero.
+// Offers `items[at]` to the rows that are at least `from` long.
 fn add_to_table(
   edit worths: [Worth],
   edit best: Size,
+  edit passes: List<Pass>,
   from: Size,
   items: [Item],
   at: Size,
-) -> List<u8> {
+) {
   proved require at < items.size, items[at].reach < worths.size, is_best(worths, best)
+  proved require can_be_read_back(worths, passes), are_passes_of(passes, items)
   claim is_best(worths, best) and worths[best] >= (old worths)[old best]
-  claim is_built_on(old worths, worths, result, items[at])
+  claim can_be_read_back(worths, passes) and are_passes_of(passes, items)
   claim if can_be_completed(old worths, from, items, at, 0) {
     can_be_completed(worths, from, items, at + 1, 0)
   }
 
   spec is_hopeful = can_be_completed(worths, from, items, at, 0)
   item = items[at]
-  var counts = List<u8>(), fresh = worth_extending(worths, from, item)
+  var fresh = worth_extending(worths, from, item)
   for offered in 0..item.count {
     invariant if is_hopeful { can_be_completed(worths, from, items, at, offered) }
-    invariant is_built_on(old worths, worths, counts, item) and are_reached(fresh, worths)
+    invariant is_best(worths, best) and worths[best] >= (old worths)[old best]
+    invariant can_be_read_back(worths, passes) and are_passes_of(passes, items)
+    invariant are_reached(fresh, worths) and is_longest_first(fresh)
     invariant every each in from..worths.size {
       is_extended(worths, worths, each, item) or fresh.has(each)
     }
 
+    // One more is only of use after a row that the last one made.
     spec before = worths
+    fresh = extend(edit worths, edit best, fresh, item)
+    proof pass_loses_nothing(before, worths, from, items, at, offered)
+    if not fresh.is_empty() {
+      passes.push(Pass { item, made: fresh.map(length => u16(length)) })
+    }
+  }
+}
 
-    // One more is only of use after a row that the last one made. The longest goes first, so that
-    // no row gets two in one pass.
-    var made = List<Size>()
-    for done, length in fresh {
-      invariant is_built_on(old worths, worths, counts, item)
-      invariant every each in fresh[..done] { is_extended(before, worths, each, item) }
-      invariant every each in 0..worths.size {
-        worths[each] == before[each] or (worths[each] > before[each] and made.has(each))
-      }
+// Puts the item after each of these rows, and returns the lengths that it bettered. The longest
+// goes first, so that no row gets two.
+fn extend(edit worths: [Worth], edit best: Size, lengths: [Size], item: Item) -> List<Size> {
+  proved require item.reach < worths.size, is_best(worths, best)
+  proved require are_reached(lengths, worths), is_longest_first(lengths)
+  claim is_best(worths, best) and worths[best] >= (old worths)[old best]
+  claim are_reached(result, worths) and is_longest_first(result)
+  claim is_built_on(old worths, worths, result, item)
+  claim every each in lengths { is_extended(old worths, worths, each, item) }
 
-      (longer, worth) = (length + item.length, worths[length] + item.worth)
-      if longer > item.reach or worth <= worths[longer] { continue }
-
-      if worth > worths[best] { best = longer }
-      worths[longer] = worth
-      counts.grow_to(longer + 1, 0)
-      counts[longer] = counts[length] + 1
-      made.push(longer)
+  var made = List<Size>()
+  made.reserve(lengths.size)
+  for done, length in lengths {
+    invariant is_best(worths, best) and worths[best] >= (old worths)[old best]
+    invariant are_reached(made, worths) and is_longest_first(made)
+    invariant is_built_on(old worths, worths, made, item)
+    invariant every each in lengths[..done] { is_extended(old worths, worths, each, item) }
+    invariant every each in made {
+      every later in lengths[done..] { each > later + item.length }
     }
 
-    proof pass_loses_nothing(before, worths, from, items, at, offered)
-    fresh = made
+    (longer, worth) = (length + item.length, worths[length] + item.worth)
+    if longer > item.reach or worth <= worths[longer] { continue }
+
+    if worth > worths[best] { best = longer }
+    worths[longer] = worth
+    made.push(longer)
   }
 
-  counts
+  made
 }
 
 // The lengths after which the item would make a better row than the table has, longest first.
 // There are few, so it looks at a block at a time.
 simd fn worth_extending(worths: [Worth], from: Size, item: Item) -> List<Size> {
   proved require item.reach < worths.size
-  claim are_reached(result, worths)
+  claim are_reached(result, worths) and is_longest_first(result)
   claim every each in from..worths.size {
     is_extended(worths, worths, each, item) or result.has(each)
   }
 
-  var found = List<Size>(), end = item.reach - item.length + 1
-  while end > from {
-    start = max(end - 128, from)
-    (shorter, longer) = (worths[start..end], worths[start + item.length..end + item.length])
-    var gains = 0
-    for at in 0..shorter.size {
-      invariant gains > 0
-        or every each in start..start + at { is_extended(worths, worths, each, item) }
+  end = item.reach - item.length + 1
+  var found = List<Size>(), start: Size = from
+  while start + 64 <= end {
+    invariant start >= from and has_gains(found, worths, from, start, item)
 
-      gains += Int(is_gain(shorter[at], longer[at], item))
-    }
-
-    if gains > 0 {
-      for at in reverse 0..shorter.size {
-        invariant every each in start + at..worths.size {
-          is_extended(worths, worths, each, item) or found.has(each)
-        }
-
-        if is_gain(shorter[at], longer[at], item) { found.push(start + at) }
+    (shorter, longer) = (worths[start..start + 64], worths[start + item.length..][..64])
+    var gains = masks.bitmask_x64(k => is_gain(shorter[k], longer[k], item))
+    spec var next = 0
+    while gains != 0 {
+      invariant 0 <= next <= 64 and has_gains(found, worths, from, start + next, item)
+      invariant every k in 0..64 {
+        has_bit(gains, k) == (k >= next and is_gain(shorter[k], longer[k], item))
       }
+
+      spec next = masks.first_set_bit(gains) + 1
+      found.push(start + masks.first_set_bit(gains))
+      gains = masks.clear_first_set_bit(gains)
     }
 
-    end = start
+    start += 64
   }
 
+  while start < end {
+    invariant start >= from and has_gains(found, worths, from, start, item)
+
+    if is_gain(worths[start], worths[start + item.length], item) { found.push(start) }
+    start += 1
+  }
+
+  found.reverse()
   found
 }
 
@@ -142,19 +168,21 @@ fn is_gain(shorter: Worth, longer: Worth, item: Item) -> Bool {
   (shorter != unreached) & (shorter + item.worth > longer)
 }
 
-fn row_of_length(whole: Size, counts: [List<u8>], items: [Item]) -> List<Item> {
-  proved require counts.size == items.size
-  claim worth_of(result) == worth_read_back(counts, items, whole)
-  claim every item in result { items.has(item) }
+fn row_of_length(whole: Size, passes: [Pass]) -> List<Item> {
+  claim worth_of(result) == worth_read_back(passes, whole)
+  claim every item in result {
+    any pass in passes { pass.item == item }
+  }
 
   var row = List<Item>(), length: Int = whole
-  for at, item in reverse items {
-    invariant worth_of(row) + worth_read_back(counts[..at], items, length)
-      == worth_read_back(counts, items, whole)
+  for at, pass in reverse passes {
+    invariant worth_of(row) + worth_read_back(passes[..at], length)
+      == worth_read_back(passes, whole)
 
-    count = Int(counts[at].get(length) else 0)
-    row.grow_by(count, item)
-    length -= count * item.length
+    if pass.made.any(each => each == length) {
+      row.push(pass.item)
+      length -= pass.item.length
+    }
   }
 
   row.reverse()

@@ -14,6 +14,7 @@ spec fn add_up(steps: [Step], items: [Item]) -> Bool {
     step = steps[at]
     step.previous < at
       and step.item < items.size
+      and items[step.item].count > 0
       and step.worth == steps[step.previous].worth + items[step.item].worth
   }
 }
@@ -174,6 +175,48 @@ proof fn gains_are_under_ceiling(
       <= ceiling_gain(ceilings[at], items[at], row.length)
   } by {
     gain_is_under_ceiling(ceilings, items, at, offered, row.length)
+  }
+}
+
+// A row either does without the items that lose `slack` or more, or is that far under its ceiling.
+proof fn lossy_items_gain_little(
+  items: [Item],
+  hopeful: [Item],
+  ceilings: [Ceiling],
+  slack: Int,
+  at: Int,
+  offered: Int,
+  length: Int,
+) {
+  require are_ceilings(ceilings, items), hopeful.size == items.size, 0 <= at < items.size
+  require offered >= 0,
+    every each, item in items {
+      hopeful[each] == item
+        or (hopeful[each].count == 0
+          and ceilings[each].rate * item.length - fineness * item.worth >= slack)
+    }
+
+  decreases (items.size - at, max(items[at].count - offered, 0))
+  claim most_gain(items, at, offered, length) <= most_gain(hopeful, at, offered, length)
+    or fineness * most_gain(items, at, offered, length)
+      <= ceiling_gain(ceilings[at], items[at], length) - slack
+
+  item = items[at]
+  if offered < item.count {
+    lossy_items_gain_little(items, hopeful, ceilings, slack, at, offered + 1, length)
+    lossy_items_gain_little(items, hopeful, ceilings, slack, at, offered + 1, length + item.length)
+    gain_is_under_ceiling(ceilings, items, at, offered + 1, length + item.length)
+    prove most_gain(hopeful, at, offered, length) >= most_gain(hopeful, at, offered + 1, length)
+    prove if length + item.length <= item.reach {
+      ceiling_gain(ceilings[at], item, length)
+        == ceiling_gain(ceilings[at], item, length + item.length) + ceilings[at].rate * item.length
+    }
+  } else if at + 1 < items.size {
+    lossy_items_gain_little(items, hopeful, ceilings, slack, at + 1, 0, length)
+    prove follows_on(ceilings, items, at + 1)
+    prove ceiling_gain(ceilings[at + 1], items[at + 1], length)
+      <= ceiling_gain(ceilings[at], item, length)
+    prove most_gain(hopeful, at, offered, length) == most_gain(hopeful, at + 1, 0, length)
   }
 }
 

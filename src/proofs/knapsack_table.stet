@@ -1,5 +1,5 @@
 // Why `best_by_table` finds the most. Until its best row is worth that, the table has a row that
-// could be completed to it. Each of its rows can be read back from the counts.
+// could be completed to it. Each of its rows can be read back from the passes.
 part of knapsack
 
 spec fn can_be_completed(worths: [Worth], from: Int, items: [Item], at: Int, offered: Int) -> Bool {
@@ -49,26 +49,48 @@ proof fn pass_loses_nothing(
   }
 }
 
-// Each row is one that the table had before, followed by its count of the item.
-spec fn is_built_on(before: [Worth], worths: [Worth], counts: [u8], item: Item) -> Bool {
-  every length, worth in worths {
-    count = Int(counts.get(length) else 0)
-    shorter = length - count * item.length
-    worth == unreached
-      or (is_reached(before, shorter) and worth == before[shorter] + count * item.worth)
+spec fn is_longest_first(lengths: [Size]) -> Bool {
+  every later in 0..lengths.size {
+    every earlier in 0..later { lengths[earlier] > lengths[later] }
   }
 }
 
-spec fn worth_read_back(counts: [List<u8>], items: [Item], length: Int) -> Int {
-  last = counts.size - 1
-  if last < 0 or last >= items.size { return 0 }
-  count = Int(counts[last].get(length) else 0)
-  count * items[last].worth
-    + worth_read_back(counts[..last], items, length - count * items[last].length)
+// These are the lengths from `from` up to `to` that the item would better, shortest first.
+spec fn has_gains(found: [Size], worths: [Worth], from: Int, to: Int, item: Item) -> Bool {
+  are_reached(found, worths)
+    and (every each in found { each < to })
+    and (every later in 0..found.size {
+      every earlier in 0..later { found[earlier] < found[later] }
+    })
+    and every each in from..to { is_extended(worths, worths, each, item) or found.has(each) }
 }
 
-spec fn can_be_read_back(worths: [Worth], counts: [List<u8>], items: [Item]) -> Bool {
+// Each row that was made is better, and is one that the table had before, followed by the item. The
+// others are as they were.
+spec fn is_built_on(before: [Worth], worths: [Worth], made: [Size], item: Item) -> Bool {
+  worths.size == before.size and every length, worth in worths {
+    if made.has(length) {
+      shorter = length - item.length
+      is_reached(before, shorter) and before[length] < worth == before[shorter] + item.worth
+    } else {
+      worth == before[length]
+    }
+  }
+}
+
+spec fn are_passes_of(passes: [Pass], items: [Item]) -> Bool {
+  every pass in passes { pass.item.count > 0 and items.has(pass.item) }
+}
+
+spec fn worth_read_back(passes: [Pass], length: Int) -> Int {
+  last = passes.last() else return 0
+  earlier = passes[..passes.size - 1]
+  if not last.made.any(each => each == length) { return worth_read_back(earlier, length) }
+  last.item.worth + worth_read_back(earlier, length - last.item.length)
+}
+
+spec fn can_be_read_back(worths: [Worth], passes: [Pass]) -> Bool {
   every length, worth in worths {
-    worth == unreached or worth == worth_read_back(counts, items, length)
+    worth == unreached or worth == worth_read_back(passes, length)
   }
 }
