@@ -16,6 +16,10 @@ import ./timber { Sawlog }
 const most_rounds = 150
 const effort_per_log = 6_000
 
+// One round has no time to move any toll, and near ties can make it take many times the whole
+// effort. So a run is given up once its first round is behind by this many logs' worth.
+const most_logs_behind = 4
+
 // The rest were chosen by trial, and slow/nearness.stet measures how well they do. A need that has
 // run out starts with this share of its volume as its toll.
 const first_toll = 0.25
@@ -156,7 +160,8 @@ fn Sawing.saw_again(
   for need in @chosen[log] { @surplus[need] += 1 }
 }
 
-// Returns the round that covered most and the last one, since either may settle the better.
+// Returns the round that covered most and the last one, since either may settle the better. It
+// returns neither if it's given up.
 fn run(
   first: Sawing,
   job: Job,
@@ -187,7 +192,11 @@ fn run(
     }
 
     rng.shuffle(edit turns)
-    for log in turns {
+    for done, log in turns {
+      if round == 0 and search.effort - effort_before > effort_per_log * (done + most_logs_behind) {
+        return []
+      }
+
       sawing.saw_again(log, job, edit search, (need, surplus) => {
         // A beam pays the toll halfway between the surplus without it and the surplus with it.
         volumes[need] - shaken[need] - max(0.0, tolls[need] + slopes[need] * (F64(surplus) - 0.5))
