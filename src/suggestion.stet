@@ -9,6 +9,7 @@ import tasks
 import ./demand { Batch }
 import ./layout { Allowance }
 import ./lots { Lot, Price }
+import ./outlook { Outlook }
 import ./plan
 import ./timber { Sawlog }
 
@@ -244,7 +245,8 @@ fn Market.top_ranked(self, picks: [Pick], hopes: [Pick]) -> Pick? {
 
     // Each batch is larger, so there are few of them even when every lot has to be planned.
     batch = hopes[done..].first_items(4 + done)
-    for pick in take @next_picks(picks, offers_of(batch)) {
+    offers = if top is some(best) { @rivals_of(best, picks, batch) } else { offers_of(batch) }
+    for pick in take @next_picks(picks, offers) {
       if top is some(best) and ranks_above(best, pick) { continue }
       top = pick
     }
@@ -253,6 +255,20 @@ fn Market.top_ranked(self, picks: [Pick], hopes: [Pick]) -> Pick? {
   }
 
   top
+}
+
+// Those of the hopes that might be as good a buy as `best`, after these picks. A ceiling is from
+// before any of them, so it rules out few lots once they've taken the best beams.
+fn Market.rivals_of(self, best: Pick, picks: [Pick], hopes: [Pick]) -> List<Size> {
+  outlook = Outlook(@needs_after(picks), @allowance)
+  fitting = hopes.filter(hope => @can_add(picks, hope.offer))
+  rivals = tasks.map(fitting, max_tasks: 4, hope => {
+    as_good = F64(best.volume) * F64(hope.price.units) / F64(best.price.units)
+    is_rival = compute(() => outlook.might_cover(@offers[hope.offer].logs, as_good))
+    if is_rival { some(hope.offer) } else { none }
+  })
+
+  rivals.filter_map(rival => rival)
 }
 
 // As in the ranking, the older wins a tie.

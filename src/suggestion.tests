@@ -260,8 +260,30 @@ test "ceilings never hide the top-ranked lot, even among ties" (seed: u64) {
   }
 
   ordered = samples.any_needs(edit rng, rng.between(1, 25))
-  mill = Mill { offers, ordered, stock: [], budget: any_budget(edit rng) }
-  market = Market { offers, needs: mill.needs_after([]), allowance: 10, budget: mill.budget }
-  firsts = market.next_picks([], mill.affordable_after([]))
-  expect offers_of(market.down_the_ranking(firsts)) == mill.down_the_ranking()
+  Mill { offers, ordered, stock: [], budget: any_budget(edit rng) }.expect_same_ranking()
+}
+
+// Short beams fill a log, so these lots come near their outlooks.
+test "nor does screening large lots of about one price" (seed: u64) {
+  set_time_limit(120s)
+  var rng = random.new(seed)
+  prices: List<Price> = [1, 1, 1.05]
+  var lots = List.filled_by(
+    9,
+    _ => (prices[rng.below(3)], List.filled_by(30, _ => samples.any_log(edit rng))),
+  )
+
+  lots[rng.below(9)] = lots[rng.below(9)]
+  ordered = List.filled_by(2, _ => Batch {
+    beam: oak_beam(rng.between(50, 150), 100, rng.between(300, 600), Grade.all[rng.between(1, 3)]),
+    quantity: rng.between(50, 500),
+  })
+
+  Mill { offers: offers_at(lots), ordered, stock: [], budget: 3.1 }.expect_same_ranking()
+}
+
+fn Mill.expect_same_ranking(self) {
+  market = Market { offers: @offers, needs: @needs_after([]), allowance: 10, budget: @budget }
+  firsts = market.next_picks([], @affordable_after([]))
+  expect offers_of(market.down_the_ranking(firsts)) == @down_the_ranking()
 }
