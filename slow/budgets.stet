@@ -1,4 +1,5 @@
-// Measures how near suggestions come to the best choice and order of lots, for README.md.
+// Measures how near suggestions come to the best choice and order of lots, and how often a larger
+// budget gets less, for README.md.
 // Run it with `stet build slow/budgets.stet && tmp/budgets`.
 import cores
 import random
@@ -6,6 +7,7 @@ import /src/demand { Batch }
 import /src/lots { Lot, Money, Price }
 import /src/plan
 import /src/suggestion { Market, Offer }
+import /src/timber { Beam, Sawlog, Species }
 import ./nearness { allowance, any_log, any_need }
 
 // A log costs 50 to 150, so a budget buys about a hundredth as many logs.
@@ -71,6 +73,43 @@ fn percent_short(shape: Shape, seed: u64) -> F64 {
   if covered == most { 0.0 } else { 100.0 * F64(most - covered) / F64(most) }
 }
 
+const woods: List<Species> = ["oak", "ash", "elm", "fir"]
+const budgets: List<Price> = [5_000, 10_000, 11_000, 20_000, 22_000, 50_000, 100_000, 1_000_000_000]
+const large_markets = 40
+
+// It's of one species, most often the first, at 80 to 160 for a cubic meter of log.
+fn any_large_offer(edit rng: random.Rng, id: Int, kinds: [Species]) -> Offer {
+  species = kinds[if rng.chance(0.6) { 0 } else { rng.below(kinds.size) }]
+  logs = List.filled_by(rng.between(1, 40), _ => Sawlog { ..any_log(edit rng), species })
+  cubic_mm = logs.sum(log => (log.large_end_mm + log.small_end_mm).pow(2) * log.length_mm / 5)
+  price = Price(Money.units(cubic_mm * rng.between(8_000, 16_000) / 1_000_000_000))
+  Offer { lot: Lot { id, seller_id: 1, name: "Lot", price, status: :offered }, logs }
+}
+
+// The most by which any of the budgets gets less than a smaller one, in a market of hundreds of
+// lots.
+fn percent_fall(seed: u64) -> F64 {
+  var rng = random.new(seed), ordered = List<Batch>()
+  kinds = woods[..rng.between(2, 4)]
+  for species in kinds {
+    for _ in 0..rng.between(5, 20) {
+      need = any_need(edit rng, 20)
+      ordered.push(Batch { ..need, beam: Beam { ..need.beam, species } })
+    }
+  }
+
+  offers = List.filled_by(rng.between(100, 400), id => any_large_offer(edit rng, id, kinds))
+  needs = demand.summed(ordered)
+  var most = 0, fall = 0.0
+  for budget in budgets {
+    covered = suggestion.volume(Market { offers, needs, allowance, budget }.suggest())
+    if covered < most { fall = max(fall, 100.0 * F64(most - covered) / F64(most)) }
+    most = max(most, covered)
+  }
+
+  fall
+}
+
 fn main() {
   for shape in shapes {
     shorts =
@@ -80,4 +119,12 @@ fn main() {
     best = shorts.count(short => short == 0.0)
     Console.print("{shape}: {best} best, {average}% short on average, {at_worst}% at worst")
   }
+
+  falls = cores
+    .map(List.filled_by(large_markets, i => u64(i)), seed => percent_fall(seed))
+    .filter(fall => fall > 0.0)
+  Console.print(
+    "A larger budget got less in {falls.size} of {large_markets} markets, by these percents:"
+  )
+  Console.print(falls.sorted().map(fall => fall.to_fixed(2)).join(" "))
 }

@@ -51,6 +51,11 @@ def run():
     print("Five lots, which are tried in every order:")
     suggest_and_buy(2_500, 500, 200, 200)
     suggest_and_buy(2_500, 500, 1000, 20)
+    print("Past 1,000 lines, where the half minute isn't promised:")
+    for log_count in [2_500, 25_000]:
+        suggest_and_buy(log_count, 500, 3000, 200, 50_000, make_line=short_line, most_seconds=120)
+    for kinds in [3000, 5000, 10_000]:
+        suggest_and_buy(25_000, 500, kinds, 20, 50_000, most_seconds=120)
 
 
 with_server(run)
