@@ -5,12 +5,12 @@
 """
 import os
 import sys
-from itertools import product
+from itertools import cycle, product
 from pathlib import Path
 
 top = Path(__file__).resolve().parent.parent
 sys.path.insert(0, str(top / "test"))
-from largest import BARK, any_line, call, rng, short_line, with_server
+from largest import BARK, any_line, any_log, call, rng, short_line, with_server
 from purchases import suggest_and_buy
 
 os.environ.setdefault("PROGRAM", str(top / "tmp" / "main"))
@@ -42,6 +42,10 @@ def run():
     print("Short lengths of five sections:")
     for log_count, lot_size in [(2_500, 500), (25_000, 500), (25_000, 25), (25_000, 6)]:
         suggest_and_buy(log_count, lot_size, 1000, 200, 50_000, make_line=short_line)
+    print("Fifty lots of the same logs:")
+    logs = cycle([any_log("oak") for _ in range(500)])
+    suggest_and_buy(25_000, 500, 1000, 200, 50_000, make_line=drawn_lines(1000, 300, 2000),
+                    make_log=lambda _: next(logs))
     print("Mixed sections:")
     for kinds, most_of_each in [(200, 20), (200, 200), (1000, 20)]:
         for lot_size in [500, 25, 6]:

@@ -226,13 +226,20 @@ fn Market.down_the_ranking(self, firsts: [Pick]) -> Basket {
   // better once less is lacking.
   var hopes = tasks.map(firsts, max_tasks: 4, pick => Pick {
     ..pick,
+    supplies: [],
     volume: compute(() => plan.ceiling(@offers[pick.offer].logs, @needs, @allowance)),
   })
 
   hopes.sort_with((a, b) => ranks_above(a, b))
   var picks = Basket()
-  while @top_ranked(picks, hopes) is some(top) { picks.push(top) }
+  while @top_ranked(picks, @still_open(picks, hopes)) is some(top) { picks.push(top) }
   picks
+}
+
+// The hopes that could be added. Of lots with the same logs, only the first could rank top.
+fn Market.still_open(self, picks: [Pick], hopes: [Pick]) -> List<Pick> {
+  var seen = Set<List<Sawlog>>()
+  hopes.filter(hope => @can_add(picks, hope.offer) and seen.add(@offers[hope.offer].logs))
 }
 
 // Plans the lots in order of their hopes, until none that's left could beat the best so far.
@@ -261,8 +268,7 @@ fn Market.top_ranked(self, picks: [Pick], hopes: [Pick]) -> Pick? {
 // before any of them, so it rules out few lots once they've taken the best beams.
 fn Market.rivals_of(self, best: Pick, picks: [Pick], hopes: [Pick]) -> List<Size> {
   outlook = Outlook(@needs_after(picks), @allowance)
-  fitting = hopes.filter(hope => @can_add(picks, hope.offer))
-  rivals = tasks.map(fitting, max_tasks: 4, hope => {
+  rivals = tasks.map(hopes, max_tasks: 4, hope => {
     as_good = F64(best.volume) * F64(hope.price.units) / F64(best.price.units)
     is_rival = compute(() => outlook.might_cover(@offers[hope.offer].logs, as_good))
     if is_rival { some(hope.offer) } else { none }

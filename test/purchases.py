@@ -25,14 +25,14 @@ def buy(lot):
 # The largest budget is the slowest, since every lot still fits it after each purchase. Lots of
 # one price are slower too, since few can be passed over as too dear.
 def suggest_and_buy(log_count, lot_size, kinds, most_of_each, price=None, budget=1_000_000_000,
-                    make_line=any_line, most_seconds=30):
+                    make_line=any_line, make_log=any_log, most_seconds=30):
     print(f"{log_count} logs in lots of {lot_size}, against up to {most_of_each} of {kinds} kinds")
     orders = add_orders(
         [{**make_line("oak"), "quantity": rng.randint(1, most_of_each)} for _ in range(kinds)])
     lots = set()
     for i in range(log_count // lot_size):
         seller = add_seller() if i % 50 == 0 else seller
-        lots.add(offer(seller, [any_log("oak") for _ in range(lot_size)], price)[0])
+        lots.add(offer(seller, [make_log("oak") for _ in range(lot_size)], price)[0])
 
     timed_get("/ranking")
     started = time.monotonic()
