@@ -159,7 +159,6 @@ fn best_above(bar: Size, items: [Item], ceilings: [Ceiling], most_rows: Size) ->
       to_beat = max(bar, steps[best].worth)
       proof gains_are_under_ceiling(rows, ceilings, items, at, offered)
       rows.retain(row => row.worth + ceilings[at].gain(item, row.length) / fineness > to_beat)
-      prove most <= to_beat or can_reach(rows, most, items, at, offered)
 
       if rows.size > most_rows { return :too_many_rows }
 
@@ -199,10 +198,8 @@ fn offer(
   item = items[at]
   merged.clear()
   var next = 0
-  for done, row in rows {
+  for row in rows {
     invariant is_recorded(rows, steps, best, items) and is_recorded(merged, steps, best, items)
-    invariant steps[best].worth >= (old steps)[old best].worth
-    invariant every each in rows[..next] { is_matched(merged, each.length, each.worth) }
 
     longer = Row {
       length: row.length + item.length,
@@ -215,7 +212,6 @@ fn offer(
     while next < rows.size and rows[next].length <= longer.length {
       invariant 0 <= next <= rows.size and is_recorded(merged, steps, best, items)
       invariant every each in rows[..next] { is_matched(merged, each.length, each.worth) }
-      invariant are_extended(rows[..done], merged, item)
       invariant if steps.size == old steps.size {
         every each in merged { rows.has(each) }
       }

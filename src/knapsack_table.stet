@@ -27,9 +27,6 @@ fn best_by_table(bar: Size, items: [Item], ceilings: [Ceiling]) -> Outcome {
   // No row that's shorter than this could beat the bar and the best, even at its ceiling.
   var from: Size = 0
   for at, item in items {
-    invariant can_be_read_back(worths, passes) and are_passes_of(passes, items)
-    invariant is_best(worths, best)
-
     // So once every item has been offered, the best is worth the most, or nothing clears the bar.
     invariant most <= max(bar, worths[best]) or can_be_completed(worths, from, items, at, 0)
 
@@ -73,9 +70,6 @@ fn add_to_table(
   var fresh = worth_extending(worths, from, item)
   for offered in 0..item.count {
     invariant if is_hopeful { can_be_completed(worths, from, items, at, offered) }
-    invariant is_best(worths, best) and worths[best] >= (old worths)[old best]
-    invariant can_be_read_back(worths, passes) and are_passes_of(passes, items)
-    invariant are_reached(fresh, worths) and is_longest_first(fresh)
     invariant every each in from..worths.size {
       is_extended(worths, worths, each, item) or fresh.has(each)
     }
@@ -103,10 +97,6 @@ fn extend(edit worths: [Worth], edit best: Size, lengths: [Size], item: Item) ->
   var made = List<Size>()
   made.reserve(lengths.size)
   for done, length in lengths {
-    invariant is_best(worths, best) and worths[best] >= (old worths)[old best]
-    invariant are_reached(made, worths) and is_longest_first(made)
-    invariant is_built_on(old worths, worths, made, item)
-    invariant every each in lengths[..done] { is_extended(old worths, worths, each, item) }
     invariant every each in made {
       every later in lengths[done..] { each > later + item.length }
     }

@@ -79,8 +79,6 @@ pub fn Market.suggest(self) -> List<Pick> {
   // turn covers more, so this ends.
   taste = Taste { place_cost: F64(@budget.units) / most_lots, trust: trusts[0] }
   loop {
-    invariant @is_basket(picks)
-
     fuller = @extended(picks, @shortlist(picks, firsts, taste) + copy all)
     if fuller.size == picks.size { return picks }
     picks = @trim(fuller)

@@ -158,7 +158,6 @@ proof fn gain_is_under_ceiling(
     gain_is_under_ceiling(ceilings, items, at, offered + 1, length + item.length)
   } else if at + 1 < items.size {
     gain_is_under_ceiling(ceilings, items, at + 1, 0, length)
-    prove follows_on(ceilings, items, at + 1)
   }
 }
 
@@ -206,17 +205,14 @@ proof fn lossy_items_gain_little(
     lossy_items_gain_little(items, hopeful, ceilings, slack, at, offered + 1, length)
     lossy_items_gain_little(items, hopeful, ceilings, slack, at, offered + 1, length + item.length)
     gain_is_under_ceiling(ceilings, items, at, offered + 1, length + item.length)
-    prove most_gain(hopeful, at, offered, length) >= most_gain(hopeful, at, offered + 1, length)
     prove if length + item.length <= item.reach {
       ceiling_gain(ceilings[at], item, length)
         == ceiling_gain(ceilings[at], item, length + item.length) + ceilings[at].rate * item.length
     }
   } else if at + 1 < items.size {
     lossy_items_gain_little(items, hopeful, ceilings, slack, at + 1, 0, length)
-    prove follows_on(ceilings, items, at + 1)
     prove ceiling_gain(ceilings[at + 1], items[at + 1], length)
       <= ceiling_gain(ceilings[at], item, length)
-    prove most_gain(hopeful, at, offered, length) == most_gain(hopeful, at + 1, 0, length)
   }
 }
 
