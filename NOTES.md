@@ -1,7 +1,7 @@
 # Notes
 
 ## Open questions
-None.
+- Should withdrawing a lot and replacing a token refuse a body too? The ticket only names delivering, closing and canceling. It's taken that they should, since they also ignored one, and can't be undone.
 
 ## Rules that must always hold
 1. A planned beam is really in the log: its diagonal fits under the bark at the narrow end of its section.
@@ -51,8 +51,8 @@ Once a lot is bought its plan is fixed, so rules 1 to 5, 8 and 9 are about the m
 - Sawing adds the plan's supplies to stock, or the `lines` that are sent, and gets a 409 if a count would pass its limit. `"lines": []` adds nothing, and `"lines": null` gets a 400.
 - A suggestion has at most ten lots. When at most five offered lots both cover something and fit the budget, no choice and order of them covers more, or as much for less.
 - Any suggestion covers at least as much as any one lot within the budget, and as much as buying the top-ranked lot that still fits, up to ten times, ranking afresh each time. Leaving out any one of its lots, with the others in the same order, covers less.
-- Many lots of one species don't crowd another's out of a suggestion.
-- The same data gives the same suggestion. For 25,000 ordinary logs it takes under half a minute. Very long logs may be slow, there and in the ranking.
+- Many lots of one species don't crowd another's out of a suggestion. Past five lots, a larger budget may get a little less.
+- The same data gives the same suggestion. For up to 25,000 ordinary logs and 1,000 lines on order it takes under half a minute, on four cores. More lines or very long logs may be slow, there and in the ranking.
 - A millisecond on each message to the database adds no more than about a second to a ranking or a suggestion, however many lots there are.
 - Sellers have no rate limit, and account ids run in sequence.
 - A lot's id is a random number of up to 15 digits, so that it says nothing of other lots. Lots that were offered while ids ran in sequence keep theirs. Lots are listed oldest first.

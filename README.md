@@ -67,7 +67,7 @@ An account's role is `seller`, or one of the staff's: `buyer`, `sales` and `admi
 | `PUT /species/:name`, `POST /accounts`, `POST /accounts/:id/token` | admin | Set a species' bark, add an account, or replace its token |
 | `GET /healthz` | anyone | Whether the server is up |
 
-The ranking, the shortages and the beams on the way come whole. Other lists come 100 at a time, so pass a reply's `next` as `?after=`. A write that's repeated with the same `Idempotency-Key` header is done once, except that a token is always replaced. NOTES.md has the limits and the finer rules.
+The ranking, the shortages and the beams on the way come whole. Other lists come 100 at a time, so pass a reply's `next` as `?after=`. A write that's repeated with the same `Idempotency-Key` header is done once, except that a token is always replaced. A write that has nothing to be told, such as delivering, closing or canceling, takes no body or `{}`, and gives any other a 400. NOTES.md has the limits and the finer rules.
 
 ## Delivering or closing an order
 
@@ -98,29 +98,50 @@ A ranking is worked out afresh for each request, and gets a 504 after two minute
 
 | Logs | Beams on order | Time |
 |-|-|-|
-| 25,000 of 3 to 12 m | Mixed sections | 1 to 4 s |
-| Half a million of those | Mixed sections | 13 to 20 s |
-| 25,000 of 20 to 30 m | Short lengths of five sections | 6 to 12 s |
-| 25,000 of 30 m, strongly tapered | Lengths of two sections | 17 to 29 s |
+| 25,000 of 3 to 12 m | Mixed sections | 1 s |
+| Half a million of those | Mixed sections | 17 s |
+| 25,000 of 20 to 30 m | Short lengths of five sections | 2 s |
+| 25,000 of 30 m, strongly tapered | Lengths of two sections | 15 s |
 
 Finding a log's very most is slowest where it's long and many lengths nearly tie. `test/slowest.py` tries logs and orders of many such shapes, of which the worst took about 50 times as long as an ordinary log. More kinds of beam take longer too, and rankings that are asked for at once share the cores.
 
 ## How near a suggestion comes to the best
 
-With at most five lots that cover something and fit the budget, every choice and order is tried. With more, it starts from the better of the largest lot and going down the ranking, and a bounded search keeps what covers more, or as much for less. These random markets were compared with trying every choice and order. `slow/budgets.stet` makes the table.
+With at most five lots that cover something and fit the budget, every choice and order is tried. With more, it starts from the better of the largest lot and going down the ranking, and a bounded search keeps what covers more, or as much for less. The search judges each lot by what the others leave lacking, so many lots of one species don't crowd out another's. **If fewer than ten lots are suggested, no other that fits the rest of the budget would cover anything.**
+
+These random markets were compared with trying every choice and order. `slow/budgets.stet` makes the table.
 
 | Markets | Lots in each | Logs in a lot | Beams on order | Budget, in average logs | Got the most | Short on average | At worst |
 |-|-|-|-|-|-|-|-|
 | 100 | 8 | 1 to 4 | 1 to 4 of 6 kinds | 10 | 98 | 0.09% | 5.37% |
-| 100 | 12 | 1 to 4 | 1 to 4 of 10 kinds | 6 | 96 | 0.08% | 3.48% |
-| 40 | 30 | 1 to 6 | 1 to 4 of 10 kinds | 4.5 | 37 | 0.17% | 3.08% |
-| 40 | 8 | 1 to 25 | 1 to 10 of 20 kinds | 40 | 34 | 0.06% | 0.94% |
-| 40 | 16 | 1 to 10 | Plenty of 10 kinds | 30 | 38 | 0.04% | 1.18% |
-| 40 | 16 | 1 to 10 | Plenty of 10 kinds | 60 | 37 | 0.07% | 2.33% |
+| 100 | 12 | 1 to 4 | 1 to 4 of 10 kinds | 6 | 98 | 0.05% | 4.58% |
+| 40 | 30 | 1 to 6 | 1 to 4 of 10 kinds | 4.5 | 38 | 0.10% | 2.45% |
+| 40 | 8 | 1 to 25 | 1 to 10 of 20 kinds | 40 | 38 | 0.01% | 0.41% |
+| 40 | 16 | 1 to 10 | Plenty of 10 kinds | 30 | 36 | 0.07% | 1.58% |
+| 40 | 16 | 1 to 10 | Plenty of 10 kinds | 60 | 39 | 0.01% | 0.26% |
 
 The best isn't known for larger markets. Lots of hundreds of logs get only a few tries, so they may fall further short.
 
-`slow/suggestion.py` timed 25,000 ordinary logs, in lots of 6 to 500, on four cores. A suggestion took 2 to 12 s against 200 kinds of beam, and 5 to 18 s against 1,000. As many strongly tapered logs of 30 m took 82 s. Like a ranking, it gets a 504 after two minutes.
+**A larger budget can still get less,** past five lots, since the search takes another path. The same program tried eight budgets, from 5,000 to 1,000,000,000, in each of 40 random markets of 100 to 400 lots and two to four species. In 23 of them, some budget got less than a smaller one. The loss was 0.7% in the middle case, and 2.05% at worst.
+
+## How long a suggestion takes
+
+It takes under half a minute on four cores, for **up to 25,000 ordinary logs and 1,000 lines on order**. Past 1,000 lines it may be slower, and like a ranking it gets a 504 after two minutes. `slow/suggestion.py` took these times. Short beams are 300 to 2,000 mm, in five sections.
+
+| Lines on order | Five lots of 500 logs | 25,000 logs, in lots of up to 500 |
+|-|-|-|
+| 200 of mixed sections | 5 s | 1 to 11 s |
+| 1,000 of mixed sections | 8 s | 2 to 15 s |
+| 1,000 short | 12 s | 5 to 11 s |
+| 1,000 of nine other shapes | 3 to 17 s | 4 to 18 s |
+| 3,000 short | 26 s | 17 s |
+| 3,000 of mixed sections | | 22 s |
+| 5,000 of mixed sections | | 41 s |
+| 10,000 of mixed sections | | 89 s |
+
+One market within the limit is known to miss it. Fifty lots at one price, which differed in just one of their 500 logs, took 37 s against 1,000 short lines that each had a section of its own. Very long logs are slower too: 25,000 strongly tapered ones of 30 m took 44 s.
+
+A ranking or a suggestion sends the database the same few statements however many lots there are. With each message held for 1 ms, 25,000 lots of one log took 1 s to rank and 2 s for a suggestion, as they did without the delay (`slow/distant.py`).
 
 A purchase takes as long as its lot's plan. If the shortages change meanwhile, it's planned again, for up to two minutes.
 
@@ -133,6 +154,7 @@ The numbers are those of the rules in NOTES.md.
 - The shortages are exactly the ordered beams that the stock can't fill, with the best grades served first. No beam in stock is counted twice, or for a better grade than its own (4).
 - Adding lacking beams to the stock, or to those on the way, takes just those beams off the shortages (4, 11).
 - Beams are picked for a delivery if the stock can fill the whole order, and otherwise none are. They're as many as were ordered of each species and size, at the ordered grades or better, and never more than are in stock (15). A better grade stands in only once the worse ones that would do have run out.
+- An order that gets just the grades it asked for leaves the shortages as they were (17).
 - A plan's volume is that of the beams that it cuts.
 - When at most 12 lacking beams are of a lot's species, no way of sawing the lot gives a greater volume of them than its plan does. Beams that none of its logs could give don't count toward the 12 (8).
 - Any other lot gets at least what its logs would give if they were sawn one at a time, poorest first, each for its very most. If a log could give its most in several ways, that holds for one of them (9).
@@ -143,7 +165,9 @@ The numbers are those of the rules in NOTES.md.
 - The ranking has each offered lot once, with the volume that its plan would show (10). No lot is below one that covers less for its price (6).
 - A lot is only bought if it's on offer at the buyer's price, and covers the least that they asked for. Its plan is the one for what's lacking at that moment (11, 12). That this plan uses the mill's cutting allowance is only tested.
 - A suggestion has at most ten of the offered lots, none twice, and their prices add up to no more than the budget (13). That its volumes are what buying those lots would cover, with no beam counted twice, is only tested.
+- If a suggestion has fewer than ten lots, each other offered lot that fits the rest of the budget was tried as the next purchase, and came to no volume (16). That this is the volume that buying it would give is only tested.
 - Only an open order is delivered, and the reply lists just the beams that were picked for it. The database is told once to take those from stock, and to close the order (14, 15). That the counts then fall by just that much is only tested.
+- A better grade only goes out once the shortages before and after have been compared, with the other orders and the beams on the way, and no more would be lacking (17). The comparison itself is only tested.
 
 Those proofs stop at the database. It's only tested that the right orders, stock, lots, logs, bark and purchases are read, all at one moment. It's also only tested that a change is stored as given, whole or not at all, and that racing requests take turns.
 
@@ -164,7 +188,8 @@ The proofs are about the answers that are given. That a good request gets one in
 
 **Only tested:**
 - How near a lot past the limit comes to the most. The search that improves its first plan may merge near ties.
-- That a suggestion is the best of five lots or fewer, does as well as any one lot and as going down the ranking, and needs each of its lots. Random markets are compared with a plain model.
+- That a suggestion is the best of five lots or fewer, does as well as any one lot and as going down the ranking, needs each of its lots, and lets no species crowd out another. Random markets are compared with a plain model.
+- That no route that changes anything ignores its body (18), and that a request doesn't send the database a statement for each row.
 - That sawing takes a lot's beams off the way and into stock in one step (12).
 - That the same data gives the same plan and the same suggestion, and that the order of a lot's logs doesn't change what it supplies.
 - That what's sent is saved and read back, and that the replies' JSON has what was worked out. Random changes to a mill with two species are compared with a plain model.

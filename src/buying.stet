@@ -21,7 +21,7 @@ pub data Saw { allowance_mm: Allowance }
 
 // Planning can take a while. So a route reads what it needs in one snapshot, gives its connection
 // back, and then computes without holding up other requests. Only staff can call these.
-// Each log that's being sawn may take 30 KB for each kind of beam that's lacking.
+// Each log that's being sawn may take tens of KB for each kind of beam that's lacking.
 pub const planning_limits = http.Options { cpu: 60s, time_limit: 120s, memory: 1 << 30 }
 
 pub fn add_routes(edit router: http.Router<Text>) {
