@@ -167,7 +167,7 @@ The numbers are those of the rules in NOTES.md.
 - A suggestion has at most ten of the offered lots, none twice, and their prices add up to no more than the budget (13). That its volumes are what buying those lots would cover, with no beam counted twice, is only tested.
 - If a suggestion has fewer than ten lots, each other offered lot that fits the rest of the budget was tried as the next purchase, and came to no volume (16). That this is the volume that buying it would give is only tested.
 - Only an open order is delivered, and the reply lists just the beams that were picked for it. The database is told once to take those from stock, and to close the order (14, 15). That the counts then fall by just that much is only tested.
-- A better grade only goes out once the shortages before and after have been compared, with the other orders and the beams on the way, and no more would be lacking (17). The comparison itself is only tested.
+- A delivery with a better grade only succeeds once the shortages before and after have been compared, with the other orders and the beams on the way, and no more would be lacking (17). The comparison itself is only tested.
 
 Those proofs stop at the database. It's only tested that the right orders, stock, lots, logs, bark and purchases are read, all at one moment. It's also only tested that a change is stored as given, whole or not at all, and that racing requests take turns.
 

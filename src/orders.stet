@@ -117,16 +117,16 @@ fn deliver_order(sales: Sales, edit tx: Tx, id: Int, body: NoBody) -> Delivery {
   }
 
   // A better grade only stands in if that leaves no more beams lacking.
-  claim before stock.remove(_, _, taken) {
+  claim if succeeds {
     last read_beams returned ordered
-      and (taken == demand.summed(ordered)
+      and (result.items == demand.summed(ordered)
         or (last stock.read_like returned held
           and last read_rivals(_, _, asked, rivals_like) returned rivals
           and asked == id
           and rivals_like == ordered
           and last read_incoming_like(_, _, like) returned incoming
           and like == ordered
-          and not demand.adds_to_shortages(ordered, taken, rivals, held + incoming)))
+          and not demand.adds_to_shortages(ordered, result.items, rivals, held + incoming)))
   }
 
   // They leave once, the reply lists just those, and the order is closed.
@@ -144,6 +144,10 @@ fn deliver_order(sales: Sales, edit tx: Tx, id: Int, body: NoBody) -> Delivery {
   items = demand.pick(ordered, held)
     else fail error.conflict("the stock can't fill the whole order", code: "not_in_stock")
 
+  // This comes first so that deliveries of the same beams queue for its rows, and don't each read
+  // the other orders only to start again. A refusal rolls it back.
+  stock.remove(sales, edit tx, items)
+
   // Most deliveries get the grades that were ordered, and so needn't wait on changes to other
   // orders.
   if items != demand.summed(ordered) {
@@ -154,7 +158,6 @@ fn deliver_order(sales: Sales, edit tx: Tx, id: Int, body: NoBody) -> Delivery {
     }
   }
 
-  stock.remove(sales, edit tx, items)
   close_order(sales, edit tx, id, body)
   Delivery { items }
 }
