@@ -103,7 +103,7 @@ A ranking is worked out afresh for each request, and gets a 504 after two minute
 | 25,000 of 20 to 30 m | Short lengths of five sections | 2 s |
 | 25,000 of 30 m, strongly tapered | Lengths of two sections | 15 s |
 
-Finding a log's very most is slowest where it's long and many lengths nearly tie. `test/slowest.py` tries logs and orders of many such shapes, of which the worst took about 50 times as long as an ordinary log. More kinds of beam take longer too, and rankings that are asked for at once share the cores.
+Finding a log's very most is slowest where it's long and many lengths nearly tie. `test/slowest.py` tries logs and orders of many such shapes, of which the worst took about 50 times the CPU time of an ordinary log. More kinds of beam take longer too, and rankings that are asked for at once share the cores.
 
 ## How near a suggestion comes to the best
 

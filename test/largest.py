@@ -1,5 +1,6 @@
 #!/usr/bin/env python3
 """Sends the built server its largest lots and orders, and checks its plans with exact fractions."""
+import ctypes
 import json
 import os
 import random
@@ -16,6 +17,7 @@ ADMIN = "the-admin-token-for-this-script"
 WOOD = "🌳" * 60
 BARK, ALLOWANCE = 12, 10
 rng = random.Random(1)
+server_clock = ctypes.c_int()
 
 
 def call(method, path, body=None, token=ADMIN):
@@ -31,6 +33,12 @@ def timed_get(path):
     reply = call("GET", path)
     print(f"GET {path}: {time.monotonic() - started:.2f} s", flush=True)
     return reply
+
+
+# Since the server started. Other scripts run beside this one, and can make a request take several
+# times as long by the clock, but they hardly change this.
+def server_cpu_seconds():
+    return time.clock_gettime(server_clock.value)
 
 
 def wait_until_up():
@@ -148,6 +156,8 @@ def run():
 def with_server(scene):
     server = subprocess.Popen([os.environ["PROGRAM"]], env={**os.environ, "ADMIN_TOKEN": ADMIN})
     try:
+        error = ctypes.CDLL(None).clock_getcpuclockid(server.pid, ctypes.byref(server_clock))
+        assert not error, os.strerror(error)
         wait_until_up()
         scene()
     finally:

@@ -2,15 +2,15 @@
 """Sees that no logs which a seller might offer would keep the ranking from being answered.
 
 A seller may offer 25,000 logs. Ordinary ones are ranked in about a second, and a ranking has two
-minutes. So no log may take over 100 times as long as an ordinary one, on whatever machine this is.
+minutes. So no log may take over 100 times the CPU time of an ordinary one, on whatever machine
+this is.
 """
 import sys
-import time
 from itertools import product
 
 sys.dont_write_bytecode = True
 from largest import BARK, add_seller, any_line, any_log, call, check_plan, key, offer, rng
-from largest import with_server
+from largest import server_cpu_seconds, with_server
 
 MOST_TIMES_ORDINARY = 100
 
@@ -21,9 +21,9 @@ def seconds_per_log(logs, lines, enough):
     lot_id, _ = offer(add_seller(), logs)
     times = []
     while len(times) < 5 and all(each > enough for each in times):
-        started = time.monotonic()
+        started = server_cpu_seconds()
         plan = call("GET", f"/lots/{lot_id}/plan")
-        times.append((time.monotonic() - started) / len(logs))
+        times.append((server_cpu_seconds() - started) / len(logs))
 
     lacking = {key(each["beam"]): each["quantity"] for each in call("GET", "/shortages")["items"]}
     check_plan(plan, logs, lacking)
