@@ -1,6 +1,7 @@
 # Notes
 
 ## Open questions
+- Which should give way when fifty large lots nearly tie: the half minute, or covering as much as going down the ranking? The second takes about 450 plans there, and README.md has a market where the suggestion takes 37 s. For now the time gives way, so that the mill never gets less than the ranking would give it.
 - Should withdrawing a lot and replacing a token refuse a body too? The ticket only names delivering, closing and canceling. It's taken that they should, since they also ignored one, and can't be undone.
 
 ## Rules that must always hold
