@@ -1,28 +1,23 @@
 # Notes
 
-## Open questions
-- Which should give way when fifty large lots nearly tie: the half minute, or covering as much as going down the ranking? The second takes about 450 plans there, and README.md has a market where the suggestion takes 37 s. For now the time gives way, so that the mill never gets less than the ranking would give it.
-- Should withdrawing a lot and replacing a token refuse a body too? The ticket only names delivering, closing and canceling. It's taken that they should, since they also ignored one, and can't be undone.
-
 ## Rules that must always hold
 1. A planned beam is really in the log: its diagonal fits under the bark at the narrow end of its section.
 2. The beams planned from a log, with their cutting allowances, never overlap or add up to more than its length, in whole millimeters.
 3. No customer's beam is planned from the wrong species, or from a worse grade than they ordered.
-4. Demand that's already covered, by yard stock or by beams on the way, adds nothing to a lot's ranking. None of those beams is counted for two orders.
+4. Demand that's already covered, by yard stock or by beams on the way, adds nothing to a lot's ranking or to a purchase, even when requests race. None of those beams is counted for two orders.
 5. A lot gets no credit for more beams than the yard lacks.
 6. A lot never ranks below one that covers less demand for its price.
 7. A seller never sees or changes another seller's lots, and never sees the mill's orders, stock, plans, beams on the way, ranking or suggestions.
-8. When a lot has at most 6 logs, and at most 12 lacking beams in all are of its species, no way of sawing it covers more unfilled demand than its plan does. For a lot of several species, that's 12 between them.
+8. When at most 12 lacking beams in all are of a lot's species, no way of sawing it covers more unfilled demand than its plan does. For a lot of several species, that's 12 between them.
 9. No lot gets less than it would if its logs were sawn one at a time, poorest first, each for the most that it can give. Where a log could give its most in several ways, that means one of them.
 10. A lot's volume in the ranking is the volume of its plan.
-11. No purchase is credited with a beam that stock or an earlier purchase already covers, even when requests race.
-12. A lot is bought at most once, at the price that the buyer gave, and its beams are never both on the way and in stock.
-13. A suggestion never exceeds its budget, and buying its lots in order, with nothing else changing, covers exactly what it said.
-14. An order is delivered at most once, even when requests race.
-15. A delivery lowers the stock by exactly what its reply lists, and no count goes below zero. A refused one changes nothing.
-16. A suggestion of fewer than ten lots leaves no offered lot that fits the rest of the budget and would cover something if bought next.
-17. A delivery never leaves more beams lacking than before, even when requests race. That counts the beams in the shortages, whatever their grades.
-18. No request that changes anything has its body ignored. A refused delivery, closing or canceling changes nothing.
+11. A lot is bought at most once, at the price that the buyer gave, and its beams are never both on the way and in stock.
+12. A suggestion never exceeds its budget, and buying its lots in order, with nothing else changing, covers exactly what it said.
+13. A suggestion of fewer than ten lots leaves no offered lot that fits the rest of the budget and would cover something if bought next.
+14. An order is delivered at most once, even when requests race. That lowers the stock by exactly what the reply lists, and no count goes below zero.
+15. A delivery never leaves more beams lacking than before, even when requests race. That counts the beams in the shortages, whatever their grades.
+16. No request that changes anything has its body ignored. Delivering or closing an order, withdrawing or canceling a lot, and replacing a token take no body or `{}`, and give any other a 400.
+17. A refused delivery, closing or canceling changes nothing.
 
 Once a lot is bought its plan is fixed, so rules 1 to 5, 8 and 9 are about the moment of buying.
 
@@ -42,7 +37,6 @@ Once a lot is bought its plan is fixed, so rules 1 to 5, 8 and 9 are about the m
 - The order in which a seller lists their logs doesn't change what the lot supplies.
 - Delivering an open order takes all of its beams out of stock, and closes it. It gets a 409 with the code `order_closed` if the order is closed, `not_in_stock` if the stock can't fill it, or else `needed_by_another_order` if it would leave more beams lacking. Beams on the way can't be delivered.
 - A delivery takes the worst grade in stock that will do, and its reply shows the grades that were taken. It may take beams that another order needs, if no more are then lacking.
-- Delivering or closing an order, withdrawing or canceling a lot, and replacing a token take no body or `{}`. Any other gets a 400.
 - Closing an order doesn't change the stock, and nor does withdrawing or canceling a lot.
 - A lot goes from `offered` to `bought`, and then to `sawn` or `canceled`, and never back. Only an offered lot is ranked, suggested, repriced or withdrawn. Any change that a lot's status doesn't allow gets a 409.
 - Buying gets a 409 if the lot's price isn't the one given, or it covers less than `min_covered_m3`. A lot that covers nothing can be bought.
@@ -53,10 +47,9 @@ Once a lot is bought its plan is fixed, so rules 1 to 5, 8 and 9 are about the m
 - A suggestion has at most ten lots. When at most five offered lots both cover something and fit the budget, no choice and order of them covers more, or as much for less.
 - Any suggestion covers at least as much as any one lot within the budget, and as much as buying the top-ranked lot that still fits, up to ten times, ranking afresh each time. Leaving out any one of its lots, with the others in the same order, covers less.
 - Many lots of one species don't crowd another's out of a suggestion. Past five lots, a larger budget may get a little less.
-- The same data gives the same suggestion. For up to 25,000 ordinary logs and 1,000 lines on order it takes under half a minute, on four cores. More lines or very long logs may be slow, there and in the ranking.
+- The same data gives the same suggestion. For up to 25,000 ordinary logs and 1,000 lines on order it takes under half a minute, on four cores. Where large lots nearly tie, that time gives way, so that it still covers as much as going down the ranking. More lines or very long logs may be slow, there and in the ranking.
 - A millisecond on each message to the database adds no more than about a second to a ranking or a suggestion, however many lots there are.
-- Sellers have no rate limit, and account ids run in sequence.
-- A lot's id is a random number of up to 15 digits, so that it says nothing of other lots. Lots that were offered while ids ran in sequence keep theirs. Lots are listed oldest first.
+- A lot's id is a random number of up to 15 digits, so that it says nothing of other lots. Lots are listed oldest first.
 - A closed order can't be changed or reopened. A lot's logs can't be changed, so its seller withdraws it and offers another.
 - The first admin, account 1, signs in only with `ADMIN_TOKEN`. To replace that token, change the setting and restart. Asking the service to gets a 409.
 - A species has to be in `/species`, spelled just as it is there.

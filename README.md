@@ -152,9 +152,9 @@ The numbers are those of the rules in NOTES.md.
 **Proved,** for the calculations, whatever they're given:
 - The test of whether a beam fits at a point in a log is exact, with nothing rounded. A beam that fits at its narrow end fits along all of its length (1).
 - The shortages are exactly the ordered beams that the stock can't fill, with the best grades served first. No beam in stock is counted twice, or for a better grade than its own (4).
-- Adding lacking beams to the stock, or to those on the way, takes just those beams off the shortages (4, 11).
-- Beams are picked for a delivery if the stock can fill the whole order, and otherwise none are. They're as many as were ordered of each species and size, at the ordered grades or better, and never more than are in stock (15). A better grade stands in only once the worse ones that would do have run out.
-- An order that gets just the grades it asked for leaves the shortages as they were (17).
+- Adding lacking beams to the stock, or to those on the way, takes just those beams off the shortages (4).
+- Beams are picked for a delivery if the stock can fill the whole order, and otherwise none are. They're as many as were ordered of each species and size, at the ordered grades or better, and never more than are in stock (14). A better grade stands in only once the worse ones that would do have run out.
+- An order that gets just the grades it asked for leaves the shortages as they were (15).
 - A plan's volume is that of the beams that it cuts.
 - When at most 12 lacking beams are of a lot's species, no way of sawing the lot gives a greater volume of them than its plan does. Beams that none of its logs could give don't count toward the 12 (8).
 - Any other lot gets at least what its logs would give if they were sawn one at a time, poorest first, each for its very most. If a log could give its most in several ways, that holds for one of them (9).
@@ -163,11 +163,11 @@ The numbers are those of the rules in NOTES.md.
 - `/shortages` shows the open orders less the stock and the beams on the way.
 - Until a lot is bought, its plan is the one that's calculated for its logs and those shortages (4, 5). After that, it's the plan that was saved.
 - The ranking has each offered lot once, with the volume that its plan would show (10). No lot is below one that covers less for its price (6).
-- A lot is only bought if it's on offer at the buyer's price, and covers the least that they asked for. Its plan is the one for what's lacking at that moment (11, 12). That this plan uses the mill's cutting allowance is only tested.
-- A suggestion has at most ten of the offered lots, none twice, and their prices add up to no more than the budget (13). That its volumes are what buying those lots would cover, with no beam counted twice, is only tested.
-- If a suggestion has fewer than ten lots, each other offered lot that fits the rest of the budget was tried as the next purchase, and came to no volume (16). That this is the volume that buying it would give is only tested.
-- Only an open order is delivered, and the reply lists just the beams that were picked for it. The database is told once to take those from stock, and to close the order (14, 15). That the counts then fall by just that much is only tested.
-- A delivery with a better grade only succeeds once the shortages before and after have been compared, with the other orders and the beams on the way, and no more would be lacking (17). The comparison itself is only tested.
+- A lot is only bought if it's on offer at the buyer's price, and covers the least that they asked for. Its plan is the one for what's lacking at that moment (4, 11). That this plan uses the mill's cutting allowance is only tested.
+- A suggestion has at most ten of the offered lots, none twice, and their prices add up to no more than the budget (12). That its volumes are what buying those lots would cover, with no beam counted twice, is only tested.
+- If a suggestion has fewer than ten lots, each other offered lot that fits the rest of the budget was tried as the next purchase, and came to no volume (13). That this is the volume that buying it would give is only tested.
+- Only an open order is delivered, and the reply lists just the beams that were picked for it. The database is told once to take those from stock, and to close the order (14). That the counts then fall by just that much is only tested.
+- A delivery with a better grade only succeeds once the shortages before and after have been compared, with the other orders and the beams on the way, and no more would be lacking (15). The comparison itself is only tested.
 
 Those proofs stop at the database. It's only tested that the right orders, stock, lots, logs, bark and purchases are read, all at one moment. It's also only tested that a change is stored as given, whole or not at all, and that racing requests take turns.
 
@@ -182,15 +182,15 @@ Those proofs trust the sign-in to say who's calling, and the server library to k
 - A log's beams don't overlap, and with their allowances they're no longer than the log (2).
 - A lot supplies no more of any beam than the shortages have (5).
 
-**Checked by the database,** at each commit. A lot's status only goes from offered to bought, and then to sawn or canceled, and only an offered lot is repriced or withdrawn. So a lot is bought once and sawn once (12). No count in stock goes below zero (15).
+**Checked by the database,** at each commit. A lot's status only goes from offered to bought, and then to sawn or canceled, and only an offered lot is repriced or withdrawn. So a lot is bought once and sawn once (11). No count in stock goes below zero (14).
 
 The proofs are about the answers that are given. That a good request gets one in time, and isn't refused, is only tested.
 
 **Only tested:**
 - How near a lot past the limit comes to the most. The search that improves its first plan may merge near ties.
 - That a suggestion is the best of five lots or fewer, does as well as any one lot and as going down the ranking, needs each of its lots, and lets no species crowd out another. Random markets are compared with a plain model.
-- That no route that changes anything ignores its body (18), and that a request doesn't send the database a statement for each row.
-- That sawing takes a lot's beams off the way and into stock in one step (12).
+- That no route that changes anything ignores its body (16), and that a request doesn't send the database a statement for each row.
+- That sawing takes a lot's beams off the way and into stock in one step (11).
 - That the same data gives the same plan and the same suggestion, and that the order of a lot's logs doesn't change what it supplies.
 - That what's sent is saved and read back, and that the replies' JSON has what was worked out. Random changes to a mill with two species are compared with a plain model.
 - That a seller is sent the same bytes whether or not another has offered a lot, or the mill has an order or stock. How long a reply takes isn't compared.
