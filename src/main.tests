@@ -1,6 +1,5 @@
 // These tests run the real server beside an empty database, on a simulated network and clock.
 import json
-import keys { FakeKeys }
 import random
 import sql
 import tasks
@@ -15,38 +14,14 @@ import server/two_worlds
 import ./demand { Batch }
 import ./plan
 import ./samples
+import ./scenes/mill {
+  add_account, admin, admin_token, fake_keys, new_token, set_bark, sign_in, with_mill, with_rows,
+  with_server, with_token,
+}
 import ./timber { Bark, Beam, Grade, Sawlog, Species }
 
 with scenarios
-
-const admin_token: Str = "the admin's token for tests"
-
-// The test database accepts any client, so its password is empty.
-with Keys, KeyChecks =
-  FakeKeys.with_keys([("DATABASE_URL", "".bytes), ("ADMIN_TOKEN", admin_token.bytes)])
-
-fn with_server(scene: fn()) { test_db.run(main, database.Migrations.steps, scene) }
-
-// A server that knows oak, with 10 mm of bark.
-fn with_mill(scene: fn()) {
-  with_server(() => {
-    expect admin().put("/species/oak", `{"bark_mm":10}`).status() == 204
-    scene()
-  })
-}
-
-fn with_token(name: Str, token: Str) -> TestClient {
-  as_user(name).with_header("authorization", "Bearer {token}")
-}
-
-fn admin() -> TestClient { with_token("admin", admin_token) }
-
-fn add_account(name: Str, role: Role) -> TestClient {
-  id = admin()
-    .post("/accounts", json.object().put("name", name).put("role", role).finish())
-    .int_at("id")
-  with_token(name, admin().post("/accounts/{id}/token", "").text_at("token"))
-}
+with Keys, KeyChecks = fake_keys()
 
 // ## Accounts and species
 
@@ -73,7 +48,7 @@ test "a token that an earlier build stored for the first admin doesn't work" {
     "update account set token_hash = sha256(repeat('a', 64)::bytea)",
     "insert into account values (2, 'bo', 'admin', sha256(repeat('b', 64)::bytea))",
   ]
-  test_db.run(main, database.Migrations.steps, inserts: inserts, () => {
+  with_rows(inserts, () => {
     expect with_token("first", "a".repeat(64)).get("/accounts").status() == 401
     expect with_token("bo", "b".repeat(64)).get("/accounts").status() == 200
   })
@@ -87,7 +62,7 @@ test "however tokens are replaced, only each account's latest one works" {
     var latest: Map<Int, Text> = Map.of_pairs([(1, admin_token)])
     for id, role in Map.of_pairs([(2, Role.admin), (3, Role.seller)]) {
       _ = add_account("ann", role)
-      latest[id] = admin().post("/accounts/{id}/token", "").text_at("token")
+      latest[id] = new_token(id)
     }
 
     var issued = latest.values()
@@ -248,11 +223,10 @@ test "lots are listed oldest first, and the older of two equal buys ranks first"
 test "lots from before ids were random keep their ids and their order" {
   inserts: List<Sql> = [
     "insert into account (name, role) values ('ann', 'seller')",
-    "insert into species values ('oak', 10)",
     "insert into lot (seller_id, name, price) values (2, 'first', 9), (2, 'second', 9)",
   ]
-  test_db.run(main, database.Migrations.steps[..8], inserts: inserts, () => {
-    ann = with_token("ann", admin().post("/accounts/2/token", "").text_at("token"))
+  with_rows(inserts, database.Migrations.steps[..8], () => {
+    ann = sign_in("ann", 2)
     expect offer(ann, "9", [log_json()], "third").int_at("id") > 3
     expect ann.get("/lots").json_at("items.1")
       == `{"id":2,"seller_id":2,"name":"second","price":9.00,"status":"offered"}`
@@ -268,9 +242,9 @@ test "only an offered lot is ranked, repriced or withdrawn, and lots can be list
         (2, 2, 'bought', 9, 'bought'), (3, 2, 'sawn', 9, 'sawn'), (4, 2, 'canceled', 9, 'canceled')
       """,
   ]
-  test_db.run(main, database.Migrations.steps, inserts: inserts, () => {
-    ann = with_token("ann", admin().post("/accounts/2/token", "").text_at("token"))
-    bo = with_token("bo", admin().post("/accounts/3/token", "").text_at("token"))
+  with_rows(inserts, () => {
+    ann = sign_in("ann", 2)
+    bo = sign_in("bo", 3)
     for id in 2..=4 {
       expect ann.put("/lots/{id}/price", `{"price":9}`).status() == 409
       expect ann.delete("/lots/{id}").status() == 409
@@ -474,7 +448,7 @@ test "a plan follows the species' bark and the mill's allowance" {
     start(["CUT_ALLOWANCE_MM=11"])
     expect admin().get("/lots/{id}/plan").int_at("logs.0.cuts.size") == 1
 
-    expect admin().put("/species/oak", `{"bark_mm":11}`).status() == 204
+    set_bark("oak", 11)
     expect admin().get("/lots/{id}/plan").int_at("logs.0.cuts.size") == 0
   })
 }
@@ -482,7 +456,7 @@ test "a plan follows the species' bark and the mill's allowance" {
 // The beams' diagonals are 250, so a log of 270 has room for 10 mm of bark and no more.
 test "each log has its own species' bark, in the plan and in the ranking" {
   with_mill(() => {
-    expect admin().put("/species/ash", `{"bark_mm":11}`).status() == 204
+    set_bark("ash", 11)
     logs = [
       log_json(4_000, 270, 270),
       log_json(4_000, 270, 270, wood: "ash"),
@@ -494,7 +468,7 @@ test "each log has its own species' bark, in the plan and in the ranking" {
     expect cuts_in_each_log(id) == [1, 0, 1, 0]
     expect admin().get("/ranking").json_at("items.0.covered_m3") == "0.180000000"
 
-    expect admin().put("/species/oak", `{"bark_mm":9}`).status() == 204
+    set_bark("oak", 9)
     expect cuts_in_each_log(id) == [1, 0, 1, 1]
     expect admin().get("/ranking").json_at("items.0.covered_m3") == "0.270000000"
   })
@@ -594,7 +568,7 @@ test "a ranking or a plan sees an amended order whole, and a withdrawn lot whole
   set_time_limit(120s)
   is_ranking = each(true, false)
   with_mill(() => {
-    expect admin().put("/species/ash", `{"bark_mm":10}`).status() == 204
+    set_bark("ash", 10)
     ann = add_account("ann", :seller)
     lot = offer(ann, "100", [log_json(4_100), log_json(4_100, wood: "ash")]).int_at("id")
     order = add_order(two_lines(1_000))
@@ -734,7 +708,7 @@ test "a purchase that makes no sense, or comes from a seller, changes nothing" {
 test "a bought lot keeps its plan, whatever changes later" {
   with_three_lots(mill => {
     bought = buy(mill.buyer, mill.r, 110)
-    expect admin().put("/species/oak", `{"bark_mm":60}`).status() == 204
+    set_bark("oak", 60)
     expect admin().post("/orders/{mill.order}/close", "").status() == 204
     kill()
     start(["CUT_ALLOWANCE_MM=500"])
@@ -828,7 +802,7 @@ fn cancel(id: Int) -> Int { admin().post("/lots/{id}/cancel", "").status() }
 test "sawing moves a lot's supplies into stock, once" {
   with_three_lots(mill => {
     bought = buy(mill.buyer, mill.r, 110)
-    expect admin().put("/species/oak", `{"bark_mm":60}`).status() == 204
+    set_bark("oak", 60)
     expect cuts_in_each_log(mill.r) == [2] and lists("/incoming", 2)
     expect mill.buyer.post("/lots/{mill.r}/sawn", `{}`).status() == 403
 
@@ -1042,7 +1016,7 @@ test "an order that the stock can't fill is refused whole, until the count is co
 
 test "a delivery takes a better grade once its own runs out, and leaves every other count alone" {
   with_mill(() => {
-    expect admin().put("/species/ash", `{"bark_mm":10}`).status() == 204
+    set_bark("ash", 10)
     before: List<Text> = [line_json(2, wood: "ash"), line_json(2, 149), line_json(2, 150, 199)]
     after = [line_json(2, grade: "C"), line_json(2, length_mm: 3_001)]
     for line in before + after + [line_json(4, grade: "A"), line_json(2)] { set_stock(line) }
@@ -1373,7 +1347,7 @@ fn offer_oak(large_lots: Size) {
 
 // 30 beams of it are on order, and one lot gives them all.
 fn offer_other(wood: Str) {
-  expect admin().put("/species/{wood}", `{"bark_mm":10}`).status() == 204
+  set_bark(wood, 10)
   _ = add_order([line_json(30, wood: wood)])
   expect offer(add_account(wood, :seller), "1800", long_logs(15, wood), wood).status() == 201
 }
@@ -1425,7 +1399,6 @@ fn ms_with_delay(send: fn() -> Reply) -> (Int, Reply) {
 test "a millisecond to the database adds little to a ranking or a suggestion of 2,000 lots" {
   set_time_limit(5m)
   inserts: List<Sql> = [
-    "insert into species values ('oak', 10)",
     "insert into account (name, role) select 'ann', 'seller' from generate_series(1, 40)",
     """
       insert into lot (id, seller_id, name, price)
@@ -1433,7 +1406,7 @@ test "a millisecond to the database adds little to a ranking or a suggestion of 
       """,
     "insert into log select id, 1, 'oak', 'b', 3000 + id * 2, 360, 280 from lot",
   ]
-  test_db.run(main, database.Migrations.steps, inserts: inserts, () => {
+  with_rows(inserts, () => {
     _ = add_order([line_json(3)])
     for path in ["/ranking", "/suggestion?budget=100"] {
       near = admin().get(path)
@@ -1449,7 +1422,6 @@ test "a millisecond to the database adds little to a ranking or a suggestion of 
 test "no request sends the database more as the mill or the request grows" {
   set_time_limit(5m)
   inserts: List<Sql> = [
-    "insert into species values ('oak', 10)",
     "insert into account (name, role) select 'ann', 'seller' from generate_series(1, 200)",
     "insert into lot (id, seller_id, name, price) select id - 1, id, 'Lot', 9 from account where id > 1",
     "insert into log select id, 1, 'oak', 'b', 3100, 360, 280 from lot",
@@ -1457,7 +1429,7 @@ test "no request sends the database more as the mill or the request grows" {
     "insert into order_line select id, 1, 'oak', 'b', 150, 200, 2800 + id, 2 from customer_order",
     "insert into stock select 'oak', 'b', 150, 200, 2800 + id, 1 from customer_order",
   ]
-  test_db.run(main, database.Migrations.steps, inserts: inserts, () => {
+  with_rows(inserts, () => {
     var slow = List<Text>()
     for (method, pattern) in scenarios.served_routes() {
       if method != "GET" { continue }
@@ -1561,8 +1533,7 @@ fn Model.act(edit self, seller: TestClient, edit rng: random.Rng) {
     8 => {
       (wood, bark_mm) = (any_wood(edit rng), rng.below(40))
       @barks[wood] = bark_mm
-      body = json.object().put("bark_mm", bark_mm).finish()
-      expect admin().put("/species/{wood}", body).status() == 204
+      set_bark(wood, bark_mm)
     }
     9..=11 if purchase < @purchases.size => @end_purchase(purchase, lines, edit rng)
     9..=13 => if lot < @lots.size { @buy(lot) } else { @offer_lot(seller, edit rng) }
@@ -1716,7 +1687,7 @@ fn cubic_mm(cubic_meters: Str) -> Int? { cubic_meters.replace(".", "").to_int() 
 test "after any changes, what the buyer is shown follows from the mill's data" (seed: u64) {
   set_time_limit(5m)
   with_mill(() => {
-    expect admin().put("/species/ash", `{"bark_mm":25}`).status() == 204
+    set_bark("ash", 25)
     seller = add_account("ann", :seller)
     var rng = random.new(seed), model = Model {}
     for _ in 0..3 {
@@ -1735,14 +1706,13 @@ test "no route that changes anything ignores its body" {
   set_time_limit(120s)
   inserts: List<Sql> = [
     "insert into account (name, role) values ('bea', 'buyer'), ('ann', 'seller')",
-    "insert into species values ('oak', 10)",
     "insert into customer_order (customer) values ('Barn Builders')",
     "insert into order_line values (1, 1, 'oak', 'b', 150, 200, 3000, 5)",
     "insert into stock values ('oak', 'b', 150, 200, 3000, 7)",
     "insert into lot (id, seller_id, name, price) values (1, 3, 'Lot', 9), (2, 3, 'Lot', 9)",
   ]
-  test_db.run(main, database.Migrations.steps, inserts: inserts, () => {
-    seller = with_token("ann", admin().post("/accounts/3/token", "").text_at("token"))
+  with_rows(inserts, () => {
+    seller = sign_in("ann", 3)
     expect buy(admin(), 2, 9).status() == 200
 
     before = test_db.read_rows()
