@@ -18,6 +18,7 @@ import ./scenes/mill {
   add_account, admin, admin_token, fake_keys, new_token, set_bark, sign_in, with_mill, with_rows,
   with_server, with_token,
 }
+import ./scenes/replies { items_of, listed }
 import ./timber { Bark, Beam, Grade, Sawlog, Species }
 
 with scenarios
@@ -100,8 +101,7 @@ test "an admin sets the bark of a species, and may correct it" {
     expect admin().put("/species/oak", `{"bark_mm":12}`).status() == 204
     expect admin().put("/species/oak", `{"bark_mm":-1}`).status() == 400
     expect add_account("sal", :sales).put("/species/oak", `{"bark_mm":0}`).status() == 403
-    expect add_account("ann", :seller).get("/species").json_at("items")
-      == `[{"name":"oak","bark_mm":12}]`
+    expect items_of(add_account("ann", :seller).get("/species")) == [`{"name":"oak","bark_mm":12}`]
   })
 }
 
@@ -257,8 +257,8 @@ test "only an offered lot is ranked, repriced or withdrawn, and lots can be list
     expect ann.get("/lots").int_at("items.size") == 4
     expect ann.get("/lots?status=sold").status() == 400
     for status in ["offered", "bought", "sawn", "canceled"] {
-      listed = ann.get("/lots?status={status}")
-      expect listed.int_at("items.size") == 1 and listed.text_at("items.0.status") == status
+      page = ann.get("/lots?status={status}")
+      expect page.int_at("items.size") == 1 and page.text_at("items.0.status") == status
       expect bo.get("/lots?status={status}").int_at("items.size") == 0
     }
   })
@@ -377,9 +377,8 @@ test "a count replaces the last one for that beam, either way up, and zero remov
     }
 
     first = sales.get("/stock?limit=1")
-    expect first.json_at("items") == "[{line_json(7, 100, 200, grade: "A")}]"
-    expect sales.get("/stock?after={first.text_at("next")}").json_at("items")
-      == "[{line_json(3, 100, 200)}]"
+    expect items_of(first) == [line_json(7, 100, 200, grade: "A")]
+    expect items_of(sales.get("/stock?after={first.text_at("next")}")) == [line_json(3, 100, 200)]
 
     set_stock(line_json(0, 100, 200))
     expect sales.get("/stock").int_at("items.size") == 1
@@ -407,10 +406,10 @@ test "shortages follow the open orders and the stock" {
     first = add_order([line_json(5), line_json(2, 100)])
     _ = add_order([line_json(4, 200, 150)])
     set_stock(line_json(3, grade: "A"))
-    expect buyer.get("/shortages").json_at("items") == "[{line_json(2, 100)},{line_json(6)}]"
+    expect items_of(buyer.get("/shortages")) == [line_json(2, 100), line_json(6)]
 
     expect admin().post("/orders/{first}/close", "").status() == 204
-    expect buyer.get("/shortages").json_at("items") == "[{line_json(1)}]"
+    expect items_of(buyer.get("/shortages")) == [line_json(1)]
   })
 }
 
@@ -580,7 +579,7 @@ test "a ranking or a plan sees an amended order whole, and a withdrawn lot whole
 
     expect replies[1].status() == 204 and replies[2].status() == 204
     seen = replies[0]
-    is_gone = if is_ranking { seen.json_at("items") == "[]" } else { seen.status() == 404 }
+    is_gone = if is_ranking { items_of(seen) == [] } else { seen.status() == 404 }
     covered = if is_ranking { "items.0.covered_m3" } else { "covered_m3" }
     expect is_gone or seen.json_at(covered) is "0.030000000" | "0.120000000"
   })
@@ -639,11 +638,6 @@ fn buy(buyer: TestClient, id: Int, price: Int) -> Reply {
   buyer.post("/lots/{id}/buy", json.object().put("price", price).finish())
 }
 
-// Whether the list has just this many of the mill's one beam.
-fn lists(path: Str, quantity: Int) -> Bool {
-  admin().get(path).json_at("items") == if quantity == 0 { "[]" } else { "[{line_json(quantity)}]" }
-}
-
 fn beams_supplied(plan: Reply) -> Int {
   List.filled_by(plan.int_at("supplies.size"), i => plan.int_at("supplies.{i}.quantity")).sum()
 }
@@ -654,7 +648,9 @@ test "a bought lot's beams are on the way, and count against the orders" {
     bought = buy(mill.buyer, mill.r, 110)
     expect bought.status() == 200 and beams_supplied(bought) == 2
     expect bought.body == before.body.replace("offered", "bought")
-    expect lists("/shortages", 2) and lists("/incoming", 2) and lists("/stock", 1)
+    expect listed("/shortages") == [line_json(2)]
+      and listed("/incoming") == [line_json(2)]
+      and listed("/stock") == [line_json(1)]
 
     ranking = mill.buyer.get("/ranking")
     expect ranked_names(mill.buyer) == ["P", "Q"]
@@ -679,14 +675,14 @@ test "a lot is only bought at the buyer's price, and if it still covers enough" 
     expect buy(mill.buyer, mill.r, each(110, 130)).status() == 409
     expect mill.buyer.post(path, `{"price":120,"min_covered_m3":0.180000001}`).status() == 409
     expect mill.buyer.get("/lots/{mill.r}").text_at("status") == "offered"
-    expect lists("/incoming", 0)
+    expect listed("/incoming") == []
 
     expect mill.buyer.post("/lots/{mill.q}/buy", `{"price":200,"min_covered_m3":0.36}`).status()
       == 200
     expect mill.buyer.post(path, `{"price":120,"min_covered_m3":0.18}`).status() == 409
     bought = buy(mill.buyer, mill.r, 120)
     expect bought.json_at("supplies") == "[]" and bought.text_at("lot.status") == "bought"
-    expect lists("/incoming", 4)
+    expect listed("/incoming") == [line_json(4)]
   })
 }
 
@@ -701,7 +697,7 @@ test "a purchase that makes no sense, or comes from a seller, changes nothing" {
     expect buy(mill.seller, mill.r, 110).status() == 403
     expect buy(anonymous(), mill.r, 110).status() == 401
     expect mill.seller.get("/incoming").status() == 403
-    expect ranked_names(mill.buyer).size == 3 and lists("/incoming", 0)
+    expect ranked_names(mill.buyer).size == 3 and listed("/incoming") == []
   })
 }
 
@@ -713,7 +709,7 @@ test "a bought lot keeps its plan, whatever changes later" {
     kill()
     start(["CUT_ALLOWANCE_MM=500"])
     expect mill.buyer.get("/lots/{mill.r}/plan").body == bought.body
-    expect lists("/incoming", 2)
+    expect listed("/incoming") == [line_json(2)]
   })
 }
 
@@ -724,7 +720,7 @@ test "a repeated purchase gets its first reply, even if that was lost" {
     _ = simulate(only: [:lost_reply], () => buy(buyer, mill.r, 110))
     replies = tasks.map_index(2, _ => buy(buyer, mill.r, 110))
     expect replies.all(reply => reply.status() == 200 and beams_supplied(reply) == 2)
-    expect lists("/incoming", 2)
+    expect listed("/incoming") == [line_json(2)]
 
     for reused in [buy(buyer, mill.q, 200), buyer.delete("/lots/{mill.q}")] {
       expect reused.status() == 409 and reused.contains("key_reused")
@@ -749,7 +745,7 @@ test "when purchases race, each lot is bought once, and no beam twice" {
     }))
 
     expect statuses.sorted() == [200, 200] + List.filled(8, 409)
-    expect ranked_names(mill.buyer) == ["P"] and lists("/incoming", 4)
+    expect ranked_names(mill.buyer) == ["P"] and listed("/incoming") == [line_json(4)]
     expect [mill.q, mill.r].sum(id => beams_supplied(mill.buyer.get("/lots/{id}/plan"))) == 4
   })
 }
@@ -776,7 +772,7 @@ test "a purchase that races its seller is at the buyer's price, or isn't made" {
       expect changed == 204 and bought == if is_withdrawal { 404 } else { 409 }
     }
 
-    expect lists("/incoming", if bought == 200 { 2 } else { 0 })
+    expect listed("/incoming") == if bought == 200 { [line_json(2)] } else { [] }
   })
 }
 
@@ -803,7 +799,7 @@ test "sawing moves a lot's supplies into stock, once" {
   with_three_lots(mill => {
     bought = buy(mill.buyer, mill.r, 110)
     set_bark("oak", 60)
-    expect cuts_in_each_log(mill.r) == [2] and lists("/incoming", 2)
+    expect cuts_in_each_log(mill.r) == [2] and listed("/incoming") == [line_json(2)]
     expect mill.buyer.post("/lots/{mill.r}/sawn", `{}`).status() == 403
 
     sales = add_account("sal", :sales).with_header("idempotency-key", "k")
@@ -813,7 +809,9 @@ test "sawing moves a lot's supplies into stock, once" {
 
     expect mark_sawn(mill.r) == 409 and cancel(mill.r) == 409
     expect buy(mill.buyer, mill.r, 110).status() == 409
-    expect lists("/stock", 3) and lists("/incoming", 0) and lists("/shortages", 2)
+    expect listed("/stock") == [line_json(3)]
+      and listed("/incoming") == []
+      and listed("/shortages") == [line_json(2)]
     expect mill.buyer.get("/lots/{mill.r}/plan").body == bought.body.replace("bought", "sawn")
   })
 }
@@ -824,12 +822,12 @@ test "what came off the saw may differ from the plan" {
     lines = lines_json([line_json(1), line_json(1, 200, 150, grade: "C")])
     expect mark_sawn(mill.r, lines) == 204
     expect mark_sawn(mill.p) == 409 and mark_sawn(mill.p, lines) == 409
-    expect admin().get("/stock").json_at("items") == "[{line_json(2)},{line_json(1, grade: "C")}]"
-    expect lists("/shortages", 3)
+    expect listed("/stock") == [line_json(2), line_json(1, grade: "C")]
+    expect listed("/shortages") == [line_json(3)]
 
     _ = buy(mill.buyer, mill.q, 200)
     expect mark_sawn(mill.q, lines_json([])) == 204
-    expect lists("/shortages", 3) and lists("/incoming", 0)
+    expect listed("/shortages") == [line_json(3)] and listed("/incoming") == []
   })
 }
 
@@ -846,11 +844,11 @@ test "a sawing that makes no sense, or would pass a count's limit, changes nothi
     expect mark_sawn(mill.r, lines_json(List.filled(2, line_json(500_001, 100)))) == 409
     set_stock(line_json(999_999))
     expect mark_sawn(mill.r) == 409
-    expect lists("/stock", 999_999) and lists("/incoming", 2)
+    expect listed("/stock") == [line_json(999_999)] and listed("/incoming") == [line_json(2)]
 
     set_stock(line_json(999_998))
     expect mark_sawn(mill.r, lines_json([line_json(1), line_json(1, 200, 150)])) == 204
-    expect lists("/stock", 1_000_000)
+    expect listed("/stock") == [line_json(1_000_000)]
   })
 }
 
@@ -858,7 +856,8 @@ test "a canceled lot's beams are lacking again, and the other purchases keep the
   with_three_lots(mill => {
     expect cancel(mill.r) == 409 and cancel(99) == 404
     _ = buy(mill.buyer, mill.r, 110)
-    expect beams_supplied(buy(mill.buyer, mill.q, 200)) == 2 and lists("/incoming", 4)
+    expect beams_supplied(buy(mill.buyer, mill.q, 200)) == 2
+      and listed("/incoming") == [line_json(4)]
     expect mill.seller.post("/lots/{mill.r}/cancel", "").status() == 403
     expect mill.buyer.post("/lots/{mill.r}/cancel", "").status() == 204
     expect cancel(mill.r) == 409 and mark_sawn(mill.r) == 409
@@ -867,12 +866,12 @@ test "a canceled lot's beams are lacking again, and the other purchases keep the
       expect beams_supplied(mill.buyer.get("/lots/{id}/plan")) == 2
     }
 
-    expect lists("/shortages", 2) and ranked_names(mill.buyer) == ["P"]
+    expect listed("/shortages") == [line_json(2)] and ranked_names(mill.buyer) == ["P"]
 
     // Like stock, beams on the way may fill an order for a worse grade.
     expect admin().post("/orders/{mill.order}/close", "").status() == 204
     _ = add_order([line_json(3, grade: "C")])
-    expect lists("/shortages", 0)
+    expect listed("/shortages") == []
   })
 }
 
@@ -886,10 +885,10 @@ test "while a lot is sawn, its beams are counted once by the shortages and by a 
       else => admin().post("/lots/{mill.r}/sawn", `{}`)
     }))
 
-    expect ["[]", "[{line_json(2)}]"].has(replies[0].json_at("items"))
+    expect items_of(replies[0]) == [] or items_of(replies[0]) == [line_json(2)]
     expect beams_supplied(replies[1]) == 2
     expect replies[2..].map(reply => reply.status()).sorted() == [204, 409]
-    expect lists("/stock", 3) and lists("/incoming", 2)
+    expect listed("/stock") == [line_json(3)] and listed("/incoming") == [line_json(2)]
   })
 }
 
@@ -899,7 +898,8 @@ test "when sawing and canceling race, just one of them happens" {
     (sawn, canceled) =
       simulate(only: [], () => tasks.all(() => mark_sawn(mill.r), () => cancel(mill.r)))
     expect [sawn, canceled].sorted() == [204, 409]
-    expect lists("/stock", if sawn == 204 { 3 } else { 1 }) and lists("/incoming", 0)
+    expect listed("/stock") == [line_json(if sawn == 204 { 3 } else { 1 })]
+      and listed("/incoming") == []
   })
 }
 
@@ -907,10 +907,6 @@ test "when sawing and canceling race, just one of them happens" {
 
 fn deliver(id: Int, client: TestClient = admin()) -> Reply {
   client.post("/orders/{id}/deliver", "")
-}
-
-fn has_items(reply: Reply, lines: [Text]) -> Bool {
-  reply.status() == 200 and reply.json_at("items") == "[{lines.join(",")}]"
 }
 
 fn is_conflict(reply: Reply, code: Str) -> Bool {
@@ -927,11 +923,11 @@ test "delivering an order takes its beams out of stock, and closes it" {
     id = add_order([line_json(5)])
     reply = deliver(id, add_account("sal", :sales))
     expect reply.status() == 200 and reply.body == "\{\"items\":[{line_json(5)}]}"
-    expect lists("/stock", 2) and order_status(id) == "closed"
+    expect listed("/stock") == [line_json(2)] and order_status(id) == "closed"
     expect admin().get("/orders/{id}").json_at("lines") == "[{line_json(5)}]"
 
     _ = add_order([line_json(5)])
-    expect lists("/shortages", 3)
+    expect listed("/shortages") == [line_json(3)]
   })
 }
 
@@ -940,8 +936,8 @@ test "a delivery sums its lines by beam, and a count that reaches zero isn't lis
     for line in [line_json(5), small_line(4)] { set_stock(line) }
     lines = [line_json(2), small_line(1), line_json(3, 200, 150)]
     id = add_order(lines)
-    expect has_items(deliver(id), [small_line(1), line_json(5)])
-    expect has_items(admin().get("/stock"), [small_line(3)])
+    expect items_of(deliver(id)) == [small_line(1), line_json(5)]
+    expect listed("/stock") == [small_line(3)]
     expect admin().get("/orders/{id}").json_at("lines") == "[{lines.join(",")}]"
   })
 }
@@ -953,7 +949,7 @@ test "of ten requests that race to deliver an order, one does" {
     id = add_order([line_json(4)])
     statuses = simulate(only: [], () => tasks.map_index(10, _ => deliver(id).status()))
     expect statuses.sorted() == [200] + List.filled(9, 409)
-    expect lists("/stock", 6)
+    expect listed("/stock") == [line_json(6)]
   })
 }
 
@@ -963,9 +959,9 @@ test "a repeated delivery gets its first reply, even if that was lost" {
     (id, other) = (add_order([line_json(4)]), add_order([line_json(1)]))
     sales = add_account("sal", :sales).with_header("idempotency-key", "k")
     _ = simulate(only: [:lost_reply], () => deliver(id, sales))
-    for _ in 0..2 { expect has_items(deliver(id, sales), [line_json(4)]) }
+    for _ in 0..2 { expect items_of(deliver(id, sales)) == [line_json(4)] }
     expect is_conflict(deliver(other, sales), "key_reused")
-    expect lists("/stock", 6) and order_status(other) == "open"
+    expect listed("/stock") == [line_json(6)] and order_status(other) == "open"
   })
 }
 
@@ -980,7 +976,7 @@ test "only the sales office delivers, and only an open order" {
     expect deliver(id, anonymous()).status() == 401 and deliver(99).status() == 404
     expect order_status(id) == "open"
     expect admin().post("/orders/{id}/close", "").status() == 204
-    expect is_conflict(deliver(id), "order_closed") and lists("/stock", 7)
+    expect is_conflict(deliver(id), "order_closed") and listed("/stock") == [line_json(7)]
   })
 }
 
@@ -989,14 +985,14 @@ test "a lot's beams can be delivered once they're sawn, and are then gone" {
     id = add_order([line_json(2)])
     lot = offer(add_account("ann", :seller), "110", [log_json(6_100, 360, 280)]).int_at("id")
     expect buy(admin(), lot, 110).status() == 200
-    expect is_conflict(deliver(id), "not_in_stock") and lists("/incoming", 2)
+    expect is_conflict(deliver(id), "not_in_stock") and listed("/incoming") == [line_json(2)]
 
     expect mark_sawn(lot) == 204
-    expect has_items(deliver(id), [line_json(2)])
-    expect lists("/stock", 0) and lists("/incoming", 0) and lists("/shortages", 0)
+    expect items_of(deliver(id)) == [line_json(2)]
+    expect listed("/stock") == [] and listed("/incoming") == [] and listed("/shortages") == []
 
     _ = add_order([line_json(2)])
-    expect lists("/shortages", 2)
+    expect listed("/shortages") == [line_json(2)]
   })
 }
 
@@ -1007,10 +1003,10 @@ test "an order that the stock can't fill is refused whole, until the count is co
     id = add_order([small_line(1), line_json(2), line_json(3, 200, 150)])
     sales = add_account("sal", :sales).with_header("idempotency-key", "k")
     expect is_conflict(deliver(id, sales), "not_in_stock")
-    expect has_items(admin().get("/stock"), counts) and order_status(id) == "open"
+    expect listed("/stock") == counts and order_status(id) == "open"
 
     set_stock(line_json(5))
-    expect has_items(deliver(id, sales), [small_line(1), line_json(5)])
+    expect items_of(deliver(id, sales)) == [small_line(1), line_json(5)]
   })
 }
 
@@ -1020,12 +1016,10 @@ test "a delivery takes a better grade once its own runs out, and leaves every ot
     before: List<Text> = [line_json(2, wood: "ash"), line_json(2, 149), line_json(2, 150, 199)]
     after = [line_json(2, grade: "C"), line_json(2, length_mm: 3_001)]
     for line in before + after + [line_json(4, grade: "A"), line_json(2)] { set_stock(line) }
-    expect has_items(deliver(add_order([line_json(3, 200, 150)])), [
-      line_json(1, grade: "A"),
-      line_json(2),
-    ])
+    expect items_of(deliver(add_order([line_json(3, 200, 150)])))
+      == [line_json(1, grade: "A"), line_json(2)]
 
-    expect has_items(admin().get("/stock"), before + [line_json(3, grade: "A")] + after)
+    expect listed("/stock") == before + [line_json(3, grade: "A")] + after
   })
 }
 
@@ -1054,12 +1048,12 @@ test "a delivery doesn't take another order's beams while its own are on the way
   in_stock = each(2, 3)
   with_two_orders(in_stock, mill => {
     expect is_conflict(deliver(mill.for_b), "needed_by_another_order")
-    expect order_status(mill.for_b) == "open" and lists("/shortages", 0)
-    expect has_items(admin().get("/stock"), [grade_a(in_stock)])
+    expect order_status(mill.for_b) == "open" and listed("/shortages") == []
+    expect listed("/stock") == [grade_a(in_stock)]
 
     expect mark_sawn(mill.lot) == 204
-    expect has_items(deliver(mill.for_b), [line_json(2)])
-    expect has_items(deliver(mill.for_a), [grade_a(2)])
+    expect items_of(deliver(mill.for_b)) == [line_json(2)]
+    expect items_of(deliver(mill.for_a)) == [grade_a(2)]
   })
 }
 
@@ -1070,7 +1064,7 @@ test "a better grade still stands in when no other order needs it" {
       expect admin().post("/orders/{mill.for_a}/close", "").status() == 204
     }
 
-    expect has_items(deliver(mill.for_b), [grade_a(2)]) and lists("/shortages", 0)
+    expect items_of(deliver(mill.for_b)) == [grade_a(2)] and listed("/shortages") == []
   })
 }
 
@@ -1082,18 +1076,16 @@ test "a delivery may take beams that another order needs, if no more are then la
   with_mill(() => {
     set_stock(grade_a(2))
     (first, second) = (add_order([grade_a(2)]), add_order([line_json(2)]))
-    expect lists("/shortages", 2)
-    expect has_items(deliver(second), [grade_a(2)])
-    expect has_items(admin().get("/shortages"), [grade_a(2)])
+    expect listed("/shortages") == [line_json(2)]
+    expect items_of(deliver(second)) == [grade_a(2)]
+    expect listed("/shortages") == [grade_a(2)]
     expect is_conflict(deliver(first), "not_in_stock")
   })
 }
 
-fn batches_at(path: Str) -> List<Batch> {
-  json.decode<List<Batch>>(admin().get(path).json_at("items"))
+fn beams_lacking() -> Int {
+  listed("/shortages").sum(item => json.decode<Batch>(item).quantity)
 }
-
-fn beams_lacking() -> Int { batches_at("/shortages").sum(batch => batch.quantity) }
 
 // The worse grades on order are on the way, and the stock has about enough for the better ones.
 // Returns the orders' ids.
@@ -1113,7 +1105,8 @@ fn draw_rival_orders(edit rng: random.Rng) -> List<Int> {
   log = log_json(9_100, 360, 280, grades[rng.between(1, 3)])
   lot = offer(add_account("ann", :seller), "1", List.filled(rng.between(1, 4), log)).int_at("id")
   expect buy(admin(), lot, 1).status() == 200
-  for need in batches_at("/shortages") {
+  for item in listed("/shortages") {
+    need = json.decode<Batch>(item)
     set_stock(json.encode(Batch { ..need, quantity: need.quantity + rng.between(-1, 1) }))
   }
 
@@ -1122,7 +1115,8 @@ fn draw_rival_orders(edit rng: random.Rng) -> List<Int> {
 }
 
 // Does what delivering would, by closing the order and correcting the counts.
-fn ship_by_hand(id: Int, stock: [Batch]) {
+fn ship_by_hand(id: Int) {
+  stock = listed("/stock").map(item => json.decode<Batch>(item))
   lines = json.decode<List<Batch>>(admin().get("/orders/{id}").json_at("lines"))
   for taken in demand.pick(lines, stock) else panic("the stock fills the order") {
     held = stock.sum(batch => if batch.beam == taken.beam { batch.quantity } else { 0 })
@@ -1137,16 +1131,16 @@ test "a delivery is held back for another order just when it would leave more la
   with_mill(() => {
     var rng = random.new(seed)
     for id in draw_rival_orders(edit rng) {
-      (lacking, stock) = (beams_lacking(), batches_at("/stock"))
+      (lacking, stock) = (beams_lacking(), listed("/stock"))
       reply = deliver(id)
       expect beams_lacking() <= lacking
       if reply.status() == 200 { continue }
 
-      expect batches_at("/stock") == stock and order_status(id) == "open"
+      expect listed("/stock") == stock and order_status(id) == "open"
       if is_conflict(reply, "not_in_stock") { continue }
 
       expect is_conflict(reply, "needed_by_another_order")
-      ship_by_hand(id, stock)
+      ship_by_hand(id)
       expect beams_lacking() > lacking
     }
   })
@@ -1161,9 +1155,9 @@ test "deliveries that race leave no more beams lacking" {
     _ = buy_long_log()
     set_stock(grade_a(3))
     replies = simulate(only: [], () => tasks.map_index(2, i => deliver(ids[i])))
-    expect replies.count(reply => has_items(reply, [grade_a(1)])) == 1
+    expect replies.filter(reply => reply.status() == 200).map(items_of) == [[grade_a(1)]]
     expect replies.count(reply => is_conflict(reply, "needed_by_another_order")) == 1
-    expect lists("/shortages", 0)
+    expect listed("/shortages") == []
   })
 }
 
@@ -1180,7 +1174,7 @@ test "a delivery and a purchase that race don't leave a beam bought for nobody" 
     expect if beams_supplied(bought) == 2 {
       is_conflict(delivered, "needed_by_another_order")
     } else {
-      has_items(delivered, [grade_a(2)])
+      items_of(delivered) == [grade_a(2)]
     }
   })
 }
@@ -1192,7 +1186,7 @@ test "when orders race for the last beams, no beam goes out twice" {
     ids = List.filled_by(3, _ => add_order([line_json(4)]))
     statuses = simulate(only: [], () => tasks.map_index(3, i => deliver(ids[i]).status()))
     expect statuses.sorted() == [200, 200, 409]
-    expect lists("/stock", 2) and lists("/shortages", 2)
+    expect listed("/stock") == [line_json(2)] and listed("/shortages") == [line_json(2)]
     for i, id in ids {
       expect order_status(id) == if statuses[i] == 200 { "closed" } else { "open" }
     }
@@ -1213,7 +1207,7 @@ test "a delivery that races an amendment takes the lines that the order is left 
     )
 
     taken = if is_conflict(amended, "order_closed") { 4 } else { 7 }
-    expect has_items(delivered, [line_json(taken)]) and lists("/stock", 10 - taken)
+    expect items_of(delivered) == [line_json(taken)] and listed("/stock") == [line_json(10 - taken)]
     expect admin().get("/orders/{id}").json_at("lines") == "[{line_json(taken)}]"
   })
 }
@@ -1230,9 +1224,9 @@ test "a delivery that races a sawing loses no beam, and the shortages never see 
       else => mill.buyer.get("/shortages")
     }))
 
-    expect has_items(replies[0], [line_json(1)]) and replies[1].status() == 204
-    expect has_items(replies[2], [line_json(3)])
-    expect lists("/stock", 2) and lists("/incoming", 0)
+    expect items_of(replies[0]) == [line_json(1)] and replies[1].status() == 204
+    expect items_of(replies[2]) == [line_json(3)]
+    expect listed("/stock") == [line_json(2)] and listed("/incoming") == []
   })
 }
 
@@ -1252,10 +1246,8 @@ test "whatever fails, an order is closed just when its beams have left the stock
       reply.end is not :status(200)
     }
 
-    expect has_items(
-      admin().get("/stock"),
-      if is_delivered { [line_json(6)] } else { [small_line(1), line_json(10)] },
-    )
+    expect listed("/stock")
+      == if is_delivered { [line_json(6)] } else { [small_line(1), line_json(10)] }
   })
 }
 
@@ -1266,15 +1258,15 @@ test "delivering, closing and canceling refuse lines, and change nothing" {
     expect admin().post("/orders/{id}/deliver", two).status() == 400
     expect admin().post("/orders/{id}/deliver", "two, please").status() == 400
     expect admin().post("/orders/{id}/close", two).status() == 400
-    expect order_status(id) == "open" and lists("/stock", 7)
-    expect has_items(admin().post("/orders/{id}/deliver", `{}`), [line_json(5)])
-    expect lists("/stock", 2)
+    expect order_status(id) == "open" and listed("/stock") == [line_json(7)]
+    expect items_of(admin().post("/orders/{id}/deliver", `{}`)) == [line_json(5)]
+    expect listed("/stock") == [line_json(2)]
 
     _ = add_order([line_json(4)])
     lot = buy_long_log()
     expect admin().post("/lots/{lot}/cancel", lines_json([line_json(1)])).status() == 400
-    expect lists("/incoming", 2)
-    expect cancel(lot) == 204 and lists("/incoming", 0)
+    expect listed("/incoming") == [line_json(2)]
+    expect cancel(lot) == 204 and listed("/incoming") == []
   })
 }
 
@@ -1317,7 +1309,7 @@ test "a suggestion covers the most that its budget can, for the least" {
     }
 
     expect mill.seller.get("/suggestion?budget=240").status() == 403
-    expect ranked_names(mill.buyer).size == 3 and lists("/incoming", 0)
+    expect ranked_names(mill.buyer).size == 3 and listed("/incoming") == []
 
     _ = buy(mill.buyer, mill.r, 110)
     expect suggestion_for("199") == "P 40.00 0.090000000"
@@ -1482,6 +1474,8 @@ type Model {
   stock: Map<Beam, Size> = Map(),
 }
 
+fn as_lines(batches: [Batch]) -> List<Text> { batches.map(batch => json.encode(batch)) }
+
 fn any_wood(edit rng: random.Rng) -> Species {
   if rng.chance(0.5) { "oak" } else { "ash" }
 }
@@ -1500,18 +1494,18 @@ fn Model.offer_lot(edit self, seller: TestClient, edit rng: random.Rng) {
     species: any_wood(edit rng),
   })
 
-  listed = logs.map(log => {
+  sent = logs.map(log => {
     grade = log.grade.name.upper_ascii()
     log_json(log.length_mm, log.large_end_mm, log.small_end_mm, grade, log.species)
   })
 
   price = 1 + rng.below(3)
-  @lots.push(ModelLot { id: offer(seller, "{price}", listed).int_at("id"), price, logs })
+  @lots.push(ModelLot { id: offer(seller, "{price}", sent).int_at("id"), price, logs })
 }
 
 fn Model.act(edit self, seller: TestClient, edit rng: random.Rng) {
   lines = List.filled_by(1 + rng.below(3), _ => any_batch(edit rng))
-  listed = lines.map(line => json.encode(line))
+  sent = as_lines(lines)
   (lot, order) = (rng.below(max(@lots.size, 1)), rng.below(max(@open_orders.size, 1)))
   purchase = rng.below(max(@purchases.size, 1))
   match rng.below(20) {
@@ -1527,9 +1521,9 @@ fn Model.act(edit self, seller: TestClient, edit rng: random.Rng) {
     }
     5 if order < @open_orders.size => {
       @open_orders[order].lines = lines
-      expect admin().put("/orders/{@open_orders[order].id}", order_json(listed)).status() == 204
+      expect admin().put("/orders/{@open_orders[order].id}", order_json(sent)).status() == 204
     }
-    4..=7 => @open_orders.push(ModelOrder { id: add_order(listed), lines })
+    4..=7 => @open_orders.push(ModelOrder { id: add_order(sent), lines })
     8 => {
       (wood, bark_mm) = (any_wood(edit rng), rng.below(40))
       @barks[wood] = bark_mm
@@ -1579,7 +1573,7 @@ fn Model.deliver(edit self, at: Size, edit rng: random.Rng) {
     return
   }
 
-  expect reply.json_at("items") == json.encode(demand.summed(loaded))
+  expect items_of(reply) == as_lines(demand.summed(loaded))
   self = after
 }
 
@@ -1596,7 +1590,7 @@ fn Model.end_purchase(edit self, at: Size, lines: [Batch], edit rng: random.Rng)
   (status, sawn) = match rng.below(3) {
     0 => (cancel(purchase.id), List<Batch>())
     1 => (mark_sawn(purchase.id), purchase.supplies())
-    else => (mark_sawn(purchase.id, lines_json(lines.map(line => json.encode(line)))), copy lines)
+    else => (mark_sawn(purchase.id, lines_json(as_lines(lines))), copy lines)
   }
 
   expect status == if purchase.is_on_the_way { 204 } else { 409 }
@@ -1623,9 +1617,9 @@ fn Model.needs(self) -> List<Batch> {
 
 fn Model.expect_same_replies(self) {
   needs = @needs()
-  expect admin().get("/shortages").json_at("items") == json.encode(needs)
-  expect admin().get("/incoming").json_at("items") == json.encode(demand.summed(@incoming()))
-  expect admin().get("/stock").json_at("items") == json.encode(demand.summed(@yard()))
+  expect listed("/shortages") == as_lines(needs)
+  expect listed("/incoming") == as_lines(demand.summed(@incoming()))
+  expect listed("/stock") == as_lines(demand.summed(@yard()))
   for purchase in @purchases {
     expect_plan(admin().get("/lots/{purchase.id}/plan"), purchase.planned, purchase.needs)
   }
