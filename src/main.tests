@@ -18,7 +18,13 @@ import ./scenes/mill {
   add_account, admin, admin_token, fake_keys, new_token, set_bark, sign_in, with_mill, with_rows,
   with_server, with_token,
 }
-import ./scenes/replies { items_of, listed }
+import ./scenes/replies {
+  beams_supplied, cuts_in_each_log, is_conflict, items_of, listed, order_status, ranked_names,
+}
+import ./scenes/requests {
+  add_order, buy, buy_long_log, cancel, close_order, deliver, line_json, lines_json, log_json,
+  long_log, mark_sawn, offer, order_json, set_stock, with_three_lots,
+}
 import ./timber { Bark, Beam, Grade, Sawlog, Species }
 
 with scenarios
@@ -123,29 +129,6 @@ test "a species' name may have any punctuation, and up to 60 characters" {
 }
 
 // ## Lots
-
-fn log_json(
-  length_mm: Int = 4_000,
-  large_end_mm: Int = 320,
-  small_end_mm: Int = 280,
-  grade: Str = "B",
-  wood: Str = "oak",
-) -> Text {
-  json.object()
-    .put("species", wood)
-    .put("grade", grade)
-    .put("length_mm", length_mm)
-    .put("large_end_mm", large_end_mm)
-    .put("small_end_mm", small_end_mm)
-    .finish()
-}
-
-fn offer(seller: TestClient, price: Str, logs: [Text], name: Str = "Lot") -> Reply {
-  seller.post(
-    "/lots",
-    "\{\"name\":{json.quote(name)},\"price\":{price},\"logs\":[{logs.join(",")}]}",
-  )
-}
 
 test "a seller offers a lot, changes its price and withdraws it" {
   with_mill(() => {
@@ -284,29 +267,6 @@ test "a retry doesn't offer a lot twice, even if a reply is lost" {
 
 // ## Orders
 
-fn line_json(
-  quantity: Int,
-  width_mm: Int = 150,
-  height_mm: Int = 200,
-  length_mm: Int = 3_000,
-  grade: Str = "B",
-  wood: Str = "oak",
-) -> Text {
-  beam = json.object()
-    .put("species", wood)
-    .put("grade", grade)
-    .put("width_mm", width_mm)
-    .put("height_mm", height_mm)
-    .put("length_mm", length_mm)
-  json.object().object("beam", beam).put("quantity", quantity).finish()
-}
-
-fn order_json(lines: [Text]) -> Text {
-  "\{\"customer\":\"Barn Builders\",\"lines\":[{lines.join(",")}]}"
-}
-
-fn add_order(lines: [Text]) -> Int { admin().post("/orders", order_json(lines)).int_at("id") }
-
 test "the sales office enters an order, amends it and closes it" {
   with_mill(() => {
     sales = add_account("sal", :sales)
@@ -363,8 +323,6 @@ test "a buyer reads orders, but doesn't change them" {
 
 // ## Stock
 
-fn set_stock(line: Str) { expect admin().put("/stock", line).status() == 204 }
-
 test "a count replaces the last one for that beam, either way up, and zero removes it" {
   with_mill(() => {
     sales = add_account("sal", :sales)
@@ -408,7 +366,7 @@ test "shortages follow the open orders and the stock" {
     set_stock(line_json(3, grade: "A"))
     expect items_of(buyer.get("/shortages")) == [line_json(2, 100), line_json(6)]
 
-    expect admin().post("/orders/{first}/close", "").status() == 204
+    expect close_order(first) == 204
     expect items_of(buyer.get("/shortages")) == [line_json(1)]
   })
 }
@@ -473,16 +431,6 @@ test "each log has its own species' bark, in the plan and in the ranking" {
   })
 }
 
-fn cuts_in_each_log(lot_id: Int) -> List<Int> {
-  plan = admin().get("/lots/{lot_id}/plan")
-  List.filled_by(plan.int_at("logs.size"), i => plan.int_at("logs.{i}.cuts.size"))
-}
-
-fn ranked_names(client: TestClient) -> List<Text> {
-  ranking = client.get("/ranking")
-  List.filled_by(ranking.int_at("items.size"), i => ranking.text_at("items.{i}.lot.name"))
-}
-
 test "the ranking follows prices, stock and orders" {
   with_mill(() => {
     (ann, buyer) = (add_account("ann", :seller), add_account("bea", :buyer))
@@ -508,7 +456,7 @@ test "the ranking follows prices, stock and orders" {
     expect ann.put("/lots/{thin}/price", `{"price":100.01}`).status() == 204
     expect ranked_names(buyer) == ["thick", "thin", "poor"]
 
-    expect admin().post("/orders/{order}/close", "").status() == 204
+    expect close_order(order) == 204
     expect ranked_names(buyer) == ["poor", "thin", "thick"]
     expect ann.get("/ranking").status() == 403
   })
@@ -614,33 +562,6 @@ test "a delivery that races a ranking or a plan doesn't make its beams seem to b
 }
 
 // ## Purchases
-// These start from a mill that has 5 of one beam on order and 1 in stock. P could give 1 of them, Q
-// 4 and R 2.
-
-data Offered { seller: TestClient, buyer: TestClient, order: Int, p: Int, q: Int, r: Int }
-
-fn with_three_lots(scene: fn(Offered)) {
-  with_mill(() => {
-    (seller, long) = (add_account("ann", :seller), log_json(6_100, 360, 280))
-    set_stock(line_json(1))
-    scene(Offered {
-      seller,
-      buyer: add_account("bea", :buyer),
-      order: add_order([line_json(5)]),
-      p: offer(seller, "40", [log_json(3_100, 320, 300)], "P").int_at("id"),
-      q: offer(seller, "200", [long, long], "Q").int_at("id"),
-      r: offer(seller, "110", [long], "R").int_at("id"),
-    })
-  })
-}
-
-fn buy(buyer: TestClient, id: Int, price: Int) -> Reply {
-  buyer.post("/lots/{id}/buy", json.object().put("price", price).finish())
-}
-
-fn beams_supplied(plan: Reply) -> Int {
-  List.filled_by(plan.int_at("supplies.size"), i => plan.int_at("supplies.{i}.quantity")).sum()
-}
 
 test "a bought lot's beams are on the way, and count against the orders" {
   with_three_lots(mill => {
@@ -705,7 +626,7 @@ test "a bought lot keeps its plan, whatever changes later" {
   with_three_lots(mill => {
     bought = buy(mill.buyer, mill.r, 110)
     set_bark("oak", 60)
-    expect admin().post("/orders/{mill.order}/close", "").status() == 204
+    expect close_order(mill.order) == 204
     kill()
     start(["CUT_ALLOWANCE_MM=500"])
     expect mill.buyer.get("/lots/{mill.r}/plan").body == bought.body
@@ -789,12 +710,6 @@ test "a bought lot doesn't count toward its seller's 50" {
   })
 }
 
-fn lines_json(lines: [Text]) -> Text { "\{\"lines\":[{lines.join(",")}]}" }
-
-fn mark_sawn(id: Int, body: Str = `{}`) -> Int { admin().post("/lots/{id}/sawn", body).status() }
-
-fn cancel(id: Int) -> Int { admin().post("/lots/{id}/cancel", "").status() }
-
 test "sawing moves a lot's supplies into stock, once" {
   with_three_lots(mill => {
     bought = buy(mill.buyer, mill.r, 110)
@@ -869,7 +784,7 @@ test "a canceled lot's beams are lacking again, and the other purchases keep the
     expect listed("/shortages") == [line_json(2)] and ranked_names(mill.buyer) == ["P"]
 
     // Like stock, beams on the way may fill an order for a worse grade.
-    expect admin().post("/orders/{mill.order}/close", "").status() == 204
+    expect close_order(mill.order) == 204
     _ = add_order([line_json(3, grade: "C")])
     expect listed("/shortages") == []
   })
@@ -904,16 +819,6 @@ test "when sawing and canceling race, just one of them happens" {
 }
 
 // ## Deliveries
-
-fn deliver(id: Int, client: TestClient = admin()) -> Reply {
-  client.post("/orders/{id}/deliver", "")
-}
-
-fn is_conflict(reply: Reply, code: Str) -> Bool {
-  reply.status() == 409 and reply.text_at("code") == code
-}
-
-fn order_status(id: Int) -> Text { admin().get("/orders/{id}").text_at("status") }
 
 fn small_line(quantity: Int) -> Text { line_json(quantity, 100, 100, 2_400) }
 
@@ -975,7 +880,7 @@ test "only the sales office delivers, and only an open order" {
 
     expect deliver(id, anonymous()).status() == 401 and deliver(99).status() == 404
     expect order_status(id) == "open"
-    expect admin().post("/orders/{id}/close", "").status() == 204
+    expect close_order(id) == 204
     expect is_conflict(deliver(id), "order_closed") and listed("/stock") == [line_json(7)]
   })
 }
@@ -983,7 +888,7 @@ test "only the sales office delivers, and only an open order" {
 test "a lot's beams can be delivered once they're sawn, and are then gone" {
   with_mill(() => {
     id = add_order([line_json(2)])
-    lot = offer(add_account("ann", :seller), "110", [log_json(6_100, 360, 280)]).int_at("id")
+    lot = offer(add_account("ann", :seller), "110", [long_log()]).int_at("id")
     expect buy(admin(), lot, 110).status() == 200
     expect is_conflict(deliver(id), "not_in_stock") and listed("/incoming") == [line_json(2)]
 
@@ -1025,13 +930,6 @@ test "a delivery takes a better grade once its own runs out, and leaves every ot
 
 fn grade_a(quantity: Int) -> Text { line_json(quantity, grade: "A") }
 
-// Returns the id of a lot that has been bought for two of the B beams that are lacking.
-fn buy_long_log() -> Int {
-  lot = offer(add_account("ann", :seller), "110", [log_json(6_100, 360, 280)]).int_at("id")
-  expect beams_supplied(buy(admin(), lot, 110)) == 2
-  lot
-}
-
 data TwoOrders { for_a: Int, for_b: Int, lot: Int }
 
 // One order is for 2 A and another for 2 B. The stock is of A, and 2 B are on the way.
@@ -1060,9 +958,7 @@ test "a delivery doesn't take another order's beams while its own are on the way
 test "a better grade still stands in when no other order needs it" {
   in_stock = each(2, 4)
   with_two_orders(in_stock, mill => {
-    if in_stock == 2 {
-      expect admin().post("/orders/{mill.for_a}/close", "").status() == 204
-    }
+    if in_stock == 2 { expect close_order(mill.for_a) == 204 }
 
     expect items_of(deliver(mill.for_b)) == [grade_a(2)] and listed("/shortages") == []
   })
@@ -1123,7 +1019,7 @@ fn ship_by_hand(id: Int) {
     set_stock(json.encode(Batch { ..taken, quantity: held - taken.quantity }))
   }
 
-  expect admin().post("/orders/{id}/close", "").status() == 204
+  expect close_order(id) == 204
 }
 
 test "a delivery is held back for another order just when it would leave more lacking" (seed: u64) {
@@ -1168,7 +1064,7 @@ test "a delivery and a purchase that race don't leave a beam bought for nobody" 
   with_mill(() => {
     set_stock(grade_a(2))
     (_, id) = (add_order([grade_a(2)]), add_order([line_json(2)]))
-    lot = offer(add_account("ann", :seller), "110", [log_json(6_100, 360, 280)]).int_at("id")
+    lot = offer(add_account("ann", :seller), "110", [long_log()]).int_at("id")
     (delivered, bought) =
       simulate(only: [], () => tasks.all(() => deliver(id), () => buy(admin(), lot, 110)))
     expect if beams_supplied(bought) == 2 {
@@ -1317,9 +1213,8 @@ test "a suggestion covers the most that its budget can, for the least" {
   })
 }
 
-// Each of these logs gives two of the mill's beam.
 fn long_logs(count: Size, wood: Str = "oak") -> List<Text> {
-  List.filled(count, log_json(6_100, 360, 280, wood: wood))
+  List.filled(count, long_log(wood: wood))
 }
 
 // 40 oak beams are on order. Ten lots give one of them for 40, and each large lot gives them all.
@@ -1516,9 +1411,7 @@ fn Model.act(edit self, seller: TestClient, edit rng: random.Rng) {
       expect seller.put("/lots/{@lots[lot].id}/price", body).status() == 204
     }
     0..=3 => @offer_lot(seller, edit rng)
-    4 if order < @open_orders.size => {
-      expect admin().post("/orders/{@open_orders.remove(order).id}/close", "").status() == 204
-    }
+    4 if order < @open_orders.size => { expect close_order(@open_orders.remove(order).id) == 204 }
     5 if order < @open_orders.size => {
       @open_orders[order].lines = lines
       expect admin().put("/orders/{@open_orders[order].id}", order_json(sent)).status() == 204
