@@ -4,7 +4,9 @@ import tasks
 import server/scenarios { wait }
 import ./mill { add_account, admin, fake_keys, set_bark, with_mill }
 import ./replies { items_of, ranked_names }
-import ./requests { add_order, close_order, line_json, log_json, offer, order_json, set_stock }
+import ./requests {
+  add_order, close_order, deliver, line_json, log_json, offer, order_json, set_stock,
+}
 
 with scenarios
 with Keys, KeyChecks = fake_keys()
@@ -112,10 +114,11 @@ test "a ranking or a plan sees an amended order whole, and a withdrawn lot whole
 }
 
 // The yard never lacks the beam, unless the order is read before its delivery and the stock after.
-// The delivery only fits between those two if the database is slow.
+// The delivery only fits between those two if the database is slow. By hand, the office closes the
+// order and then corrects the count.
 test "a delivery that races a ranking or a plan doesn't make its beams seem to be lacking" {
   set_time_limit(120s)
-  is_ranking = each(true, false)
+  (is_ranking, is_by_hand) = (each(true, false), each(false, true))
   with_mill(() => {
     lot = offer(add_account("ann", :seller), "100", [log_json()]).int_at("id")
     order = add_order([line_json(1)])
@@ -126,7 +129,9 @@ test "a delivery that races a ranking or a plan doesn't make its beams seem to b
         () => admin().get(if is_ranking { "/ranking" } else { "/lots/{lot}/plan" }),
         () => {
           wait(100ms)
-          if admin().post("/orders/{order}/close", "").end is :status(204) {
+          if not is_by_hand {
+            _ = deliver(order)
+          } else if admin().post("/orders/{order}/close", "").end is :status(204) {
             _ = admin().put("/stock", line_json(0))
           }
         },
