@@ -1,14 +1,20 @@
-// What any route does with a body that it has no use for.
+// What the routes do with a body that they have no use for, or that's past a limit.
+import json
 import keys { KeyChecks }
 import sql
-import server/scenarios { BodyType }
+import server/scenarios { BodyType, TestClient }
 import server/test_db
-import ./mill { admin, fake_keys, sign_in, with_mill, with_rows }
+import ./mill { add_account, admin, fake_keys, sign_in, with_mill, with_rows }
 import ./replies { items_of, listed, order_status }
-import ./requests { add_order, buy, buy_long_log, cancel, line_json, lines_json, set_stock }
+import ./requests {
+  add_order, buy, buy_long_log, cancel, line_json, lines_json, log_json, offer, order_json,
+  set_stock,
+}
 
 with scenarios
 with Keys, KeyChecks = fake_keys()
+
+// ## Routes that take no body
 
 test "delivering, closing and canceling refuse lines, and change nothing" {
   with_mill(() => {
@@ -26,6 +32,20 @@ test "delivering, closing and canceling refuse lines, and change nothing" {
     expect admin().post("/lots/{lot}/cancel", lines_json([line_json(1)])).status() == 400
     expect listed("/incoming") == [line_json(2)]
     expect cancel(lot) == 204 and listed("/incoming") == []
+  })
+}
+
+test "withdrawing a lot and replacing a token refuse lines, and change nothing" {
+  with_mill(() => {
+    ann = add_account("ann", :seller)
+    lot = "/lots/{offer(ann, "900", [log_json()]).int_at("id")}"
+    expect ann.call("DELETE", lot, lines_json([])).status() == 400
+    expect admin().post("/accounts/2/token", lines_json([])).status() == 400
+    expect ann.get(lot).text_at("status") == "offered"
+
+    expect ann.call("DELETE", lot, `{}`).status() == 204
+    expect admin().post("/accounts/2/token", `{}`).status() == 201
+    expect ann.get("/lots").status() == 401
   })
 }
 
@@ -76,5 +96,39 @@ test "no route that changes anything ignores its body" {
 
     expect ignoring.keys() == []
     expect test_db.read_rows() == before
+  })
+}
+
+// ## Limits
+
+// The statuses from giving this name to a lot, a customer and an account.
+fn statuses_for_name(seller: TestClient, name: Str) -> List<Int> {
+  [
+    offer(seller, "900", [log_json()], name).status(),
+    admin().post("/orders", order_json([line_json(1)], name)).status(),
+    admin()
+      .post("/accounts", json.object().put("name", name).put("role", "buyer").finish())
+      .status(),
+  ]
+}
+
+test "a name has 1 to 100 characters, and no NUL" {
+  with_mill(() => {
+    ann = add_account("ann", :seller)
+    expect statuses_for_name(ann, "é".repeat(100)) == [201, 201, 201]
+    for bad in ["é".repeat(101), "", "a\0b"] {
+      expect statuses_for_name(ann, bad) == [400, 400, 400]
+    }
+  })
+}
+
+test "a lot has at most 500 logs, an order 1 to 200 lines, and a line or a count a million beams" {
+  with_mill(() => {
+    expect offer(add_account("ann", :seller), "900", List.filled(501, log_json())).status() == 400
+    for bad in [List<Text>(), List.filled(201, line_json(1)), [line_json(1_000_001)]] {
+      expect admin().post("/orders", order_json(bad)).status() == 400
+    }
+
+    expect admin().put("/stock", line_json(1_000_001)).status() == 400
   })
 }

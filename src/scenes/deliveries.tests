@@ -47,6 +47,19 @@ test "a delivery sums its lines by beam, and a count that reaches zero isn't lis
   })
 }
 
+test "a delivered order can be closed again but not replaced, and a count overwrites what it took" {
+  with_mill(() => {
+    set_stock(line_json(10))
+    id = add_order([line_json(4)])
+    expect items_of(deliver(id)) == [line_json(4)]
+    expect close_order(id) == 204 and listed("/stock") == [line_json(6)]
+    expect is_conflict(admin().put("/orders/{id}", order_json([line_json(1)])), "order_closed")
+
+    set_stock(line_json(8))
+    expect listed("/stock") == [line_json(8)]
+  })
+}
+
 test "only the sales office delivers, and only an open order" {
   with_mill(() => {
     set_stock(line_json(7))
@@ -153,6 +166,20 @@ test "a delivery may take beams that another order needs, if no more are then la
     expect items_of(deliver(second)) == [grade_a(2)]
     expect listed("/shortages") == [grade_a(2)]
     expect is_conflict(deliver(first), "not_in_stock")
+  })
+}
+
+test "an order that's held back takes none of its lines, until the lot on the way is canceled" {
+  with_mill(() => {
+    stock = [small_line(3), grade_a(2)]
+    for line in stock { set_stock(line) }
+    (_, second) = (add_order([grade_a(2)]), add_order([line_json(2), small_line(1)]))
+    lot = buy_long_log()
+    expect is_conflict(deliver(second), "needed_by_another_order") and listed("/stock") == stock
+
+    expect cancel(lot) == 204 and listed("/shortages") == [line_json(2)]
+    expect items_of(deliver(second)) == [small_line(1), grade_a(2)]
+    expect listed("/stock") == [small_line(2)] and listed("/shortages") == [grade_a(2)]
   })
 }
 

@@ -2,11 +2,11 @@
 import keys { KeyChecks }
 import tasks
 import server/scenarios { anonymous, kill, start }
-import ./mill { add_account, admin, fake_keys, set_bark }
-import ./replies { beams_supplied, cuts_in_each_log, items_of, listed, ranked_names }
+import ./mill { add_account, admin, fake_keys, set_bark, with_mill }
+import ./replies { beams_supplied, cuts_in_each_log, is_conflict, items_of, listed, ranked_names }
 import ./requests {
-  add_order, buy, cancel, close_order, line_json, lines_json, log_json, mark_sawn, offer, set_stock,
-  with_three_lots,
+  add_order, buy, cancel, close_order, deliver, line_json, lines_json, log_json, long_log,
+  mark_sawn, offer, set_stock, with_three_lots,
 }
 
 with scenarios
@@ -181,6 +181,22 @@ test "sawing moves a lot's supplies into stock, once" {
       and listed("/incoming") == []
       and listed("/shortages") == [line_json(2)]
     expect mill.buyer.get("/lots/{mill.r}/plan").body == bought.body.replace("bought", "sawn")
+  })
+}
+
+test "sawing as planned stocks the ordered grade, and not the log's" {
+  with_mill(() => {
+    (two_a, two_c) = (line_json(2, grade: "A"), line_json(2, grade: "C"))
+    order = add_order([two_c])
+    lot = offer(add_account("ann", :seller), "110", [long_log("A")]).int_at("id")
+    bought = buy(admin(), lot, 110)
+    expect beams_supplied(bought) == 2 and bought.text_at("supplies.0.beam.grade") == "C"
+    expect listed("/incoming") == [two_c]
+    expect mark_sawn(lot) == 204 and listed("/stock") == [two_c]
+
+    expect close_order(order) == 204
+    next = add_order([two_a])
+    expect listed("/shortages") == [two_a] and is_conflict(deliver(next), "not_in_stock")
   })
 }
 

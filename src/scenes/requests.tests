@@ -66,8 +66,8 @@ pub fn line_json(
 
 pub fn lines_json(lines: [Text]) -> Text { "\{\"lines\":[{lines.join(",")}]}" }
 
-pub fn order_json(lines: [Text]) -> Text {
-  "\{\"customer\":\"Barn Builders\",\"lines\":[{lines.join(",")}]}"
+pub fn order_json(lines: [Text], customer: Str = "Barn Builders") -> Text {
+  "\{\"customer\":{json.quote(customer)},\"lines\":[{lines.join(",")}]}"
 }
 
 pub fn add_order(lines: [Text]) -> Int { admin().post("/orders", order_json(lines)).int_at("id") }

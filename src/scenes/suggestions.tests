@@ -1,6 +1,6 @@
 // What a budget is told to buy. src/suggestion.tests tests the search by itself.
 import keys { KeyChecks }
-import server/scenarios
+import server/scenarios { start }
 import ./mill { add_account, admin, fake_keys, set_bark, with_mill }
 import ./replies { listed, ranked_names }
 import ./requests { add_order, buy, line_json, log_json, long_log, offer, with_three_lots }
@@ -34,6 +34,25 @@ test "a suggestion covers the most that its budget can, for the least" {
     _ = buy(mill.buyer, mill.r, 110)
     expect suggestion_for("199") == "P 40.00 0.090000000"
     expect suggestion_for("1000") == "Q 200.00 0.180000000"
+  })
+}
+
+test "the ranking and the suggestion both follow the mill's allowance" {
+  with_mill(() => {
+    ann = add_account("ann", :seller)
+    _ = add_order([line_json(1)])
+    _ = offer(ann, "40", [log_json(3_000, 320, 300)], "first")
+    _ = offer(ann, "50", [log_json(3_010, 320, 300)], "second")
+    ranking = admin().get("/ranking")
+    expect ranked_names(admin()) == ["second", "first"]
+    expect ranking.json_at("items.0.price_per_m3") == "555.56"
+    expect ranking.json_at("items.1.covered_m3") == "0.000000000"
+    expect suggestion_for("100") == "second 50.00 0.090000000"
+
+    start(["CUT_ALLOWANCE_MM=0"])
+    expect ranked_names(admin()) == ["first", "second"]
+    expect admin().get("/ranking").json_at("items.0.price_per_m3") == "444.44"
+    expect suggestion_for("100") == "first 40.00 0.090000000"
   })
 }
 
