@@ -53,7 +53,11 @@ fn most_covered(
     if ((from.bought >> i) & 1) == 1 or offer.lot.price.units > cents { continue }
     supplies = plan.for_lot(offer.logs, from.needs, allowance).supplies(from.needs)
     if supplies.is_empty() { continue }
-    next = Reached { bought: from.bought | (1 << i), needs: demand.shortages(from.needs, supplies) }
+    next = Reached {
+      bought: from.bought | (1 << i),
+      needs: demand.needs_left(from.needs, supplies),
+    }
+
     most =
       max(most, most_covered(market, next, cents - offer.lot.price.units, slots - 1, edit seen))
   }

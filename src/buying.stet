@@ -26,7 +26,7 @@ pub const planning_limits = http.Options { cpu: 60s, time_limit: 120s, memory: 1
 
 pub fn add_routes(edit router: http.Router<Text>) {
   router.with(planning_limits, group => {
-    group.query("GET /shortages", list_shortages)
+    group.query("GET /shortages", list_needs)
     group.query("GET /incoming", list_incoming)
     group.read("GET /lots/:id/plan", show_plan)
     group.read("GET /ranking", show_ranking)
@@ -96,11 +96,11 @@ fn read_offered_logs(staff: Staff<Text>, edit tx: Tx) -> List<OfferedLog> {
 pub fn read_allowance() -> Allowance { Given<Saw>.get().allowance_mm }
 
 // The needs are the open orders less the stock and the beams on the way, as this request read them.
-pub spec fn are_shortages(needs: [Batch]) -> Bool {
+pub spec fn are_needs(needs: [Batch]) -> Bool {
   last read_ordered returned ordered
     and last read_stock returned stock
     and last read_incoming returned incoming
-    and needs == demand.shortages(ordered, stock + incoming)
+    and needs == demand.needs_left(ordered, stock + incoming)
 }
 
 spec fn are_logs_of(lot_id: Int, logs: [Sawlog]) -> Bool {
@@ -111,10 +111,10 @@ spec fn logs_in(rows: [OfferedLog], lot_id: Int) -> [Sawlog] {
   rows.filter(row => row.lot_id == lot_id).map(row => row.log)
 }
 
-// ## Shortages
+// ## Needs
 
-pub fn read_shortages(staff: Staff<Text>, edit tx: Tx) -> List<Batch> {
-  demand.shortages(
+pub fn read_needs(staff: Staff<Text>, edit tx: Tx) -> List<Batch> {
+  demand.needs_left(
     read_ordered(staff, edit tx),
     read_stock(staff, edit tx) + read_incoming(staff, edit tx),
   )
@@ -122,10 +122,10 @@ pub fn read_shortages(staff: Staff<Text>, edit tx: Tx) -> List<Batch> {
 
 data Batches is Json { items: List<Batch> }
 
-fn list_shortages(staff: Staff<Text>, edit tx: Tx) -> Batches {
-  claim if succeeds { are_shortages(result.items) }
+fn list_needs(staff: Staff<Text>, edit tx: Tx) -> Batches {
+  claim if succeeds { are_needs(result.items) }
 
-  Batches { items: read_shortages(staff, edit tx) }
+  Batches { items: read_needs(staff, edit tx) }
 }
 
 fn list_incoming(staff: Staff<Text>, edit tx: Tx) -> Batches {
@@ -164,11 +164,11 @@ fn show_plan(staff: Staff<Text>, request: http.Request, id: Int) -> PlanView {
     any read_lot(_, _, asked) returned lot { asked == id and lot == result.lot }
   }
 
-  // Until it's bought, a lot shows the plan for its own logs, against the shortages.
+  // Until it's bought, a lot shows the plan for its own logs, against the needs.
   claim if succeeds {
     last read_purchase returned some(_)
-      or (last read_shortages returned needs
-        and are_shortages(needs)
+      or (last read_needs returned needs
+        and are_needs(needs)
         and last read_allowance returned allowance
         and result.cut_allowance_mm == allowance
         and any read_logs(_, _, asked) returned logs {
@@ -188,15 +188,15 @@ fn show_plan(staff: Staff<Text>, request: http.Request, id: Int) -> PlanView {
       read_lot(staff, edit tx, id),
       read_purchase(staff, edit tx, id),
       read_logs(staff, edit tx, id),
-      read_shortages(staff, edit tx),
+      read_needs(staff, edit tx),
     )
   )
 
   prove any read_lot(_, _, asked) returned found { asked == id and lot == found }
   prove last read_purchase(_, _, asked) returned found and asked == id and found == saved
-  prove are_shortages(needs)
+  prove are_needs(needs)
   prove are_logs_of(id, logs)
-  prove last read_shortages returned n and n == needs
+  prove last read_needs returned n and n == needs
   if saved is some(view) { return PlanView { ..view, lot } }
 
   allowance = read_allowance()
@@ -296,8 +296,8 @@ fn show_ranking(staff: Staff<Text>, request: http.Request) -> Ranking {
 
   // Each lot has the volume of the very plan that `show_plan` would show for the same reads.
   claim if succeeds {
-    last read_shortages returned needs
-      and are_shortages(needs)
+    last read_needs returned needs
+      and are_needs(needs)
       and last read_allowance returned allowance
       and last read_offered_logs returned rows
       and every place in result.items {
@@ -315,9 +315,9 @@ fn show_ranking(staff: Staff<Text>, request: http.Request) -> Ranking {
 
   claim if succeeds { is_best_first(result.items) }
 
-  (offers, needs) = db.snapshot(tx => (read_offers(staff, edit tx), read_shortages(staff, edit tx)))
+  (offers, needs) = db.snapshot(tx => (read_offers(staff, edit tx), read_needs(staff, edit tx)))
   allowance = read_allowance()
-  prove are_shortages(needs) and last read_shortages returned found and found == needs
+  prove are_needs(needs) and last read_needs returned found and found == needs
   prove have_own_logs(offers)
   prove last read_offered_lots returned offered and offers.map(offer => offer.lot) == offered
   rated = rate(request, offers, needs, allowance)
@@ -412,7 +412,7 @@ fn show_suggestion(staff: Staff<Text>, wanted: Wanted) -> Suggestion {
       and result.items.sum(item => item.covered_m3.units) == result.covered_m3.units
   }
 
-  // It shows a basket of the offered lots, each with its own logs, bought against the shortages.
+  // It shows a basket of the offered lots, each with its own logs, bought against the needs.
   claim if succeeds {
     last Market.suggest(market) returned picks
       and market.is_basket(picks)
@@ -420,7 +420,7 @@ fn show_suggestion(staff: Staff<Text>, wanted: Wanted) -> Suggestion {
       and market.budget == wanted.budget
       and last read_offers returned offers
       and market.offers == offers
-      and are_shortages(market.needs)
+      and are_needs(market.needs)
       and last read_allowance returned allowance
       and market.allowance == allowance
       and result.items.size == picks.size
@@ -429,7 +429,7 @@ fn show_suggestion(staff: Staff<Text>, wanted: Wanted) -> Suggestion {
       }
   }
 
-  (offers, needs) = db.snapshot(tx => (read_offers(staff, edit tx), read_shortages(staff, edit tx)))
+  (offers, needs) = db.snapshot(tx => (read_offers(staff, edit tx), read_needs(staff, edit tx)))
   picks = Market { offers, needs, allowance: read_allowance(), budget: wanted.budget }.suggest()
   Suggestion {
     items: picks.map(pick => Item {

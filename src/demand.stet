@@ -1,5 +1,7 @@
-// What the yard lacks, which is the beams on order less those that its stock covers, and which
-// beams in stock go out for an order.
+// What the yard lacks, and which beams in stock go out for an order.
+//
+// A need is a batch of one beam that's on order, and that the stock doesn't cover. Callers see the
+// needs at /shortages.
 import json { Json }
 import sql { Row }
 import ./timber { Beam, Grade }
@@ -38,24 +40,24 @@ pub spec fn lacking(ordered: [Batch], stock: [Batch], beam: Beam) -> Int {
 }
 
 // Returns one batch for each beam that's lacking, upright, in order of species and size.
-pub fn shortages(ordered: [Batch], stock: [Batch]) -> List<Batch> {
+pub fn needs_left(ordered: [Batch], stock: [Batch]) -> List<Batch> {
   claim every beam: Beam { count(result, beam) == lacking(ordered, stock, beam) }
   claim every batch in result { 0 < batch.quantity == lacking(ordered, stock, batch.beam) }
 
   (wanted, held) = (totals(ordered), totals(stock))
-  var short = List<Batch>()
+  var needs = List<Batch>()
   for beam, _ in wanted {
     invariant every other: Beam {
-      count(short, other)
+      count(needs, other)
         == if _rest.has(other.upright()) { 0 } else { lacking(ordered, stock, other) }
     }
 
     quantity = unfilled(wanted, held, beam)
     prove quantity == lacking(ordered, stock, beam)
-    if quantity > 0 { short.push(Batch { beam, quantity }) }
+    if quantity > 0 { needs.push(Batch { beam, quantity }) }
   }
 
-  short.sort_by(
+  needs.sort_by(
     batch => (
       batch.beam.species[..],
       batch.beam.width_mm,
@@ -64,15 +66,15 @@ pub fn shortages(ordered: [Batch], stock: [Batch]) -> List<Batch> {
       Int(batch.beam.grade),
     )
   )
-  short
+  needs
 }
 
-// Returns one batch for each beam, in the form and order of the shortages.
+// Returns one batch for each beam, in the form and order of the needs.
 pub fn summed(batches: [Batch]) -> List<Batch> {
   claim every beam: Beam { count(result, beam) == count(batches, beam) }
 
   prove every beam: Beam { lacking(batches, [], beam) == count(batches, beam) }
-  shortages(batches, [])
+  needs_left(batches, [])
 }
 
 type Totals = Map<Beam, Size>
@@ -112,32 +114,32 @@ pub proof fn stock_is_not_bought_again(ordered: [Batch], stock: [Batch], beam: B
 }
 
 // No beam in stock is promised twice, or to an order for a better grade: the stock and the
-// shortages together are enough for the orders, at every level of grade.
-pub proof fn no_order_is_left_short(
+// needs together are enough for the orders, at every level of grade.
+pub proof fn no_order_is_left_unfilled(
   ordered: [Batch],
   stock: [Batch],
-  short: [Batch],
+  needs: [Batch],
   beam: Beam,
   grades: Int,
 ) {
-  require every other: Beam { count(short, other) == lacking(ordered, stock, other) }
-  claim count_best(stock, beam, grades) + count_best(short, beam, grades)
+  require every other: Beam { count(needs, other) == lacking(ordered, stock, other) }
+  claim count_best(stock, beam, grades) + count_best(needs, beam, grades)
     >= count_best(ordered, beam, grades)
 }
 
-// Taking more beams off the shortages is the same as taking them off the orders with the stock.
-pub proof fn more_beams_come_off_the_shortages(
+// Taking more beams off the needs is the same as taking them off the orders with the stock.
+pub proof fn more_beams_come_off_the_needs(
   ordered: [Batch],
   stock: [Batch],
-  short: [Batch],
+  needs: [Batch],
   more: [Batch],
   beam: Beam,
 ) {
-  require every other: Beam { count(short, other) == lacking(ordered, stock, other) }
-  claim lacking(short, more, beam) == lacking(ordered, stock + more, beam)
+  require every other: Beam { count(needs, other) == lacking(ordered, stock, other) }
+  claim lacking(needs, more, beam) == lacking(ordered, stock + more, beam)
 }
 
-// Each beam that's bought for a shortage shortens it by one, so the next purchase can't count it.
+// Each beam that's bought for a need lowers it by one, so the next purchase can't count it.
 pub proof fn a_purchase_is_not_bought_again(
   ordered: [Batch],
   stock: [Batch],
@@ -167,7 +169,7 @@ spec fn is_picked_well(picked: [Batch], ordered: [Batch], stock: [Batch], beam: 
       or count(picked, beam) == count(stock, beam))
 }
 
-// Returns the beams in stock that go out for the order, in the form and order of the shortages, or
+// Returns the beams in stock that go out for the order, in the form and order of the needs, or
 // none if the stock can't fill it. Each is of the worst grade that will do.
 pub fn pick(ordered: [Batch], stock: [Batch]) -> List<Batch>? {
   claim (result is not none) == fills(stock, ordered)
@@ -175,7 +177,7 @@ pub fn pick(ordered: [Batch], stock: [Batch]) -> List<Batch>? {
     every beam: Beam { is_picked_well(picked, ordered, stock, beam) }
   }
 
-  if not shortages(ordered, stock).is_empty() { return none }
+  if not needs_left(ordered, stock).is_empty() { return none }
 
   picked = worst_first(ordered, stock)
   prove every beam: Beam { is_picked_well(picked, ordered, stock, beam) } by {
@@ -238,14 +240,14 @@ fn asked_of(wanted: Totals, held: Totals, beam: Beam) -> Size {
 
 // Whether more beams would be lacking once `taken` has gone out for the order. `held` is the stock
 // and the beams on the way, before that.
-pub fn adds_to_shortages(
+pub fn adds_to_needs(
   ordered: [Batch],
   taken: [Batch],
   other_orders: [Batch],
   held: [Batch],
 ) -> Bool {
-  before = shortages(other_orders + ordered, held)
-  after = shortages(other_orders + taken, held)
+  before = needs_left(other_orders + ordered, held)
+  after = needs_left(other_orders + taken, held)
   after.sum(batch => batch.quantity) > before.sum(batch => batch.quantity)
 }
 

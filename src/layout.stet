@@ -5,7 +5,7 @@ import ./timber { Beam, Sawlog }
 // The length that's lost to each cross-cut and its trimming.
 pub type Allowance = Int where 0 <= it <= 1_000
 
-// One beam, measured from the log's large end. `need` is its position among the shortages.
+// One beam, measured from the log's large end. `need` is its position among the needs.
 pub data Cut { need: Size, start_mm: Size, end_mm: Size }
 
 // Each beam is of the right wood and its full length, has an allowance between it and whatever

@@ -126,7 +126,7 @@ fn deliver_order(sales: Sales, edit tx: Tx, id: Int, body: NoBody) -> Delivery {
           and rivals_like == ordered
           and last read_incoming_like(_, _, like) returned incoming
           and like == ordered
-          and not demand.adds_to_shortages(ordered, result.items, rivals, held + incoming)))
+          and not demand.adds_to_needs(ordered, result.items, rivals, held + incoming)))
   }
 
   // They leave once, the reply lists just those, and the order is closed.
@@ -153,7 +153,7 @@ fn deliver_order(sales: Sales, edit tx: Tx, id: Int, body: NoBody) -> Delivery {
   if items != demand.summed(ordered) {
     rivals = read_rivals(sales.staff, edit tx, id, ordered)
     incoming = read_incoming_like(sales.staff, edit tx, ordered)
-    if demand.adds_to_shortages(ordered, items, rivals, held + incoming) {
+    if demand.adds_to_needs(ordered, items, rivals, held + incoming) {
       fail error.conflict("another order needs those beams", code: "needed_by_another_order")
     }
   }

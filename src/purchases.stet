@@ -92,8 +92,8 @@ fn buy(staff: Staff<Text>, edit tx: Tx, given: BuyInputs, draft: Draft?) -> Plan
   claim before save_purchase(_, _, view) {
     last buying.read_logs(_, _, asked) returned logs
       and asked == view.lot.id
-      and last buying.read_shortages returned needs
-      and buying.are_shortages(needs)
+      and last buying.read_needs returned needs
+      and buying.are_needs(needs)
       and buying.is_plan_of(view, logs, needs)
   }
 
@@ -111,7 +111,7 @@ fn buy(staff: Staff<Text>, edit tx: Tx, given: BuyInputs, draft: Draft?) -> Plan
   basis = Basis {
     lot,
     logs: buying.read_logs(staff, edit tx, lot.id),
-    needs: buying.read_shortages(staff, edit tx),
+    needs: buying.read_needs(staff, edit tx),
   }
 
   planned = draft else fail Unplanned { basis }

@@ -94,7 +94,7 @@ fn Market.can_add(self, picks: [Pick], offer: Size) -> Bool {
 }
 
 fn Market.needs_after(self, picks: [Pick]) -> List<Batch> {
-  demand.shortages(@needs, picks.flat_map(pick => pick.supplies))
+  demand.needs_left(@needs, picks.flat_map(pick => pick.supplies))
 }
 
 fn Market.pick(self, offer: Size, needs: [Batch]) -> Pick {

@@ -68,13 +68,13 @@ type Mill { offers: [Offer], ordered: [Batch], stock: [Batch], budget: Price }
 fn Mill.needs_after(self, order: [Size]) -> List<Batch> {
   var held = copy @stock
   for offer in order {
-    needs = demand.shortages(@ordered, held)
+    needs = demand.needs_left(@ordered, held)
     for cuts in plan.for_lot(@offers[offer].logs, needs, 10).cuts {
       held += cuts.map(cut => Batch { beam: needs[cut.need].beam, quantity: 1 })
     }
   }
 
-  demand.shortages(@ordered, held)
+  demand.needs_left(@ordered, held)
 }
 
 fn Mill.covered(self, order: [Size]) -> Int {

@@ -175,7 +175,7 @@ fn Model.incoming(self) -> List<Batch> {
 fn Model.yard(self) -> List<Batch> { @stock.map((beam, quantity) => Batch { beam, quantity }) }
 
 fn Model.needs(self) -> List<Batch> {
-  demand.shortages(@open_orders.flat_map(order => order.lines), @yard() + @incoming())
+  demand.needs_left(@open_orders.flat_map(order => order.lines), @yard() + @incoming())
 }
 
 fn Model.expect_same_replies(self) {
