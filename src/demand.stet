@@ -181,26 +181,33 @@ pub fn pick(ordered: [Batch], stock: [Batch]) -> List<Batch>? {
 
   picked = worst_first(ordered, stock)
   prove every beam: Beam { is_picked_well(picked, ordered, stock, beam) } by {
-    shares_fill_the_order(picked, ordered, stock, beam)
+    picked_counts_fill_the_order(picked, ordered, stock, beam)
   }
 
   picked
 }
 
-// How many of this beam go out: its own orders and those that the worse grades can't fill, as far
-// as its stock goes.
-spec fn share(ordered: [Batch], stock: [Batch], beam: Beam) -> Int {
+spec fn count_to_pick(ordered: [Batch], stock: [Batch], beam: Beam) -> Int {
+  min(count(stock, beam), count(ordered, beam) + lacking_in_worse_grades(ordered, stock, beam))
+}
+
+spec fn lacking_in_worse_grades(ordered: [Batch], stock: [Batch], beam: Beam) -> Int {
   grades = Int(beam.grade) + 1
   own = count_best(ordered, beam, grades) - count_best(stock, beam, grades)
   b = count_best(ordered, beam, grades + 1) - count_best(stock, beam, grades + 1)
   c = count_best(ordered, beam, grades + 2) - count_best(stock, beam, grades + 2)
   d = count_best(ordered, beam, grades + 3) - count_best(stock, beam, grades + 3)
-  min(count(stock, beam), count(ordered, beam) + max(max(own, b), max(c, d)) - own)
+  max(max(own, b), max(c, d)) - own
 }
 
-proof fn shares_fill_the_order(picked: [Batch], ordered: [Batch], stock: [Batch], beam: Beam) {
+proof fn picked_counts_fill_the_order(
+  picked: [Batch],
+  ordered: [Batch],
+  stock: [Batch],
+  beam: Beam,
+) {
   require fills(stock, ordered)
-  require every other: Beam { count(picked, other) == share(ordered, stock, other) }
+  require every other: Beam { count(picked, other) == count_to_pick(ordered, stock, other) }
   claim is_picked_well(picked, ordered, stock, beam)
 
   prove lacking(ordered, stock, Beam { ..beam, grade: :a }) == 0
@@ -210,30 +217,30 @@ proof fn shares_fill_the_order(picked: [Batch], ordered: [Batch], stock: [Batch]
 }
 
 fn worst_first(ordered: [Batch], stock: [Batch]) -> List<Batch> {
-  claim every beam: Beam { count(result, beam) == share(ordered, stock, beam) }
+  claim every beam: Beam { count(result, beam) == count_to_pick(ordered, stock, beam) }
 
   (wanted, held) = (totals(ordered), totals(stock))
   var picked = List<Batch>()
   for beam, in_stock in held {
     invariant every other: Beam {
       count(picked, other)
-        == if _rest.has(other.upright()) { 0 } else { share(ordered, stock, other) }
+        == if _rest.has(other.upright()) { 0 } else { count_to_pick(ordered, stock, other) }
     }
 
-    quantity = min(in_stock, asked_of(wanted, held, beam))
-    prove quantity == share(ordered, stock, beam)
+    on_order = wanted.get(beam) else 0
+    quantity = min(in_stock, on_order + unfilled_by_worse_grades(wanted, held, beam))
+    prove quantity == count_to_pick(ordered, stock, beam)
     picked.push(Batch { beam, quantity })
   }
 
   summed(picked)
 }
 
-// A grade is asked for its own orders, and for those that the worse grades couldn't fill.
-fn asked_of(wanted: Totals, held: Totals, beam: Beam) -> Size {
+fn unfilled_by_worse_grades(wanted: Totals, held: Totals, beam: Beam) -> Size {
   past_d = max(0, -surplus(wanted, held, Beam { ..beam, grade: :d }))
   past_c = max(0, past_d - surplus(wanted, held, Beam { ..beam, grade: :c }))
   past_b = max(0, past_c - surplus(wanted, held, Beam { ..beam, grade: :b }))
-  (wanted.get(beam) else 0) + [past_b, past_c, past_d, 0][Int(beam.grade)]
+  [past_b, past_c, past_d, 0][Int(beam.grade)]
 }
 
 // ## Sparing the other orders
