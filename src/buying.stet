@@ -1,7 +1,6 @@
 // What the log buyer looks at.
 import error
 import json { Json }
-import settings { Given }
 import sql { Row }
 import tasks
 import server/db { Tx }
@@ -13,21 +12,14 @@ import ./demand { Batch }
 import ./layout { Allowance, Cut }
 import ./lots { Lot, Money, Price }
 import ./plan
+import ./planning { read_allowance }
 import ./ranking { Rated }
 import ./suggestion { Market, Offer }
 import ./timber { Beam, Sawlog }
-
-pub data Saw { allowance_mm: Allowance }
-
-// Planning can take a while. So a route reads what it needs in one snapshot, gives its connection
-// back, and then computes without holding up other requests. Only staff can call these.
-// Each log that's being sawn may take tens of KB for each kind of beam that's lacking.
-pub const planning_limits = http.Options { cpu: 60s, time_limit: 120s, memory: 1 << 30 }
+import ./yard { are_needs, read_needs }
 
 pub fn add_routes(edit router: http.Router<Text>) {
-  router.with(planning_limits, group => {
-    group.query("GET /shortages", list_needs)
-    group.query("GET /incoming", list_incoming)
+  router.with(planning.limits, group => {
     group.read("GET /lots/:id/plan", show_plan)
     group.read("GET /ranking", show_ranking)
     group.read("GET /suggestion", show_suggestion)
@@ -36,24 +28,6 @@ pub fn add_routes(edit router: http.Router<Text>) {
 
 // ## What's read
 // A proof can't see which rows a statement returns, so the claims below start from these functions.
-
-fn read_ordered(staff: Staff<Text>, edit tx: Tx) -> List<Batch> {
-  tx.all<Batch>("""
-    select * from {access.order_lines(staff)}
-    where order_id in (select id from {access.orders(staff)} where status = 'open')
-    """)
-}
-
-fn read_stock(staff: Staff<Text>, edit tx: Tx) -> List<Batch> {
-  tx.all<Batch>("select * from {access.stock(staff)}")
-}
-
-fn read_incoming(staff: Staff<Text>, edit tx: Tx) -> List<Batch> {
-  tx.all<Batch>("""
-    select * from {access.supplies(staff)}
-    where lot_id in (select id from {access.all_lots(staff)} where status = 'bought')
-    """)
-}
 
 // The plan that a lot had when it was bought, if it has been.
 fn read_purchase(staff: Staff<Text>, edit tx: Tx, lot_id: Int) -> PlanView? {
@@ -93,43 +67,12 @@ fn read_offered_logs(staff: Staff<Text>, edit tx: Tx) -> List<OfferedLog> {
     """)
 }
 
-pub fn read_allowance() -> Allowance { Given<Saw>.get().allowance_mm }
-
-// The needs are the open orders less the stock and the beams on the way, as this request read them.
-pub spec fn are_needs(needs: [Batch]) -> Bool {
-  last read_ordered returned ordered
-    and last read_stock returned stock
-    and last read_incoming returned incoming
-    and needs == demand.needs_left(ordered, stock + incoming)
-}
-
 spec fn are_logs_of(lot_id: Int, logs: [Sawlog]) -> Bool {
   any read_logs(_, _, asked) returned found { asked == lot_id and found == logs }
 }
 
 spec fn logs_in(rows: [OfferedLog], lot_id: Int) -> [Sawlog] {
   rows.filter(row => row.lot_id == lot_id).map(row => row.log)
-}
-
-// ## Needs
-
-pub fn read_needs(staff: Staff<Text>, edit tx: Tx) -> List<Batch> {
-  demand.needs_left(
-    read_ordered(staff, edit tx),
-    read_stock(staff, edit tx) + read_incoming(staff, edit tx),
-  )
-}
-
-data Batches is Json { items: List<Batch> }
-
-fn list_needs(staff: Staff<Text>, edit tx: Tx) -> Batches {
-  claim if succeeds { are_needs(result.items) }
-
-  Batches { items: read_needs(staff, edit tx) }
-}
-
-fn list_incoming(staff: Staff<Text>, edit tx: Tx) -> Batches {
-  Batches { items: demand.summed(read_incoming(staff, edit tx)) }
 }
 
 // ## A lot's plan

@@ -16,9 +16,11 @@ import ./buying
 import ./database
 import ./lots
 import ./orders
+import ./planning
 import ./purchases
 import ./species
 import ./stock
+import ./yard
 
 // ## What a seller can reach
 // These cover every route, including any that's added later. They trust `access.sign_in` to say who
@@ -63,6 +65,7 @@ fn add_routes(edit router: http.Router<Text>) {
   lots.add_routes(edit router)
   orders.add_routes(edit router)
   stock.add_routes(edit router)
+  yard.add_routes(edit router)
   buying.add_routes(edit router)
   purchases.add_routes(edit router)
   router.health("/healthz", () => true)
@@ -78,7 +81,7 @@ fn main() {
     fail config.invalid("ADMIN_TOKEN", "it's under 16 bytes, so it could be guessed")
   }
 
-  saw = buying.Saw { allowance_mm: settings.int("CUT_ALLOWANCE_MM", 0, 1_000) else 10 }
+  saw = planning.Saw { allowance_mm: settings.int("CUT_ALLOWANCE_MM", 0, 1_000) else 10 }
 
   // The largest body is a lot of 500 logs, whose species' names may be written in escapes.
   http_config = http.Config { max_body: 524_288, staff_role: Int(Role.buyer) }

@@ -13,12 +13,14 @@ import ./demand { Batch }
 import ./lots { Lot, Price }
 import ./no_body { NoBody }
 import ./orders { Line }
+import ./planning
 import ./species
 import ./stock
 import ./timber { Sawlog }
+import ./yard
 
 pub fn add_routes(edit router: http.Router<Text>) {
-  router.with(buying.planning_limits, group => add_buy_route(edit group, "POST /lots/:id/buy"))
+  router.with(planning.limits, group => add_buy_route(edit group, "POST /lots/:id/buy"))
   router.change("POST /lots/:id/sawn", mark_sawn)
   router.change("POST /lots/:id/cancel", cancel)
 }
@@ -72,7 +74,7 @@ BuyRoute is FromLiteral<()> {
 }
 
 fn make_draft(request: http.Request, basis: Basis) -> Draft {
-  (bought, allowance) = (Lot { ..basis.lot, status: :bought }, buying.read_allowance())
+  (bought, allowance) = (Lot { ..basis.lot, status: :bought }, planning.read_allowance())
   view = request.compute(() => buying.view_plan(bought, basis.logs, basis.needs, allowance))
   Draft { basis, view }
 }
@@ -92,8 +94,8 @@ fn buy(staff: Staff<Text>, edit tx: Tx, given: BuyInputs, draft: Draft?) -> Plan
   claim before save_purchase(_, _, view) {
     last buying.read_logs(_, _, asked) returned logs
       and asked == view.lot.id
-      and last buying.read_needs returned needs
-      and buying.are_needs(needs)
+      and last yard.read_needs returned needs
+      and yard.are_needs(needs)
       and buying.is_plan_of(view, logs, needs)
   }
 
@@ -111,7 +113,7 @@ fn buy(staff: Staff<Text>, edit tx: Tx, given: BuyInputs, draft: Draft?) -> Plan
   basis = Basis {
     lot,
     logs: buying.read_logs(staff, edit tx, lot.id),
-    needs: buying.read_needs(staff, edit tx),
+    needs: yard.read_needs(staff, edit tx),
   }
 
   planned = draft else fail Unplanned { basis }
