@@ -14,6 +14,7 @@ import ./access { Role }
 import ./accounts
 import ./buying
 import ./database
+import ./deliveries
 import ./lots
 import ./orders
 import ./planning
@@ -64,6 +65,7 @@ fn add_routes(edit router: http.Router<Text>) {
   species.add_routes(edit router)
   lots.add_routes(edit router)
   orders.add_routes(edit router)
+  deliveries.add_routes(edit router)
   stock.add_routes(edit router)
   yard.add_routes(edit router)
   buying.add_routes(edit router)

@@ -189,7 +189,7 @@ fn beams_lacking() -> Int {
 
 // The worse grades on order are on the way, and the stock has about enough for the better ones.
 // Returns the orders' ids.
-fn draw_rival_orders(edit rng: random.Rng) -> List<Int> {
+fn draw_competing_orders(edit rng: random.Rng) -> List<Int> {
   grades: List<Text> = ["A", "B", "C", "D"]
   sections = [(150, 200), (200, 150), (200, 150), (100, 200)]
   var orders = List<Int>()
@@ -230,7 +230,7 @@ test "a delivery is held back for another order just when it would leave more la
   set_time_limit(5m)
   with_mill(() => {
     var rng = random.new(seed)
-    for id in draw_rival_orders(edit rng) {
+    for id in draw_competing_orders(edit rng) {
       (lacking, stock) = (beams_lacking(), listed("/stock"))
       reply = deliver(id)
       expect beams_lacking() <= lacking
