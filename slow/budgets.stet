@@ -5,8 +5,9 @@ import cores
 import random
 import /src/demand { Batch }
 import /src/lots { Lot, Money, Price }
+import /src/offers { Offer }
 import /src/plan
-import /src/suggestion { Market, Offer }
+import /src/suggestion { Market }
 import /src/timber { Beam, Sawlog, Species }
 import ./nearness { allowance, any_log, any_need }
 

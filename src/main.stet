@@ -12,15 +12,17 @@ import server/owned
 import server/tables
 import ./access { Role }
 import ./accounts
-import ./buying
 import ./database
 import ./deliveries
 import ./lots
 import ./orders
+import ./plan_view
 import ./planning
 import ./purchases
+import ./ranking_view
 import ./species
 import ./stock
+import ./suggestion_view
 import ./yard
 
 // ## What a seller can reach
@@ -68,7 +70,9 @@ fn add_routes(edit router: http.Router<Text>) {
   deliveries.add_routes(edit router)
   stock.add_routes(edit router)
   yard.add_routes(edit router)
-  buying.add_routes(edit router)
+  plan_view.add_routes(edit router)
+  ranking_view.add_routes(edit router)
+  suggestion_view.add_routes(edit router)
   purchases.add_routes(edit router)
   router.health("/healthz", () => true)
 }

@@ -11,3 +11,6 @@ pub fn read_allowance() -> Allowance { Given<Saw>.get().allowance_mm }
 // back, and then computes without holding up other requests. Only staff can call these.
 // Each log that's being sawn may take tens of KB for each kind of beam that's lacking.
 pub const limits = http.Options { cpu: 60s, time_limit: 120s, memory: 1 << 30 }
+
+// One unit is a cubic millimeter, so nothing is rounded.
+pub type CubicMeters = Decimal(9)

@@ -8,12 +8,13 @@ import server/http { Staff }
 import server/repeats
 import server/verbs { Verbs }
 import ./access { Sales }
-import ./buying { CubicMeters, PlanView }
 import ./demand { Batch }
 import ./lots { Lot, Price }
 import ./no_body { NoBody }
+import ./offers
 import ./orders { Line }
-import ./planning
+import ./plan_view { PlanView }
+import ./planning { CubicMeters }
 import ./species
 import ./stock
 import ./timber { Sawlog }
@@ -36,7 +37,7 @@ data Basis { lot: Lot, logs: List<Sawlog>, needs: List<Batch> }
 
 type Draft { basis: Basis, view: PlanView }
   claim @view.lot == Lot { ..@basis.lot, status: :bought }
-  claim buying.is_plan_of(@view, @basis.logs, @basis.needs)
+  claim plan_view.is_plan_of(@view, @basis.logs, @basis.needs)
 
 data Unplanned { basis: Basis }
 
@@ -75,14 +76,14 @@ BuyRoute is FromLiteral<()> {
 
 fn make_draft(request: http.Request, basis: Basis) -> Draft {
   (bought, allowance) = (Lot { ..basis.lot, status: :bought }, planning.read_allowance())
-  view = request.compute(() => buying.view_plan(bought, basis.logs, basis.needs, allowance))
+  view = request.compute(() => plan_view.view_plan(bought, basis.logs, basis.needs, allowance))
   Draft { basis, view }
 }
 
 fn buy(staff: Staff<Text>, edit tx: Tx, given: BuyInputs, draft: Draft?) -> PlanView {
   // In this same transaction, the lot was on offer at the buyer's price.
   claim before save_purchase(_, _, view) {
-    last buying.read_lot(_, _, asked) returned lot
+    last offers.read_lot(_, _, asked) returned lot
       and asked == given.id
       and lot.status is :offered
       and lot.price == given.terms.price
@@ -92,16 +93,16 @@ fn buy(staff: Staff<Text>, edit tx: Tx, given: BuyInputs, draft: Draft?) -> Plan
 
   // However old the draft is, what's saved is the plan for what's lacking in this transaction.
   claim before save_purchase(_, _, view) {
-    last buying.read_logs(_, _, asked) returned logs
+    last offers.read_logs(_, _, asked) returned logs
       and asked == view.lot.id
       and last yard.read_needs returned needs
       and yard.are_needs(needs)
-      and buying.is_plan_of(view, logs, needs)
+      and plan_view.is_plan_of(view, logs, needs)
   }
 
   claim if succeeds { last save_purchase(_, _, view) returned _ and view == result }
 
-  lot = buying.read_lot(staff, edit tx, given.id)
+  lot = offers.read_lot(staff, edit tx, given.id)
   if lot.status is not :offered {
     fail error.conflict("that lot isn't on offer", code: "not_offered")
   }
@@ -112,7 +113,7 @@ fn buy(staff: Staff<Text>, edit tx: Tx, given: BuyInputs, draft: Draft?) -> Plan
 
   basis = Basis {
     lot,
-    logs: buying.read_logs(staff, edit tx, lot.id),
+    logs: offers.read_logs(staff, edit tx, lot.id),
     needs: yard.read_needs(staff, edit tx),
   }
 

@@ -8,7 +8,8 @@ import random
 import tasks
 import ./demand { Batch }
 import ./layout { Allowance }
-import ./lots { Lot, Price }
+import ./lots { Price }
+import ./offers { Offer }
 import ./outlook { Outlook }
 import ./plan
 import ./timber { Sawlog }
@@ -17,8 +18,6 @@ const most_lots = 10
 
 // This many lots have 325 choices and orders, and each is tried.
 const few_lots = 5
-
-pub data Offer { lot: Lot, logs: List<Sawlog> }
 
 // The oldest offer comes first.
 pub data Market { offers: [Offer], needs: [Batch], allowance: Allowance, budget: Price }

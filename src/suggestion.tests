@@ -1,5 +1,5 @@
 import random
-import ./lots { Money }
+import ./lots { Lot, Money }
 import ./ranking { Rated }
 import ./samples { oak_beam, oak_log }
 import ./timber { Beam, Grade, Species }
