@@ -24,83 +24,89 @@ pub data Market { offers: [Offer], needs: [Batch], allowance: Allowance, budget:
 
 // One lot's purchase. `offer` is its position in the market, and the volume is in cubic
 // millimeters.
-pub data Pick { offer: Size, price: Price, volume: Size, supplies: List<Batch> }
+pub data Purchase { offer: Size, price: Price, volume: Size, supplies: List<Batch> }
 
 // Purchases, in the order that they're made.
-type Basket = List<Pick>
+type Basket = List<Purchase>
 
-pub fn cents(picks: [Pick]) -> Int { picks.sum(pick => pick.price.units) }
+pub fn cents(basket: [Purchase]) -> Int { basket.sum(purchase => purchase.price.units) }
 
-pub fn volume(picks: [Pick]) -> Int { picks.sum(pick => pick.volume) }
+pub fn volume(basket: [Purchase]) -> Int { basket.sum(purchase => purchase.volume) }
+
+fn offers_of(basket: [Purchase]) -> List<Size> { basket.map(purchase => purchase.offer) }
 
 // More is better, and then cheaper.
-fn merit(picks: [Pick]) -> (Int, Int) { (volume(picks), -cents(picks)) }
+fn merit(basket: [Purchase]) -> (Int, Int) { (volume(basket), -cents(basket)) }
 
 // Each purchase could be made after those before it, and has the plan that it would then get.
-pub spec fn Market.is_basket(self, picks: [Pick]) -> Bool {
-  every at, pick in picks { @is_next(picks[..at], pick) }
+pub spec fn Market.is_basket(self, basket: [Purchase]) -> Bool {
+  every at, purchase in basket { @is_next(basket[..at], purchase) }
 }
 
-pub spec fn Market.is_next(self, earlier: [Pick], pick: Pick) -> Bool {
-  pick.offer < @offers.size
-    and pick.price == @offers[pick.offer].lot.price
+pub spec fn Market.is_next(self, earlier: [Purchase], purchase: Purchase) -> Bool {
+  purchase.offer < @offers.size
+    and purchase.price == @offers[purchase.offer].lot.price
     and earlier.size < 10
-    and earlier.sum(each => each.price.units) + pick.price.units <= @budget.units
-    and (every each in earlier { each.offer != pick.offer })
-    and pick == @pick(pick.offer, @needs_after(earlier))
+    and earlier.sum(each => each.price.units) + purchase.price.units <= @budget.units
+    and (every each in earlier { each.offer != purchase.offer })
+    and purchase == @plan_purchase(purchase.offer, @needs_after(earlier))
 }
 
 // No lot that could still be bought would cover anything.
-pub spec fn Market.leaves_nothing(self, picks: [Pick]) -> Bool {
-  every offer in 0..@offers.size { @is_no_use(offer, picks) }
+pub spec fn Market.leaves_nothing(self, basket: [Purchase]) -> Bool {
+  every offer in 0..@offers.size { @is_no_use(offer, basket) }
 }
 
-spec fn Market.are_no_use(self, offers: [Size], picks: [Pick]) -> Bool {
-  every offer in offers { @is_no_use(offer, picks) }
+spec fn Market.are_no_use(self, offers: [Size], basket: [Purchase]) -> Bool {
+  every offer in offers { @is_no_use(offer, basket) }
 }
 
-spec fn Market.is_no_use(self, offer: Size, picks: [Pick]) -> Bool {
+spec fn Market.is_no_use(self, offer: Size, basket: [Purchase]) -> Bool {
   offer >= @offers.size
-    or picks.size >= 10
-    or picks.sum(pick => pick.price.units) + @offers[offer].lot.price.units > @budget.units
-    or (any pick in picks { pick.offer == offer })
-    or @pick(offer, @needs_after(picks)).volume == 0
+    or basket.size >= 10
+    or basket.sum(purchase => purchase.price.units) + @offers[offer].lot.price.units > @budget.units
+    or (any purchase in basket { purchase.offer == offer })
+    or @plan_purchase(offer, @needs_after(basket)).volume == 0
 }
 
-pub fn Market.suggest(self) -> List<Pick> {
+pub fn Market.suggest(self) -> List<Purchase> {
   claim if succeeds { @is_basket(result) and @leaves_nothing(result) }
 
+  // `firsts` has what each lot would give if it were bought first.
   all = List.filled_by(@offers.size, i => Size(i))
-  firsts = @next_picks([], all)
-  var picks = if firsts.size <= few_lots { @best_of_all(firsts) } else { @best_found(firsts) }
+  firsts = @choices_after([], all)
+  var basket = if firsts.size <= few_lots { @best_of_all(firsts) } else { @best_found(firsts) }
 
   // Dropping a lot frees a place and some money, and adding one may leave another with no use. Each
   // turn covers more, so this ends.
   taste = Taste { place_cost: F64(@budget.units) / most_lots, trust: trusts[0] }
   loop {
-    fuller = @extended(picks, @shortlist(picks, firsts, taste) + copy all)
-    if fuller.size == picks.size { return picks }
-    picks = @trim(fuller)
+    // Offers are bought in the order that they're listed, so the most promising get the free
+    // places. The rest follow because the shortlist is short, and no useful lot may be left out.
+    in_order = @shortlist(basket, firsts, taste) + copy all
+    fuller = @buy_in_turn_in_background(basket, in_order)
+    if fuller.size == basket.size { return basket }
+    basket = @trim(fuller)
   }
 }
 
 // ## Buying one more
 
-fn Market.can_add(self, picks: [Pick], offer: Size) -> Bool {
-  picks.size < most_lots
-    and cents(picks) + @offers[offer].lot.price.units <= @budget.units
-    and not picks.any(pick => pick.offer == offer)
+fn Market.can_add(self, basket: [Purchase], offer: Size) -> Bool {
+  basket.size < most_lots
+    and cents(basket) + @offers[offer].lot.price.units <= @budget.units
+    and not basket.any(purchase => purchase.offer == offer)
 }
 
-fn Market.needs_after(self, picks: [Pick]) -> List<Batch> {
-  demand.needs_left(@needs, picks.flat_map(pick => pick.supplies))
+fn Market.needs_after(self, basket: [Purchase]) -> List<Batch> {
+  demand.needs_left(@needs, basket.flat_map(purchase => purchase.supplies))
 }
 
-fn Market.pick(self, offer: Size, needs: [Batch]) -> Pick {
+fn Market.plan_purchase(self, offer: Size, needs: [Batch]) -> Purchase {
   claim offer < @offers.size and result.offer == offer and result.price == @offers[offer].lot.price
 
   planned = plan.for_lot(@offers[offer].logs, needs, @allowance)
-  Pick {
+  Purchase {
     offer,
     price: @offers[offer].lot.price,
     volume: planned.volume,
@@ -108,70 +114,76 @@ fn Market.pick(self, offer: Size, needs: [Batch]) -> Pick {
   }
 }
 
-// Plans each of these offers as the next purchase. It leaves out any that doesn't fit or covers
-// nothing, and no further purchase could change that.
-fn Market.next_picks(self, picks: [Pick], offers: [Size]) -> List<Pick> {
+// Plans each of these offers as the next purchase, so they're alternatives. It leaves out any that
+// doesn't fit or covers nothing, and no further purchase could change that.
+fn Market.choices_after(self, basket: [Purchase], offers: [Size]) -> List<Purchase> {
   claim if succeeds {
-    every pick in result { @is_next(picks, pick) }
+    every purchase in result { @is_next(basket, purchase) }
   }
 
-  needs = @needs_after(picks)
-  fitting = offers.filter(offer => @can_add(picks, offer))
-  planned = tasks.map(fitting, max_tasks: 4, offer => @next_pick(picks, offer, needs))
-  planned.filter(pick => pick.volume > 0)
+  needs = @needs_after(basket)
+  fitting = offers.filter(offer => @can_add(basket, offer))
+  planned =
+    tasks.map(fitting, max_tasks: 4, offer => @plan_purchase_in_background(basket, offer, needs))
+  planned.filter(purchase => purchase.volume > 0)
 }
 
-fn Market.next_pick(self, picks: [Pick], offer: Size, needs: [Batch]) -> Pick {
-  claim if succeeds and @can_add(picks, offer) and needs == @needs_after(picks) {
-    @is_next(picks, result)
-  }
+// Goes on to buy each of these offers, if it still fits and covers something.
+fn Market.buy_in_turn(self, take basket: Basket, offers: [Size]) -> Basket {
+  claim if @is_basket(old basket) { @is_basket(result) }
+  claim if result.size == old basket.size { @are_no_use(offers, old basket) }
 
-  compute(() => @pick(offer, needs))
-}
-
-// Goes on to buy each of these offers in turn, if it still fits and covers something.
-fn Market.extended(self, picks: [Pick], offers: [Size]) -> Basket {
-  claim if succeeds and @is_basket(picks) { @is_basket(result) }
-  claim if succeeds and result.size == picks.size { @are_no_use(offers, picks) }
-
-  compute(() => @add_in_turn(picks, offers))
-}
-
-fn Market.add_in_turn(self, take picks: Basket, offers: [Size]) -> Basket {
-  claim if @is_basket(old picks) { @is_basket(result) }
-  claim if result.size == old picks.size { @are_no_use(offers, old picks) }
-
-  var needs = @needs_after(picks)
+  var needs = @needs_after(basket)
   for done, offer in offers {
-    invariant needs == @needs_after(picks)
-    invariant picks.size > old picks.size
-      or (picks == old picks and @are_no_use(offers[..done], old picks))
+    invariant needs == @needs_after(basket)
+    invariant basket.size > old basket.size
+      or (basket == old basket and @are_no_use(offers[..done], old basket))
 
-    if not @can_add(picks, offer) { continue }
-    pick = @pick(offer, needs)
-    if pick.volume == 0 { continue }
-    picks.push(pick)
-    needs = @needs_after(picks)
+    if not @can_add(basket, offer) { continue }
+    purchase = @plan_purchase(offer, needs)
+    if purchase.volume == 0 { continue }
+    basket.push(purchase)
+    needs = @needs_after(basket)
   }
 
-  picks
+  basket
 }
 
-// Other requests keep running meanwhile.
+// ## In the background
+// These do the same as their namesakes, while other requests keep running.
+
+fn Market.plan_purchase_in_background(
+  self,
+  basket: [Purchase],
+  offer: Size,
+  needs: [Batch],
+) -> Purchase {
+  claim if succeeds and @can_add(basket, offer) and needs == @needs_after(basket) {
+    @is_next(basket, result)
+  }
+
+  compute(() => @plan_purchase(offer, needs))
+}
+
+fn Market.buy_in_turn_in_background(self, basket: [Purchase], offers: [Size]) -> Basket {
+  claim if succeeds and @is_basket(basket) { @is_basket(result) }
+  claim if succeeds and result.size == basket.size { @are_no_use(offers, basket) }
+
+  compute(() => @buy_in_turn(basket, offers))
+}
+
 fn compute<R: Copy + Owned>(f: pure fn() -> R) -> R {
   cores.compute(f) else fail error.unavailable("planning was cut short")
 }
 
-fn offers_of(picks: [Pick]) -> List<Size> { picks.map(pick => pick.offer) }
-
 // ## Searching
 
 // Goes through the baskets of one lot, then those of two, and so on.
-fn Market.best_of_all(self, firsts: [Pick]) -> Basket {
-  proved require every pick in firsts { @is_next([], pick) }
+fn Market.best_of_all(self, firsts: [Purchase]) -> Basket {
+  proved require every purchase in firsts { @is_next([], purchase) }
   claim if succeeds { @is_basket(result) }
 
-  var best = Basket(), baskets: List<Basket> = firsts.map(pick => [pick])
+  var best = Basket(), baskets: List<Basket> = firsts.map(purchase => [purchase])
   while baskets.max_by(basket => merit(basket)) is some(top) {
     invariant @is_basket(best) and every basket in baskets { @is_basket(basket) }
 
@@ -189,70 +201,70 @@ fn Market.best_of_all(self, firsts: [Pick]) -> Basket {
   best
 }
 
-fn Market.one_longer(self, picks: [Pick], firsts: [Pick]) -> List<Basket> {
-  claim if succeeds and @is_basket(picks) {
-    every basket in result { @is_basket(basket) }
+fn Market.one_longer(self, basket: [Purchase], firsts: [Purchase]) -> List<Basket> {
+  claim if succeeds and @is_basket(basket) {
+    every longer in result { @is_basket(longer) }
   }
 
   var baskets = List<Basket>()
   for first in firsts {
-    basket = @extended(picks, [first.offer])
-    if basket.size > picks.size { baskets.push(basket) }
+    longer = @buy_in_turn_in_background(basket, [first.offer])
+    if longer.size > basket.size { baskets.push(longer) }
   }
 
   baskets
 }
 
-fn Market.best_found(self, firsts: [Pick]) -> Basket {
-  proved require every pick in firsts { @is_next([], pick) }
+fn Market.best_found(self, firsts: [Purchase]) -> Basket {
+  proved require every purchase in firsts { @is_next([], purchase) }
   claim if succeeds { @is_basket(result) }
 
   var best = @down_the_ranking(firsts)
-  for pick in firsts {
-    if merit([pick]) > merit(best) { best = [pick] }
+  for purchase in firsts {
+    if merit([purchase]) > merit(best) { best = [purchase] }
   }
 
   @trim(@improve(best, firsts))
 }
 
 // Keeps buying the top-ranked lot that still fits.
-fn Market.down_the_ranking(self, firsts: [Pick]) -> Basket {
+fn Market.down_the_ranking(self, firsts: [Purchase]) -> Basket {
   claim if succeeds { @is_basket(result) }
 
   // Each has its lot's ceiling for a volume. Its plan's wouldn't do, since a lot may be planned
   // better once less is lacking.
-  var hopes = tasks.map(firsts, max_tasks: 4, pick => Pick {
-    ..pick,
+  var hopes = tasks.map(firsts, max_tasks: 4, purchase => Purchase {
+    ..purchase,
     supplies: [],
-    volume: compute(() => plan.ceiling(@offers[pick.offer].logs, @needs, @allowance)),
+    volume: compute(() => plan.ceiling(@offers[purchase.offer].logs, @needs, @allowance)),
   })
 
   hopes.sort_with((a, b) => ranks_above(a, b))
-  var picks = Basket()
-  while @top_ranked(picks, @still_open(picks, hopes)) is some(top) { picks.push(top) }
-  picks
+  var basket = Basket()
+  while @top_ranked(basket, @still_open(basket, hopes)) is some(top) { basket.push(top) }
+  basket
 }
 
 // The hopes that could be added. Of lots with the same logs, only the first could rank top.
-fn Market.still_open(self, picks: [Pick], hopes: [Pick]) -> List<Pick> {
+fn Market.still_open(self, basket: [Purchase], hopes: [Purchase]) -> List<Purchase> {
   var seen = Set<List<Sawlog>>()
-  hopes.filter(hope => @can_add(picks, hope.offer) and seen.add(@offers[hope.offer].logs))
+  hopes.filter(hope => @can_add(basket, hope.offer) and seen.add(@offers[hope.offer].logs))
 }
 
 // Plans the lots in order of their hopes, until none that's left could beat the best so far.
-fn Market.top_ranked(self, picks: [Pick], hopes: [Pick]) -> Pick? {
-  claim if succeeds and result is some(pick) { @is_next(picks, pick) }
+fn Market.top_ranked(self, basket: [Purchase], hopes: [Purchase]) -> Purchase? {
+  claim if succeeds and result is some(purchase) { @is_next(basket, purchase) }
 
-  var top: Pick? = none, done = 0
+  var top: Purchase? = none, done = 0
   while done < hopes.size {
     if top is some(best) and ranks_above(best, hopes[done]) { break }
 
     // Each batch is larger, so there are few of them even when every lot has to be planned.
     batch = hopes[done..].first_items(4 + done)
-    offers = if top is some(best) { @rivals_of(best, picks, batch) } else { offers_of(batch) }
-    for pick in take @next_picks(picks, offers) {
-      if top is some(best) and ranks_above(best, pick) { continue }
-      top = pick
+    offers = if top is some(best) { @rivals_of(best, basket, batch) } else { offers_of(batch) }
+    for purchase in take @choices_after(basket, offers) {
+      if top is some(best) and ranks_above(best, purchase) { continue }
+      top = purchase
     }
 
     done += batch.size
@@ -261,10 +273,10 @@ fn Market.top_ranked(self, picks: [Pick], hopes: [Pick]) -> Pick? {
   top
 }
 
-// Those of the hopes that might be as good a buy as `best`, after these picks. A ceiling is from
+// Those of the hopes that might be as good a buy as `best`, after this basket. A ceiling is from
 // before any of them, so it rules out few lots once they've taken the best beams.
-fn Market.rivals_of(self, best: Pick, picks: [Pick], hopes: [Pick]) -> List<Size> {
-  outlook = Outlook(@needs_after(picks), @allowance)
+fn Market.rivals_of(self, best: Purchase, basket: [Purchase], hopes: [Purchase]) -> List<Size> {
+  outlook = Outlook(@needs_after(basket), @allowance)
   rivals = tasks.map(hopes, max_tasks: 4, hope => {
     as_good = F64(best.volume) * F64(hope.price.units) / F64(best.price.units)
     is_rival = compute(() => outlook.might_cover(@offers[hope.offer].logs, as_good))
@@ -275,26 +287,26 @@ fn Market.rivals_of(self, best: Pick, picks: [Pick], hopes: [Pick]) -> List<Size
 }
 
 // As in the ranking, the older wins a tie.
-fn ranks_above(a: Pick, b: Pick) -> Bool {
+fn ranks_above(a: Purchase, b: Purchase) -> Bool {
   (i128(a.volume) * b.price.units, b.offer) > (i128(b.volume) * a.price.units, a.offer)
 }
 
 // Drops lots for as long as the others cover as much without one.
-fn Market.trim(self, take picks: Basket) -> Basket {
-  proved require @is_basket(picks)
+fn Market.trim(self, take basket: Basket) -> Basket {
+  proved require @is_basket(basket)
   claim if succeeds { @is_basket(result) }
 
   loop {
-    invariant @is_basket(picks)
+    invariant @is_basket(basket)
 
-    shorter = tasks.map_index(picks.size, max_tasks: 4, at => {
-      @extended(picks[..at], offers_of(picks[at + 1..]))
+    shorter = tasks.map_index(basket.size, max_tasks: 4, at => {
+      @buy_in_turn_in_background(basket[..at], offers_of(basket[at + 1..]))
     })
 
     prove every tried in shorter { @is_basket(tried) }
-    best = shorter.max_by(basket => merit(basket)) else return picks
-    if volume(best) < volume(picks) { return picks }
-    picks = best
+    best = shorter.max_by(tried => merit(tried)) else return basket
+    if volume(best) < volume(basket) { return basket }
+    basket = best
   }
 }
 
@@ -328,11 +340,11 @@ const trusts = [0.02, 0.3, 1.0]
 
 const shortlist_size = 20
 
-fn Market.improve(self, take best: Basket, firsts: [Pick]) -> Basket {
+fn Market.improve(self, take best: Basket, firsts: [Purchase]) -> Basket {
   proved require @is_basket(best)
   claim if succeeds { @is_basket(result) }
 
-  effort_to_list = 50 * firsts.sum(pick => 1 + pick.supplies.size)
+  effort_to_list = 50 * firsts.sum(purchase => 1 + purchase.supplies.size)
   var effort = 0, last_gain = 0
   for round in 0..most_rounds {
     invariant @is_basket(best)
@@ -343,7 +355,7 @@ fn Market.improve(self, take best: Basket, firsts: [Pick]) -> Basket {
     tries = tasks.map_index(place_shares.size, i => {
       taste = Taste { place_cost: place_shares[i] * F64(whole), trust: trusts[round % trusts.size] }
       compute(() => if round == 0 {
-        @filled([], firsts, taste, () => true)
+        @fill_from_shortlist([], firsts, taste, () => true)
       } else {
         @vary(best, firsts, taste, u64(round * place_shares.size + i))
       })
@@ -351,7 +363,7 @@ fn Market.improve(self, take best: Basket, firsts: [Pick]) -> Basket {
 
     prove every tried in tries { @is_basket(tried) }
     for tried in tries {
-      effort += tried.sum(pick => effort_to_list + @effort_to_plan(pick.offer))
+      effort += tried.sum(purchase => effort_to_list + @effort_to_plan(purchase.offer))
       if volume(tried) > volume(best) { last_gain = round }
       if merit(tried) > merit(best) { best = tried }
     }
@@ -366,13 +378,13 @@ fn Market.effort_to_plan(self, offer: Size) -> Int {
     * @offers[offer].logs.sum(log => 1 + log.length_mm * log.length_mm / 1_000_000)
 }
 
-// The offers that could be added to these picks, with the most promising first. A lot whose beams
-// they've taken sinks, so however many there are like it, they don't hide the others.
-fn Market.shortlist(self, picks: [Pick], firsts: [Pick], taste: Taste) -> List<Size> {
-  left = Map.of(@needs_after(picks), need => (need.beam, need.quantity))
+// The offers that could be added to this basket, with the most promising first. A lot whose beams
+// it has taken sinks, so however many there are like it, they don't hide the others.
+fn Market.shortlist(self, basket: [Purchase], firsts: [Purchase], taste: Taste) -> List<Size> {
+  left = Map.of(@needs_after(basket), need => (need.beam, need.quantity))
   var costs = List<(F64, Size)>()
   for first in firsts {
-    if not @can_add(picks, first.offer) { continue }
+    if not @can_add(basket, first.offer) { continue }
     sure = first.supplies.sum(
       batch => min(batch.quantity, left.get(batch.beam) else 0) * batch.beam.volume()
     )
@@ -386,31 +398,31 @@ fn Market.shortlist(self, picks: [Pick], firsts: [Pick], taste: Taste) -> List<S
 }
 
 // Keeps buying the first lot on the shortlist that's tried, and covers something.
-fn Market.filled(
+fn Market.fill_from_shortlist(
   self,
-  take picks: Basket,
-  firsts: [Pick],
+  take basket: Basket,
+  firsts: [Purchase],
   taste: Taste,
   is_tried: fn() -> Bool,
 ) -> Basket {
-  claim if @is_basket(old picks) { @is_basket(result) }
+  claim if @is_basket(old basket) { @is_basket(result) }
 
   loop {
-    size = picks.size
-    for offer in @shortlist(picks, firsts, taste) {
-      if is_tried() { picks = @add_in_turn(picks, [offer]) }
-      if picks.size > size { break }
+    size = basket.size
+    for offer in @shortlist(basket, firsts, taste) {
+      if is_tried() { basket = @buy_in_turn(basket, [offer]) }
+      if basket.size > size { break }
     }
 
-    if picks.size == size { return picks }
+    if basket.size == size { return basket }
   }
 }
 
 // Drops up to two lots, moves or adds one, and fills up.
-fn Market.vary(self, picks: [Pick], firsts: [Pick], taste: Taste, seed: u64) -> Basket {
-  claim if @is_basket(picks) { @is_basket(result) }
+fn Market.vary(self, basket: [Purchase], firsts: [Purchase], taste: Taste, seed: u64) -> Basket {
+  claim if @is_basket(basket) { @is_basket(result) }
 
-  var rng = random.new(seed), others = copy picks
+  var rng = random.new(seed), others = copy basket
   for _ in 0..min(rng.below(3), others.size) { _ = others.remove(rng.below(others.size)) }
 
   var order = offers_of(others)
@@ -422,7 +434,12 @@ fn Market.vary(self, picks: [Pick], firsts: [Pick], taste: Taste, seed: u64) -> 
 
   if moved is some(offer) { order.insert(rng.below(order.size + 1), offer) }
   var kept = 0
-  while kept < min(picks.size, order.size) and order[kept] == picks[kept].offer { kept += 1 }
+  while kept < min(basket.size, order.size) and order[kept] == basket[kept].offer { kept += 1 }
 
-  @filled(@add_in_turn(picks[..kept], order[kept..]), firsts, taste, () => rng.chance(0.7))
+  @fill_from_shortlist(
+    @buy_in_turn(basket[..kept], order[kept..]),
+    firsts,
+    taste,
+    () => rng.chance(0.7),
+  )
 }

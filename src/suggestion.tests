@@ -106,20 +106,20 @@ fn Mill.down_the_ranking(self) -> List<Size> {
   order
 }
 
-fn Mill.expect_none_beats(self, chosen: (Int, Int), rival: [Size]) {
-  expect (@covered(rival), -@cost(rival)) <= chosen
-  for offer in @affordable_after(rival) { @expect_none_beats(chosen, rival + [offer]) }
+fn Mill.expect_none_beats(self, chosen: (Int, Int), tried: [Size]) {
+  expect (@covered(tried), -@cost(tried)) <= chosen
+  for offer in @affordable_after(tried) { @expect_none_beats(chosen, tried + [offer]) }
 }
 
 // Returns the suggestion, having checked all that's promised of any.
 fn Mill.checked_suggestion(self) -> List<Size> {
-  picks =
+  basket =
     Market { offers: @offers, needs: @needs_after([]), allowance: 10, budget: @budget }.suggest()
-  (order, covered) = (offers_of(picks), volume(picks))
+  (order, covered) = (offers_of(basket), volume(basket))
   expect order.size <= 10 and Set.of(order).size == order.size
-  expect cents(picks) == @cost(order) <= @budget.units
+  expect cents(basket) == @cost(order) <= @budget.units
   for at in 0..order.size {
-    expect volume(picks[..at + 1]) == @covered(order[..at + 1])
+    expect volume(basket[..at + 1]) == @covered(order[..at + 1])
     expect @covered(order[..at] + order[at + 1..]) < covered
   }
 
@@ -284,6 +284,6 @@ test "nor does screening large lots of about one price" (seed: u64) {
 
 fn Mill.expect_same_ranking(self) {
   market = Market { offers: @offers, needs: @needs_after([]), allowance: 10, budget: @budget }
-  firsts = market.next_picks([], @affordable_after([]))
+  firsts = market.choices_after([], @affordable_after([]))
   expect offers_of(market.down_the_ranking(firsts)) == @down_the_ranking()
 }

@@ -31,30 +31,33 @@ fn show_suggestion(staff: Staff<Text>, wanted: Wanted) -> Suggestion {
 
   // It shows a basket of the offered lots, each with its own logs, bought against the needs.
   claim if succeeds {
-    last Market.suggest(market) returned picks
-      and market.is_basket(picks)
-      and market.leaves_nothing(picks)
+    last Market.suggest(market) returned basket
+      and market.is_basket(basket)
+      and market.leaves_nothing(basket)
       and market.budget == wanted.budget
       and last read_offers returned offers
       and market.offers == offers
       and are_needs(market.needs)
       and last read_allowance returned allowance
       and market.allowance == allowance
-      and result.items.size == picks.size
+      and result.items.size == basket.size
       and every i, item in result.items {
-        item.lot == offers[picks[i].offer].lot and item.covered_m3.units == picks[i].volume
+        item.lot == offers[basket[i].offer].lot and item.covered_m3.units == basket[i].volume
       }
   }
 
   (offers, needs) = db.snapshot(tx => (read_offers(staff, edit tx), read_needs(staff, edit tx)))
-  picks = Market { offers, needs, allowance: read_allowance(), budget: wanted.budget }.suggest()
+  basket = Market { offers, needs, allowance: read_allowance(), budget: wanted.budget }.suggest()
   Suggestion {
-    items: picks.map(pick => Item {
-      lot: offers[pick.offer].lot,
-      covered_m3: CubicMeters.units(pick.volume),
-      price_per_m3: Rated { lot: offers[pick.offer].lot, volume: pick.volume }.price_per_m3(),
+    items: basket.map(purchase => Item {
+      lot: offers[purchase.offer].lot,
+      covered_m3: CubicMeters.units(purchase.volume),
+      price_per_m3: Rated {
+        lot: offers[purchase.offer].lot,
+        volume: purchase.volume,
+      }.price_per_m3(),
     }),
-    price: Money.units(suggestion.cents(picks)),
-    covered_m3: CubicMeters.units(suggestion.volume(picks)),
+    price: Money.units(suggestion.cents(basket)),
+    covered_m3: CubicMeters.units(suggestion.volume(basket)),
   }
 }
