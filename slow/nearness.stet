@@ -3,8 +3,8 @@
 //
 // The most isn't known for lots of this size, so each plan is compared with a ceiling. Charge any
 // toll on each beam. No way of sawing covers more than the tolls on all that's lacking, plus the
-// most that each log could earn after tolls if it had no rivals. This looks for the lowest such
-// sum.
+// most that each log could earn after tolls if it had all of those beams to itself. This looks for
+// the lowest such sum.
 import random
 import /src/demand { Batch }
 import /src/plan

@@ -1,8 +1,19 @@
 // Puts lots in order of the unfilled demand that they would cover for their price.
-import ./lots { Lot, Money }
+import ./lots { Lot, Money, Price }
 
 // The volume is what the lot's plan supplies, in cubic millimeters.
 pub data Rated { lot: Lot, volume: Size }
+
+// All that decides which of two lots is the better buy.
+pub data Deal { volume: Size, price: Price }
+
+fn Rated.deal(self) -> Deal { Deal { volume: @volume, price: @lot.price } }
+
+pub fn Deal.beats(self, other: Deal) -> Bool {
+  claim result == (@volume * other.price.units > other.volume * @price.units)
+
+  i128(@volume) * other.price.units > i128(other.volume) * @price.units
+}
 
 // Volume over price, compared without dividing.
 spec fn is_better_buy(a: Rated, b: Rated) -> Bool {
@@ -17,14 +28,8 @@ pub fn rank(rated: [Rated]) -> List<Rated> {
   }
 
   var ranked = copy rated
-  ranked.sort_with((a, b) => beats(a, b))
+  ranked.sort_with((a, b) => a.deal().beats(b.deal()))
   ranked
-}
-
-fn beats(a: Rated, b: Rated) -> Bool {
-  claim result == is_better_buy(a, b)
-
-  i128(a.volume) * b.lot.price.units > i128(b.volume) * a.lot.price.units
 }
 
 // So a lot never ranks below one that costs as much and covers less, or one that covers nothing,

@@ -12,6 +12,7 @@ import ./lots { Price }
 import ./offers { Offer }
 import ./outlook { Outlook }
 import ./plan
+import ./ranking { Deal }
 import ./timber { Sawlog }
 
 const most_lots = 10
@@ -227,68 +228,74 @@ fn Market.best_found(self, firsts: [Purchase]) -> Basket {
   @trim(@improve(best, firsts))
 }
 
+// What decides a lot's place in the ranking.
+type Standing { offer: Size, deal: Deal }
+
+// As in the ranking, the older wins a tie.
+fn Standing.is_above(self, other: Standing) -> Bool {
+  if @offer < other.offer { not other.deal.beats(@deal) } else { @deal.beats(other.deal) }
+}
+
+fn Purchase.standing(self) -> Standing {
+  Standing { offer: @offer, deal: Deal { volume: @volume, price: @price } }
+}
+
 // Keeps buying the top-ranked lot that still fits.
 fn Market.down_the_ranking(self, firsts: [Purchase]) -> Basket {
   claim if succeeds { @is_basket(result) }
 
-  // Each has its lot's ceiling for a volume. Its plan's wouldn't do, since a lot may be planned
-  // better once less is lacking.
-  var hopes = tasks.map(firsts, max_tasks: 4, purchase => Purchase {
-    ..purchase,
-    supplies: [],
-    volume: compute(() => plan.ceiling(@offers[purchase.offer].logs, @needs, @allowance)),
-  })
-
-  hopes.sort_with((a, b) => ranks_above(a, b))
+  var ceilings = tasks.map(firsts, max_tasks: 4, first => @ceiling_of(first.offer))
+  ceilings.sort_with((a, b) => a.is_above(b))
   var basket = Basket()
-  while @top_ranked(basket, @still_open(basket, hopes)) is some(top) { basket.push(top) }
+  while @top_ranked(basket, @still_open(basket, ceilings)) is some(top) { basket.push(top) }
   basket
 }
 
-// The hopes that could be added. Of lots with the same logs, only the first could rank top.
-fn Market.still_open(self, basket: [Purchase], hopes: [Purchase]) -> List<Purchase> {
-  var seen = Set<List<Sawlog>>()
-  hopes.filter(hope => @can_add(basket, hope.offer) and seen.add(@offers[hope.offer].logs))
+// The highest that a lot could stand after any purchases. Its first plan wouldn't do for that,
+// since a lot may be planned better once less is lacking.
+fn Market.ceiling_of(self, offer: Size) -> Standing {
+  volume = compute(() => plan.ceiling(@offers[offer].logs, @needs, @allowance))
+  Standing { offer, deal: Deal { volume, price: @offers[offer].lot.price } }
 }
 
-// Plans the lots in order of their hopes, until none that's left could beat the best so far.
-fn Market.top_ranked(self, basket: [Purchase], hopes: [Purchase]) -> Purchase? {
+// Those of the lots that could be added. Of lots with the same logs, only the first could rank top.
+fn Market.still_open(self, basket: [Purchase], ceilings: [Standing]) -> List<Standing> {
+  var seen = Set<List<Sawlog>>()
+  ceilings.filter(each => @can_add(basket, each.offer) and seen.add(@offers[each.offer].logs))
+}
+
+// Plans the lots in order of their ceilings, until none that's left could beat the best so far.
+fn Market.top_ranked(self, basket: [Purchase], ceilings: [Standing]) -> Purchase? {
   claim if succeeds and result is some(purchase) { @is_next(basket, purchase) }
 
   var top: Purchase? = none, done = 0
-  while done < hopes.size {
-    if top is some(best) and ranks_above(best, hopes[done]) { break }
+  while done < ceilings.size {
+    if top is some(best) and best.standing().is_above(ceilings[done]) { break }
 
-    // Each batch is larger, so there are few of them even when every lot has to be planned.
-    batch = hopes[done..].first_items(4 + done)
-    offers = if top is some(best) { @rivals_of(best, basket, batch) } else { offers_of(batch) }
-    for purchase in take @choices_after(basket, offers) {
-      if top is some(best) and ranks_above(best, purchase) { continue }
+    // Each group is larger, so there are few of them even when every lot has to be planned.
+    group = ceilings[done..].first_items(4 + done).map(ceiling => ceiling.offer)
+    done += group.size
+    to_plan = if top is some(best) { @might_match(best, basket, group) } else { group }
+    for purchase in take @choices_after(basket, to_plan) {
+      if top is some(best) and best.standing().is_above(purchase.standing()) { continue }
       top = purchase
     }
-
-    done += batch.size
   }
 
   top
 }
 
-// Those of the hopes that might be as good a buy as `best`, after this basket. A ceiling is from
-// before any of them, so it rules out few lots once they've taken the best beams.
-fn Market.rivals_of(self, best: Purchase, basket: [Purchase], hopes: [Purchase]) -> List<Size> {
+// Those of the offers that might be as good a buy as `best`, after this basket. A ceiling is from
+// before any purchase, so it rules out few lots once the basket has taken the best beams.
+fn Market.might_match(self, best: Purchase, basket: [Purchase], offers: [Size]) -> List<Size> {
   outlook = Outlook(@needs_after(basket), @allowance)
-  rivals = tasks.map(hopes, max_tasks: 4, hope => {
-    as_good = F64(best.volume) * F64(hope.price.units) / F64(best.price.units)
-    is_rival = compute(() => outlook.might_cover(@offers[hope.offer].logs, as_good))
-    if is_rival { some(hope.offer) } else { none }
+  kept = tasks.map(offers, max_tasks: 4, offer => {
+    as_good = F64(best.volume) * F64(@offers[offer].lot.price.units) / F64(best.price.units)
+    might_cover = compute(() => outlook.might_cover(@offers[offer].logs, as_good))
+    if might_cover { some(offer) } else { none }
   })
 
-  rivals.filter_map(rival => rival)
-}
-
-// As in the ranking, the older wins a tie.
-fn ranks_above(a: Purchase, b: Purchase) -> Bool {
-  (i128(a.volume) * b.price.units, b.offer) > (i128(b.volume) * a.price.units, a.offer)
+  kept.filter_map(offer => offer)
 }
 
 // Drops lots for as long as the others cover as much without one.

@@ -46,7 +46,7 @@ pub fn improve(
   claim exact.volume_chosen(result, needs) >= exact.volume_chosen(old chosen, needs)
 
   var best = Sawing(chosen, needs)
-  if logs.size == 1 or not best.has_rivalry(logs, needs) { return best.chosen }
+  if logs.size == 1 or not best.has_competition(logs, needs) { return best.chosen }
 
   job = Job(logs, needs, allowance)
   var search = Search(), rng = random.new(0)
@@ -116,7 +116,7 @@ fn Sawing.new(take chosen: List<List<Size>>, needs: [Batch]) -> Sawing {
 }
 
 // Whether a log might have chosen otherwise but for the others. If not, each has given its most.
-fn Sawing.has_rivalry(self, logs: [Sawlog], needs: [Batch]) -> Bool {
+fn Sawing.has_competition(self, logs: [Sawlog], needs: [Batch]) -> Bool {
   longest_mm = logs.map(log => log.length_mm).max() else return false
   @chosen.any(
     of_log => of_log.any(need => -@surplus[need] < longest_mm / needs[need].beam.length_mm)
