@@ -9,7 +9,7 @@ import server/owned
 import server/row
 import server/verbs { Verbs }
 import ./access { Admin, Role }
-import ./no_body { NoBody }
+import ./bodies { Added, Name, NoBody }
 
 pub fn add_routes(edit router: http.Router<Text>) {
   router.read("GET /accounts", list_accounts)
@@ -19,8 +19,6 @@ pub fn add_routes(edit router: http.Router<Text>) {
   router.change("POST /accounts/:id/token", replace_token, key: :ignored)
 }
 
-type Name = Text where 1 <= it.char_count() <= 100
-
 data Account is Json, Row { id: Int, name: Text, role: Role }
 
 // This is how a buyer learns who a lot's seller is.
@@ -29,7 +27,6 @@ fn list_accounts(staff: Staff<Text>, paging: owned.Wanted<100>) -> Page<Account>
 }
 
 data NewAccount is Json { name: Name, role: Role }
-data Added is Json, Row { id: Int }
 
 fn add_account(admin: Admin, edit tx: Tx, new: NewAccount) -> Created<Added> {
   Created(row.required(tx.execute_one<Added>("""

@@ -6,8 +6,8 @@ import server/http { Staff }
 import server/row_ids
 import server/verbs { Verbs }
 import ./access { Sales }
+import ./bodies { NoBody }
 import ./demand { Batch }
-import ./no_body { NoBody }
 import ./orders { close_order, lock_open_order }
 import ./stock
 import ./yard

@@ -9,7 +9,7 @@ import server/owned
 import server/row
 import server/verbs { Verbs }
 import ./access { Seller }
-import ./no_body { NoBody }
+import ./bodies { Added, Name, NoBody }
 import ./species
 import ./timber { Diameter, Grade, Length, Species }
 
@@ -26,8 +26,6 @@ pub type Money = Decimal(2)
 // For a whole lot, in the mill's currency.
 pub type Price = Money where 0 < it <= 1_000_000_000
 
-type LotName = Text where 1 <= it.char_count() <= 100
-
 data ListedLog is Json, Row {
   species: Species,
   grade: Grade,
@@ -37,8 +35,7 @@ data ListedLog is Json, Row {
 } where small_end_mm <= large_end_mm, "has a small end that's wider than its large end"
 
 type ListedLogs = List<ListedLog> where 1 <= it.size <= 500
-data NewLot is Json { name: LotName, price: Price, logs: ListedLogs }
-data Added is Json, Row { id: Int }
+data NewLot is Json { name: Name, price: Price, logs: ListedLogs }
 
 // A lot's logs are numbered from 1, in the order that the seller listed them.
 data LogRow is Row { number: Int, log: ListedLog }
@@ -63,6 +60,14 @@ pub Status is Row
 pub data Lot { id: Int, seller_id: Int, name: Text, price: Price, status: Status }
 pub Lot is Json
 pub Lot is Row
+
+pub fn Lot.check_offered(self) {
+  claim if succeeds { @status is :offered }
+
+  if @status is not :offered {
+    fail error.conflict("that lot isn't on offer", code: "not_offered")
+  }
+}
 
 data DatedLot { lot: format.Flat<Lot>, offered_at: Moment = Moment.from_ms(0) }
 DatedLot is Json { skip offered_at }
@@ -96,9 +101,7 @@ fn set_price(seller: Seller, edit tx: Tx, id: Int, new: NewPrice) {
 // Staff may too, as when its seller has gone.
 fn withdraw_lot(user: MaybeStaff<Text>, edit tx: Tx, id: Int, _body: NoBody) {
   // The database would refuse this too, but only as a link to the purchase.
-  if error.found(tx.find<Lot>(access.visible_lots(user), id)).status is not :offered {
-    fail error.conflict("that lot isn't on offer", code: "not_offered")
-  }
+  error.found(tx.find<Lot>(access.visible_lots(user), id)).check_offered()
 
   if user.staff is some(staff) {
     tx.must_change("delete from {access.all_lots(staff)} where id = {id}")

@@ -9,7 +9,7 @@ import server/owned
 import server/row
 import server/verbs { Verbs }
 import ./access { Sales }
-import ./no_body { NoBody }
+import ./bodies { Added, Name, NoBody }
 import ./species
 import ./timber { Beam }
 
@@ -25,15 +25,13 @@ pub type Status = open | closed
 Status is Json
 Status is Row
 
-type Customer = Text where 1 <= it.char_count() <= 100
 type Quantity = Int where 1 <= it <= 1_000_000
 pub data Line { beam: Beam, quantity: Quantity }
 pub Line is Json
 pub Line is Row
 type Lines = List<Line> where 1 <= it.size <= 200
 
-data NewOrder is Json { customer: Customer, lines: Lines }
-data Added is Json, Row { id: Int }
+data NewOrder is Json { customer: Name, lines: Lines }
 
 fn add_order(sales: Sales, edit tx: Tx, new: NewOrder) -> Created<Added> {
   added = row.required(

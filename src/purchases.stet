@@ -8,9 +8,9 @@ import server/http { Staff }
 import server/repeats
 import server/verbs { Verbs }
 import ./access { Sales }
+import ./bodies { NoBody }
 import ./demand { Batch }
 import ./lots { Lot, Price }
-import ./no_body { NoBody }
 import ./offers
 import ./orders { Line }
 import ./plan_view { PlanView }
@@ -103,10 +103,7 @@ fn buy(staff: Staff<Text>, edit tx: Tx, given: BuyInputs, draft: Draft?) -> Plan
   claim if succeeds { last save_purchase(_, _, view) returned _ and view == result }
 
   lot = offers.read_lot(staff, edit tx, given.id)
-  if lot.status is not :offered {
-    fail error.conflict("that lot isn't on offer", code: "not_offered")
-  }
-
+  lot.check_offered()
   if lot.price != given.terms.price {
     fail error.conflict("that isn't the lot's price", code: "price_changed")
   }
