@@ -6,9 +6,12 @@ import json { Json }
 import sql { Row }
 import ./timber { Beam, Grade }
 
-pub data Batch { beam: Beam, quantity: Size }
-pub Batch is Json
-pub Batch is Row
+// Some number of one beam. Those that callers send have limits, and the sums of those have none.
+pub data BatchOf<Quantity> { beam: Beam, quantity: Quantity }
+pub BatchOf<Quantity: Json> is Json
+pub BatchOf<Quantity: Row> is Row
+
+pub type Batch = BatchOf<Size>
 
 // How many of this beam the batches have, either way up.
 pub spec fn count(batches: [Batch], beam: Beam) -> Int {

@@ -10,8 +10,8 @@ import server/row
 import server/verbs { Verbs }
 import ./access { Sales }
 import ./bodies { Added, Name, NoBody }
+import ./demand { BatchOf }
 import ./species
-import ./timber { Beam }
 
 pub fn add_routes(edit router: http.Router<Text>) {
   router.change("POST /orders", add_order)
@@ -26,9 +26,7 @@ Status is Json
 Status is Row
 
 type Quantity = Int where 1 <= it <= 1_000_000
-pub data Line { beam: Beam, quantity: Quantity }
-pub Line is Json
-pub Line is Row
+pub type Line = BatchOf<Quantity>
 type Lines = List<Line> where 1 <= it.size <= 200
 
 data NewOrder is Json { customer: Name, lines: Lines }

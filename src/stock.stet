@@ -1,12 +1,11 @@
 // The sawn beams that are in the yard.
-import json { Json }
 import sql { Row }
 import server/db { Page, Tx }
 import server/http { Staff }
 import server/owned
 import server/verbs { Verbs }
 import ./access { Sales }
-import ./demand { Batch }
+import ./demand { Batch, BatchOf }
 import ./species
 import ./timber { Beam }
 
@@ -16,7 +15,7 @@ pub fn add_routes(edit router: http.Router<Text>) {
 }
 
 type Quantity = Int where 0 <= it <= 1_000_000
-data Count is Json, Row { beam: Beam, quantity: Quantity }
+type Count = BatchOf<Quantity>
 
 // A count replaces the last one for that beam, whichever way up either was measured.
 fn set_count(sales: Sales, edit tx: Tx, count: Count) {
