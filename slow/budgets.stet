@@ -9,7 +9,7 @@ import /src/offers { Offer }
 import /src/plan
 import /src/suggestion { Market }
 import /src/timber { Beam, Sawlog, Species }
-import ./nearness { allowance, any_log, any_need }
+import ./drawn { allowance, any_log, any_need }
 
 // A log costs 50 to 150, so a budget buys about a hundredth as many logs.
 data Shape {

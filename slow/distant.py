@@ -5,21 +5,16 @@
 """
 import os
 import socket
-import sys
 import threading
 import time
 from concurrent.futures import ThreadPoolExecutor
 from contextlib import suppress
-from pathlib import Path
 from urllib.parse import urlsplit
 
-top = Path(__file__).resolve().parent.parent
-sys.path.insert(0, str(top / "test"))
-from largest import BARK, add_seller, any_line, any_log, call, offer, rng, with_server
-from purchases import add_orders
-
-os.environ.setdefault("PROGRAM", str(top / "tmp" / "main"))
-os.environ.setdefault("URL", f"http://127.0.0.1:{os.environ.get('PORT', 8080)}")
+import by_hand  # This has to come before the helpers.
+from helpers.drawn import any_line, any_log, rng
+from helpers.mill import add_orders, add_seller, add_species, offer
+from helpers.server import call, with_server
 
 is_distant = threading.Event()
 
@@ -60,7 +55,7 @@ def timed(path):
 
 
 def run():
-    call("PUT", "/species/oak", {"bark_mm": BARK})
+    add_species("oak")
     add_orders([any_line("oak") for _ in range(200)])
     with ThreadPoolExecutor(4) as pool:
         lots = [[(any_log("oak"), rng.randint(50, 150)) for _ in range(50)] for _ in range(500)]

@@ -9,9 +9,8 @@ import random
 import /src/demand { Batch }
 import /src/plan
 import /src/search { Search, thickest_first }
-import /src/timber { Beam, Grade, Sawlog }
-
-pub const allowance = 10
+import /src/timber { Sawlog }
+import ./drawn { allowance, any_log, any_need }
 
 // With room for this many partly sawn logs, a search merges none, and so finds the very most.
 const every_length = 30_001
@@ -27,30 +26,6 @@ const shapes = [
   Shape { lots: 3, logs: 500, lines: 200, most_of_each: 20 },
   Shape { lots: 1, logs: 500, lines: 1_000, most_of_each: 5 },
 ]
-
-pub fn any_log(edit rng: random.Rng) -> Sawlog {
-  small_end_mm = rng.between(180, 500)
-  Sawlog {
-    species: "oak",
-    grade: Grade.all[rng.below(4)],
-    length_mm: rng.between(3_000, 12_000),
-    large_end_mm: small_end_mm + rng.between(0, 150),
-    small_end_mm,
-    bark_mm: 10,
-  }
-}
-
-pub fn any_need(edit rng: random.Rng, most: Size) -> Batch {
-  beam = Beam {
-    species: "oak",
-    grade: Grade.all[rng.below(4)],
-    width_mm: rng.between(50, 150),
-    height_mm: rng.between(150, 400),
-    length_mm: rng.between(1_000, 8_000),
-  }
-
-  Batch { beam, quantity: rng.between(1, most) }
-}
 
 // The plan's volume only sets the size of the steps.
 fn ceiling(logs: [Sawlog], needs: [Batch], planned: F64) -> F64 {

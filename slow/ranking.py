@@ -3,18 +3,10 @@
 
     DATA=$(mktemp -d) kit/bin/with-database slow/ranking.py 2> /dev/null
 """
-import os
-import sys
-from pathlib import Path
-
-top = Path(__file__).resolve().parent.parent
-sys.path.insert(0, str(top / "test"))
-from largest import BARK, add_seller, any_line, any_log, call, check_plan, key, offer, timed_get
-from largest import rng, short_line, with_server
-from slowest import lines_of, tapering_log
-
-os.environ.setdefault("PROGRAM", str(top / "tmp" / "main"))
-os.environ.setdefault("URL", f"http://127.0.0.1:{os.environ.get('PORT', 8080)}")
+import by_hand  # This has to come before the helpers.
+from helpers.drawn import any_line, any_log, lines_of, rng, short_line, tapering_log
+from helpers.mill import add_orders, add_seller, add_species, check_plan, close_orders, listed, offer
+from helpers.server import call, timed_get, with_server
 
 
 def offer_all(lots):
@@ -22,7 +14,7 @@ def offer_all(lots):
     return [offer(seller, logs) for logs in lots]
 
 
-def long_log(species):
+def log_of_20_to_30_m(species):
     return {**any_log(species), "length_mm": rng.randint(20000, 30000)}
 
 
@@ -30,33 +22,33 @@ def time_ranking(log_count, lot_size, kinds, most_of_each, make_log=any_log, mak
     print(f"{log_count} logs in lots of {lot_size}, against {kinds} kinds of beam")
     lines = [make_line("oak") for _ in range(kinds)]
     lines = [{**line, "quantity": 1 + line["quantity"] % most_of_each} for line in lines]
-    order = call("POST", "/orders", {"customer": "Barn Builders", "lines": lines})["id"]
+    orders = add_orders(lines)
 
     lots = [[make_log("oak") for _ in range(lot_size)] for _ in range(log_count // lot_size)]
     lots = [lot for at in range(0, len(lots), 50) for lot in offer_all(lots[at:at + 50])]
 
     covered = {place["lot"]["id"]: place["covered_m3"] for place in timed_get("/ranking")["items"]}
-    lacking = {key(each["beam"]): each["quantity"] for each in call("GET", "/shortages")["items"]}
+    lacking = listed("/shortages")
     assert len(covered) == len(lots)
     for lot_id, logs in [lot for lot in lots if covered[lot[0]] > 0][:20]:
         plan = call("GET", f"/lots/{lot_id}/plan")
         check_plan(plan, logs, lacking)
         assert plan["covered_m3"] == covered[lot_id]
 
-    call("POST", f"/orders/{order}/close")
+    close_orders(orders)
     for lot_id, _ in lots:
         call("DELETE", f"/lots/{lot_id}")
 
 
 def run():
-    call("PUT", "/species/oak", {"bark_mm": BARK})
+    add_species("oak")
     time_ranking(25_000, 500, 200, 20)
     time_ranking(25_000, 25, 200, 5)
     time_ranking(25_000, 6, 200, 2)
     time_ranking(25_000, 6, 12, 1)
     time_ranking(500_000, 500, 200, 20)
     print("Long logs and short beams:")
-    time_ranking(25_000, 500, 200, 200, long_log, short_line)
+    time_ranking(25_000, 500, 200, 200, log_of_20_to_30_m, short_line)
     print("Long tapering logs, and many lengths of two sections:")
     lines = lines_of([(150, 200), (100, 200)], 2000, 6000)
     time_ranking(25_000, 500, 200, 200, lambda _: tapering_log(), lambda _: lines.pop())

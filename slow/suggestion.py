@@ -3,18 +3,13 @@
 
     DATA=$(mktemp -d) kit/bin/with-database slow/suggestion.py 2> /dev/null
 """
-import os
-import sys
 from itertools import cycle, product
-from pathlib import Path
 
-top = Path(__file__).resolve().parent.parent
-sys.path.insert(0, str(top / "test"))
-from largest import BARK, any_line, any_log, call, rng, short_line, with_server
-from purchases import suggest_and_buy
-
-os.environ.setdefault("PROGRAM", str(top / "tmp" / "main"))
-os.environ.setdefault("URL", f"http://127.0.0.1:{os.environ.get('PORT', 8080)}")
+import by_hand  # This has to come before the helpers.
+from helpers.drawn import any_line, any_log, rng, short_line
+from helpers.mill import add_species
+from helpers.server import with_server
+from helpers.suggestions import suggest_and_buy
 
 
 def drawn_lines(section_count, shortest, longest):
@@ -37,7 +32,7 @@ def try_drawn_order_books():
 
 
 def run():
-    call("PUT", "/species/oak", {"bark_mm": BARK})
+    add_species("oak")
     try_drawn_order_books()
     print("Short lengths of five sections:")
     for log_count, lot_size in [(2_500, 500), (25_000, 500), (25_000, 25), (25_000, 6)]:

@@ -1,15 +1,14 @@
 #!/usr/bin/env python3
 """Has the built server deliver its largest order, and many orders at once."""
-import sys
 import time
 import urllib.error
 import urllib.request
 from collections import Counter
 from concurrent.futures import ThreadPoolExecutor
 
-sys.dont_write_bytecode = True
-from largest import BARK, WOOD, call, key, rng, with_server
-from purchases import add_orders, counts, listed
+from helpers.drawn import rng
+from helpers.mill import WOOD, add_orders, add_species, counts, key, listed
+from helpers.server import call, with_server
 
 
 def beam(length_mm, grade, species="oak"):
@@ -72,11 +71,9 @@ def race_for_the_stock():
 
 
 def run():
-    for name in ["oak", urllib.request.quote(WOOD)]:
-        call("PUT", f"/species/{name}", {"bark_mm": BARK})
+    add_species("oak", WOOD)
     deliver_the_largest_order()
     race_for_the_stock()
 
 
-if __name__ == "__main__":
-    with_server(run)
+with_server(run)
