@@ -18,7 +18,7 @@ def log_of_20_to_30_m(species):
     return {**any_log(species), "length_mm": rng.randint(20000, 30000)}
 
 
-def time_ranking(log_count, lot_size, kinds, most_of_each, make_log=any_log, make_line=any_line):
+def time_ranking(*, log_count, lot_size, kinds, most_of_each, make_log=any_log, make_line=any_line):
     print(f"{log_count} logs in lots of {lot_size}, against {kinds} kinds of beam")
     lines = [make_line("oak") for _ in range(kinds)]
     lines = [{**line, "quantity": 1 + line["quantity"] % most_of_each} for line in lines]
@@ -42,16 +42,18 @@ def time_ranking(log_count, lot_size, kinds, most_of_each, make_log=any_log, mak
 
 def run():
     add_species("oak")
-    time_ranking(25_000, 500, 200, 20)
-    time_ranking(25_000, 25, 200, 5)
-    time_ranking(25_000, 6, 200, 2)
-    time_ranking(25_000, 6, 12, 1)
-    time_ranking(500_000, 500, 200, 20)
+    time_ranking(log_count=25_000, lot_size=500, kinds=200, most_of_each=20)
+    time_ranking(log_count=25_000, lot_size=25, kinds=200, most_of_each=5)
+    time_ranking(log_count=25_000, lot_size=6, kinds=200, most_of_each=2)
+    time_ranking(log_count=25_000, lot_size=6, kinds=12, most_of_each=1)
+    time_ranking(log_count=500_000, lot_size=500, kinds=200, most_of_each=20)
     print("Long logs and short beams:")
-    time_ranking(25_000, 500, 200, 200, log_of_20_to_30_m, short_line)
+    time_ranking(log_count=25_000, lot_size=500, kinds=200, most_of_each=200,
+                 make_log=log_of_20_to_30_m, make_line=short_line)
     print("Long tapering logs, and many lengths of two sections:")
     lines = lines_of([(150, 200), (100, 200)], 2000, 6000)
-    time_ranking(25_000, 500, 200, 200, lambda _: tapering_log(), lambda _: lines.pop())
+    time_ranking(log_count=25_000, lot_size=500, kinds=200, most_of_each=200,
+                 make_log=lambda _: tapering_log(), make_line=lambda _: lines.pop())
 
 
 with_server(run)

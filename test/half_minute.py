@@ -7,12 +7,13 @@ clock.
 from helpers.drawn import short_line
 from helpers.mill import add_species
 from helpers.server import server_cpu_seconds, with_server
-from helpers.suggestions import suggest_and_buy
+from helpers.suggestions import drawn_lines, drawn_lots, suggest_and_buy
 
 
 def run(lot_count):
     add_species("oak")
-    suggest_and_buy(lot_count * 500, 500, 1000, 200, 50_000, make_line=short_line, most_seconds=120)
+    lines = drawn_lines(kinds=1000, most_of_each=200, make_line=short_line)
+    suggest_and_buy(lines, drawn_lots(log_count=lot_count * 500, price=50_000), most_seconds=120)
     used = server_cpu_seconds()
     print(f"{lot_count} lots: {used:.0f} s of CPU time", flush=True)
     assert used < 4 * 30

@@ -9,7 +9,7 @@ from helpers.drawn import lines_of, tapering_log
 from helpers.mill import WOOD, add_orders, add_seller, add_species, buy, check_plan, close_orders
 from helpers.mill import counts, key, listed, offer
 from helpers.server import call, timed_get, with_server
-from helpers.suggestions import suggest_and_buy
+from helpers.suggestions import drawn_lines, drawn_lots, suggest_and_buy
 
 
 # It has the most cuts, of the species with the longest name.
@@ -68,7 +68,7 @@ def suggest_against_many_kinds():
 
 def run():
     add_species("oak", WOOD)
-    suggest_and_buy(25_000, 500, 200, 20)
+    suggest_and_buy(drawn_lines(kinds=200, most_of_each=20), drawn_lots(log_count=25_000))
     buy_the_largest_plan()
     race_slow_purchases()
     suggest_against_many_kinds()
