@@ -1,5 +1,5 @@
 // Measures how near suggestions come to the best choice and order of lots, and how often a larger
-// budget gets less, for README.md.
+// budget gets less, for slow/README.md.
 // Run it with `stet build slow/budgets.stet && tmp/budgets`.
 import cores
 import random

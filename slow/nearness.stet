@@ -1,5 +1,5 @@
-// Measures how near the plans of ordinary lots come to the most that could be sawn, for README.md.
-// Run it with `stet build slow/nearness.stet && tmp/nearness`.
+// Measures how near the plans of ordinary lots come to the most that could be sawn, for
+// slow/README.md. Run it with `stet build slow/nearness.stet && tmp/nearness`.
 //
 // The most isn't known for lots of this size, so each plan is compared with a ceiling. Charge any
 // toll on each beam. No way of sawing covers more than the tolls on all that's lacking, plus the
