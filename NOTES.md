@@ -22,32 +22,25 @@
 Once a lot is bought its plan is fixed, so rules 1 to 5, 8 and 9 are about the moment of buying.
 
 ## Other rules
-- A section of a log gives one beam, so a thick log gets no credit for its side boards.
 - Stock, like beams on the way, counts only at the ordered species and size, though it may be of a better grade.
-- Demand is measured by the volume of the beams.
 - The mill sets one thickness of bark for each species. Sellers measure over the bark.
 - Grades are A (the best) to D, for logs and beams alike. A beam has the grade of its log.
 - A log narrows evenly from end to end. One whose small end is wider than its large end is refused.
 - Every beam takes one cutting allowance, on the side toward the large end, so a log that's exactly a beam's length doesn't give it.
 - A beam's width and height can be swapped. Stock, shortages and plans show the smaller as the width.
-- Spare stock of a better grade goes to the best grade that's still short.
+- Spare stock of a better grade goes to the best grade that's still lacking.
 - Each offered lot is ranked as if it were the next one bought. Of equally good buys the older comes first, and lots that cover nothing come last.
 - The poorest log is the one of the worst grade, and then the thinnest at its small end, the shortest, and the thinnest at its large end.
-- Of plans that cover the same volume, any may be shown, but the same data always gives the same one.
-- The order in which a seller lists their logs doesn't change what the lot supplies.
-- Delivering an open order takes all of its beams out of stock, and closes it. It gets a 409 with the code `order_closed` if the order is closed, `not_in_stock` if the stock can't fill it, or else `needed_by_another_order` if it would leave more beams lacking. Beams on the way can't be delivered.
-- A delivery takes the worst grade in stock that will do, and its reply shows the grades that were taken. It may take beams that another order needs, if no more are then lacking.
-- Closing an order doesn't change the stock, and nor does withdrawing or canceling a lot.
-- A lot goes from `offered` to `bought`, and then to `sawn` or `canceled`, and never back. Only an offered lot is ranked, suggested, repriced or withdrawn. Any change that a lot's status doesn't allow gets a 409.
+- Of plans that cover the same volume, any may be shown.
+- Any change that a lot's status doesn't allow gets a 409.
 - Buying gets a 409 if the lot's price isn't the one given, or it covers less than `min_covered_m3`. A lot that covers nothing can be bought.
 - A purchase that's repeated under its `Idempotency-Key` gets its first reply, unless that was over 1 MiB. It then gets a 409 with the code `already_done`.
 - A lot that has been bought shows the plan that it had then, even once it's sawn or canceled. Only the lot's status in it changes.
-- A bought lot's supplies are on the way, at the grades that its plan shows, until it's sawn or canceled. They count against any open order as stock would.
-- Sawing adds the plan's supplies to stock, or the `lines` that are sent, and gets a 409 if a count would pass its limit. `"lines": []` adds nothing, and `"lines": null` gets a 400.
-- A suggestion has at most ten lots. When at most five offered lots both cover something and fit the budget, no choice and order of them covers more, or as much for less.
+- Beams on the way have the grades that their plan shows, and count against any open order as stock would.
+- Sawing gets a 409 if a count would pass its limit. `"lines": []` adds nothing, and `"lines": null` gets a 400.
+- When at most five offered lots both cover something and fit the budget, no choice and order of them covers more, or as much for less.
 - Any suggestion covers at least as much as any one lot within the budget, and as much as buying the top-ranked lot that still fits, up to ten times, ranking afresh each time. Leaving out any one of its lots, with the others in the same order, covers less.
-- Many lots of one species don't crowd another's out of a suggestion. Past five lots, a larger budget may get a little less.
-- The same data gives the same suggestion. For up to 25,000 ordinary logs and 1,000 lines on order it takes under half a minute, on four cores. Where large lots nearly tie, that time gives way, so that it still covers as much as going down the ranking. More lines or very long logs may be slow, there and in the ranking.
+- For up to 25,000 ordinary logs and 1,000 lines on order, a suggestion takes under half a minute, on four cores. Where large lots nearly tie, that time gives way, so that it still covers as much as going down the ranking. More lines or very long logs may be slow, there and in the ranking.
 - A millisecond on each message to the database adds no more than about a second to a ranking or a suggestion, however many lots there are.
 - A lot's id is a random number of up to 15 digits, so that it says nothing of other lots. Lots are listed oldest first.
 - A closed order can't be changed or reopened. A lot's logs can't be changed, so its seller withdraws it and offers another.

@@ -39,9 +39,10 @@ test "a millisecond to the database adds little to a ranking or a suggestion of 
   })
 }
 
-// Each request has 200 lots, logs, lines or counts to deal with, or a page of 100, so one that sent
-// the database a statement for each would take far longer. It finds the routes that read by itself.
-test "no request sends the database more as the mill or the request grows" {
+// Each request has 200 lots, logs, lines or counts to deal with, or a page of 100, so one that
+// waited for the database once for each would take far longer. Statements that are sent together
+// aren't counted. It finds the routes that read by itself.
+test "no request waits on the database for each of its rows" {
   set_time_limit(5m)
   inserts: List<Sql> = [
     "insert into account (name, role) select 'ann', 'seller' from generate_series(1, 200)",
