@@ -1,4 +1,4 @@
-// A basket of purchases, what makes it a right one, and the steps that every search adds to it by.
+// A basket of purchases, the rules that it keeps, and the steps that the searches share.
 part of suggestion
 
 const most_lots = 10
